@@ -1,0 +1,74 @@
+import ./blocks { Toy, cabinet, room_height }
+import ./geometry { Rect }
+
+const ball = Build { radius: 20.0, bounciness: 0.3 }
+
+data Run { body: Body, impacts: List<Impact> }
+
+// Runs until the body rests, and keeps the impacts that are more than its own weight.
+fn run(from: Vector, velocity: Vector, blocks: [Block] = [], build: Build = ball) -> Run {
+  var body = Body.resting_at(from), impacts = List<Impact>()
+  solids = cabinet + blocks
+  body.launch(velocity)
+  for _ in 0..20 * ticks_a_second {
+    if body.advance(build, solids) is some(impact) and impact.speed > 50.0 { impacts.push(impact) }
+    if body.is_resting() { return Run { body, impacts } }
+  }
+
+  panic("the body never came to rest")
+}
+
+fn block(toy: Toy, left: F64, top: F64, width: F64, height: F64) -> Block {
+  Block { toy, area: Rect { left, top, width, height } }
+}
+
+test "a drop of 300 lands at the speed that gravity gives, and rests on the floor" {
+  Run { body, impacts } = run(vector(100.0, 300.0), vector(0.0, 0.0))
+
+  // The square root of 2 × 1500 × 300 is 949.
+  expect impacts[0].speed.is_near(949.0, 7.0)
+  expect impacts[1].speed.is_near(0.3 * 949.0, 9.0)
+  expect body.position.x == 100.0 and body.position.y.is_near(room_height - 20.0, 0.01)
+}
+
+test "a body doesn't rest at the top of a straight toss" {
+  expect run(vector(100.0, 599.0), vector(0.0, -500.0)).body.position.y.is_near(600.0, 0.01)
+}
+
+test "a slide crosses the seam between two blocks, and friction stops it" {
+  floor = [block(:books, 0.0, 500.0, 200.0, 120.0), block(:cubes, 200.0, 500.0, 400.0, 120.0)]
+  Run { body, impacts } = run(vector(100.0, 479.999), vector(600.0, 0.0), floor)
+
+  // It slows by 750 a second, so it goes 600² / 1500 = 240.
+  expect impacts.is_empty() and body.position.x.is_near(340.0, 3.0)
+}
+
+test "felt gives no bounce" {
+  cushion = block(:cushion, 50.0, 580.0, 100.0, 40.0)
+  expect run(vector(100.0, 100.0), vector(0.0, 0.0), [cushion]).impacts.map(it => it.material)
+    == [:felt]
+}
+
+test "a body slips off a corner" {
+  ledge = block(:plank, 0.0, 300.0, 200.0, 20.0)
+  expect run(vector(208.0, 270.0), vector(0.0, 0.0), [ledge]).body.position.y > 590.0
+}
+
+test "no speed gets a body along a gap that's too small" {
+  speed = each(100.0, 600.0, 1500.0)
+  lintel = block(:plank, 125.0, 0.0, 100.0, room_height - 39.0)
+  Run { body, impacts } = run(vector(115.0, 599.999), vector(speed, 0.0), [lintel])
+  expect impacts[0].is_jam and body.position.x < 125.0
+}
+
+test "a body rests in the mouth of a hole that's too small" {
+  sides = [block(:plank, 0.0, 300.0, 85.0, 20.0), block(:plank, 115.0, 300.0, 85.0, 20.0)]
+  expect run(vector(100.0, 200.0), vector(0.0, 0.0), sides).body.position.y < 300.0
+}
+
+test "a drum throws off even a body that drops straight onto it" {
+  drum = block(:drum, 300.0, 560.0, 120.0, 60.0)
+  lively = Build { ..ball, drum_speed: 900.0 }
+  expect run(vector(360.0, 500.0), vector(0.0, 0.0), [drum], lively).body.position.x > 420.0
+  expect run(vector(360.0, 500.0), vector(0.0, 0.0), [drum]).body.position.x == 360.0
+}

@@ -1,0 +1,25 @@
+// Points and rectangles, in the picture's units, with y pointing down.
+import vectors { Vec2 }
+
+pub type Vector = Vec2<F64>
+
+pub fn vector(x: F64, y: F64) -> Vector { Vec2 { x, y } }
+
+pub data Rect { left: F64, top: F64, width: F64, height: F64 }
+
+pub fn Rect.right(self) -> F64 { @left + @width }
+pub fn Rect.bottom(self) -> F64 { @top + @height }
+pub fn Rect.middle(self) -> F64 { @left + @width / 2.0 }
+
+pub fn Rect.has(self, point: Vector) -> Bool {
+  @left <= point.x <= @right() and @top <= point.y <= @bottom()
+}
+
+// The way from the rectangle's nearest point to `point`, which is zero for a point inside it.
+pub fn Rect.offset_of(self, point: Vector) -> Vector {
+  point - vector(min(max(point.x, @left), @right()), min(max(point.y, @top), @bottom()))
+}
+
+pub fn Rect.is_clear_of(self, center: Vector, radius: F64) -> Bool {
+  @offset_of(center).length_squared() >= radius * radius
+}
