@@ -77,8 +77,12 @@ pub fn Nest.drop_shells(edit self, blocks: [Block]) {
 // The middle of an empty shell's opening. The lid is open, so that's a little below its center.
 pub fn Shell.mouth(self) -> Vector { @body.position + vector(0.0, 0.15 * radius(@size)) }
 
+// Whether a point is straight above or below the opening.
+pub fn Shell.is_in_line(self, point: Vector) -> Bool {
+  (point.x - @mouth().x).abs() <= 0.9 * radius(@size)
+}
+
 // Whether something that moved from `from` to `to` came down through the opening.
 pub fn Shell.is_entered(self, from: Vector, to: Vector) -> Bool {
-  mouth = @mouth()
-  from.y < mouth.y <= to.y and (to.x - mouth.x).abs() <= 0.9 * radius(@size)
+  from.y < @mouth().y <= to.y and @is_in_line(to)
 }

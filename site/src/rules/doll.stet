@@ -1,0 +1,128 @@
+// The doll in flight: when a knock takes a shell off her, and when a drop puts one back on.
+import ./aim { Aim }
+import ./blocks { Block }
+import ./body { Body, Build, Impact }
+import ./geometry { Vector, vector }
+import ./nest { Nest, Shell }
+import ./sizes { Layers, bounciness, radius, top_speed }
+
+// She reaches this speed by falling about 137 units.
+const hard_speed = 640.0
+const gentle_speed = 620.0
+
+// Contact that's slower than this is only her own weight, and isn't worth reporting.
+const faint_speed = 90.0
+
+// Why a shell that she dropped into didn't go on.
+pub type Miss = too_fast | too_big
+
+// `knocked` and `dressed` are the only events that change her size.
+pub type Event = knocked(Impact) | bumped(Impact) | dressed | missed(Miss)
+
+pub type Doll { pub readonly body: Body, pub readonly nest: Nest }
+
+pub fn Doll.new(body: Body) -> Doll {
+  claim result.layers() == 5
+
+  Doll { body, nest: Nest() }
+}
+
+pub fn Doll.layers(self) -> Layers { @nest.layers }
+pub fn Doll.radius(self) -> F64 { radius(@layers()) }
+pub fn Doll.feet(self) -> Vector { @body.position + vector(0.0, @radius()) }
+
+pub fn Doll.is_still(self) -> Bool {
+  @body.is_resting() and @nest.loose.all(shell => shell.body.is_resting())
+}
+
+pub fn Doll.toss(edit self, aim: Aim) {
+  claim @layers() == old @layers()
+  claim every i, shell in old @nest.loose { identical(@nest.loose[i].body, shell.body) }
+
+  @body.launch(aim.velocity(top_speed(@layers())))
+  @nest.ready_shells()
+}
+
+pub fn Doll.drop_shells(edit self, blocks: [Block]) { @nest.drop_shells(blocks) }
+
+// Moves her on by one tick.
+pub fn Doll.advance(edit self, blocks: [Block]) -> Event? {
+  // A hard impact takes off exactly one shell, if she has one, and nothing else takes any off.
+  spec is_knock = (old self).next_step(blocks).1 is some(impact)
+    and impact.material == :wood
+    and impact.speed >= 640.0
+  claim (@layers() < old @layers()) == (is_knock and old @layers() > 1)
+  claim old @layers() - 1 <= @layers() <= old @layers() + 1
+
+  // She grows only by dropping gently into the shell that's one size larger, and ends up in its
+  // place.
+  claim if @layers() > old @layers() {
+    any shell in old @nest.loose {
+      shell.size == old @layers() + 1
+        and old @body.velocity.length() <= 620.0
+        and shell.is_entered(old @feet(), (old self).next_step(blocks).0.feet())
+        and identical(@body, shell.body)
+    }
+  }
+
+  // A shell that she doesn't put on is left as it was.
+  claim every i, shell in old @nest.loose {
+    shell.size == @layers() or identical(@nest.loose[i], shell)
+  }
+
+  claim (result is some(:knocked(_))) == (@layers() < old @layers())
+  claim (result is some(:dressed)) == (@layers() > old @layers())
+
+  (feet, speed) = (@feet(), @body.velocity.length())
+  (moved, contact) = @next_step(blocks)
+  @body = moved.body
+  if contact is some(impact) and is_hard(impact) and @layers() > 1 {
+    @nest.shed(@body)
+    @body.launch(onward_velocity(impact))
+    return :knocked(impact)
+  }
+
+  if @nest.next_shell() is some(shell) and @has_dropped_into(shell, feet) {
+    if not (speed <= gentle_speed) { return :missed(:too_fast) }
+    @body = shell.body
+    @nest.put_on_next_shell()
+    return :dressed
+  }
+
+  if @has_dropped_into_wrong_shell(feet) { return :missed(:too_big) }
+  if contact is some(impact) and impact.speed > faint_speed { :bumped(impact) } else { none }
+}
+
+// Where the next tick takes her if no shell comes off or goes on, and what she hits on the way.
+fn Doll.next_step(self, blocks: [Block]) -> (Doll, Impact?) {
+  size = @layers()
+  build = Build {
+    radius: radius(size),
+    bounciness: bounciness(size),
+    drum_speed: 1.3 * top_speed(size),
+  }
+
+  var moved = self
+  impact = moved.body.advance(build, blocks)
+  (moved, impact)
+}
+
+fn Doll.has_dropped_into(self, shell: Shell, feet_before: Vector) -> Bool {
+  not shell.is_fresh and shell.body.is_resting() and shell.is_entered(feet_before, @feet())
+}
+
+// Shells can lie one inside another, and it's no mistake to pass a larger rim on the way to the
+// right one.
+fn Doll.has_dropped_into_wrong_shell(self, feet_before: Vector) -> Bool {
+  if @nest.next_shell() is some(next) and next.is_in_line(@feet()) { return false }
+  @nest.loose.any(shell => @has_dropped_into(shell, feet_before))
+}
+
+fn is_hard(impact: Impact) -> Bool { impact.material == :wood and impact.speed >= hard_speed }
+
+// The shell takes the blow, so the doll inside springs away with no friction. If it was the shell
+// that jammed in a gap, she carries straight on.
+fn onward_velocity(impact: Impact) -> Vector {
+  if impact.is_jam { return impact.velocity * 0.85 }
+  impact.glide() + impact.normal * (0.5 * impact.speed)
+}

@@ -1,0 +1,94 @@
+import ./blocks { Toy, cabinet, room_height }
+import ./geometry { Rect }
+import ./sizes { clearance }
+
+fn on_floor(x: F64) -> Doll { Doll(Body.resting_at(vector(x, room_height - 48.001))) }
+
+// Tosses her and waits for everything to stop. It returns her events, apart from the bumps.
+fn fly(edit doll: Doll, lean: Int, strength: Int, blocks: [Block] = []) -> List<Text> {
+  solids = cabinet + blocks
+  var events = List<Text>()
+  doll.toss(Aim { lean, strength })
+  while not doll.is_still() {
+    doll.drop_shells(solids)
+    match doll.advance(solids) {
+      some(:knocked(_)) => events.push("knocked")
+      some(:dressed) => events.push("dressed")
+      some(:missed(miss)) => events.push(miss.name)
+      some(:bumped(_)) | none => {}
+    }
+  }
+
+  events
+}
+
+fn block(toy: Toy, left: F64, top: F64, width: F64, height: F64) -> Block {
+  Block { toy, area: Rect { left, top, width, height } }
+}
+
+test "a landing at 631 is soft, and one at 654 takes off a shell" {
+  var doll = on_floor(300.0)
+  expect fly(edit doll, 0, 82).is_empty() and doll.layers() == 5
+  expect fly(edit doll, 0, 85) == ["knocked"] and doll.layers() == 4
+}
+
+test "only the speed into the surface counts" {
+  var doll = on_floor(100.0)
+  expect fly(edit doll, 45, 100).is_empty()
+}
+
+test "the smaller doll flies onward, and the shell stays behind" {
+  var doll = on_floor(100.0)
+  expect fly(edit doll, 25, 100) == ["knocked"]
+
+  // The range of a toss is 770² × sin 50° / 1500 = 303.
+  shell = doll.nest.loose[0].body.position
+  expect shell.x.is_near(403.0, 3.0) and doll.body.position.x > shell.x + 120.0
+}
+
+test "a cushion takes the hardest landing" {
+  var doll = on_floor(100.0)
+  expect fly(edit doll, 20, 100, [block(:cushion, 250.0, 600.0, 200.0, 20.0)]).is_empty()
+}
+
+test "the baby has no shell to lose" {
+  var doll = on_floor(300.0)
+  expect fly(edit doll, 0, 100) == ["knocked"]
+  for _ in 0..3 { expect fly(edit doll, 0, 100) == ["too_fast", "knocked"] }
+  expect doll.layers() == 1
+  expect fly(edit doll, 10, 100).is_empty() and doll.layers() == 1
+}
+
+test "shells that lie one inside another go back on one at a time" {
+  var doll = on_floor(300.0)
+  for _ in 0..4 { _ = fly(edit doll, 0, 100) }
+  for layers in 2..=5 {
+    expect fly(edit doll, 0, 50) == ["dressed"] and doll.layers() == layers
+  }
+}
+
+test "a shell that jams in a gap comes off, and she shoots on through" {
+  arch = block(:arch(4), 150.0, 0.0, 80.0, room_height - clearance(4))
+  var doll = on_floor(100.0)
+  expect fly(edit doll, 90, 100, [arch]) == ["knocked"] and doll.body.position.x > 230.0
+}
+
+test "she doesn't bounce back into a shell that has just come off, but can hop into it later" {
+  var doll = on_floor(300.0)
+  expect fly(edit doll, 0, 100) == ["knocked"]
+  expect fly(edit doll, 0, 60) == ["dressed"]
+  expect doll.layers() == 5 and doll.nest.loose.is_empty()
+}
+
+test "a fast drop doesn't put a shell on" {
+  var doll = on_floor(300.0)
+  _ = fly(edit doll, 0, 100)
+  expect fly(edit doll, 0, 100)[..2] == ["too_fast", "knocked"] and doll.layers() == 3
+}
+
+test "a shell that's two sizes larger doesn't go on" {
+  var doll = on_floor(300.0)
+  _ = fly(edit doll, 0, 100)
+  expect fly(edit doll, 10, 100) == ["knocked"] and doll.layers() == 3
+  expect fly(edit doll, -40, 70) == ["too_big"] and doll.layers() == 3
+}
