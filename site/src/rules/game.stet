@@ -1,0 +1,85 @@
+// One attempt at one room.
+import ./aim { Aim }
+import ./blocks { Block, cabinet }
+import ./body { Body }
+import ./doll { Doll, Event }
+import ./gate { Gate }
+import ./geometry { Rect, Vector }
+import ./sizes { Layers }
+
+// She leaves when her middle is in `door` and she has just the `wanted` number of layers.
+pub data Exit { door: Rect, wanted: Layers }
+
+pub data Layout { start: Vector, blocks: List<Block>, gates: List<Gate> = [], exit: Exit }
+
+pub type Game {
+  pub readonly doll: Doll,
+  pub readonly blocks: List<Block>,
+  pub readonly gates: List<Gate>,
+  pub readonly exit: Exit,
+  pub readonly tosses: Size,
+  pub readonly is_won: Bool,
+}
+  // A room is only ever won at its exit, with the number of layers that it asks for.
+  claim if @is_won {
+    @doll.nest.layers == @exit.wanted and @exit.door.has(@doll.body.position)
+  }
+
+pub fn Game.new(layout: Layout) -> Game {
+  claim result.doll.layers() == 5 and not result.is_won
+
+  Game {
+    doll: Doll(Body.resting_at(layout.start)),
+    blocks: layout.blocks,
+    gates: layout.gates,
+    exit: layout.exit,
+    tosses: 0,
+    is_won: false,
+  }
+}
+
+pub fn Game.is_at_exit(self) -> Bool { @exit.door.has(@doll.body.position) }
+
+// Whether there's anything left for a tick to do. A shell goes on falling after she has left.
+pub fn Game.is_moving(self) -> Bool {
+  not (@is_won or @doll.body.is_resting())
+    or @doll.nest.loose.any(shell => not shell.body.is_resting())
+    or @gates.any(gate => gate.is_moving())
+}
+
+pub fn Game.can_toss(self) -> Bool { not @is_won and not @is_moving() }
+
+// Does nothing unless everything is at rest, so when she's tossed makes no difference.
+pub fn Game.toss(edit self, aim: Aim) {
+  claim @tosses == old @tosses + if old @can_toss() { 1 } else { 0 }
+  claim @doll.layers() == old @doll.layers()
+
+  if not @can_toss() { return }
+  @doll.toss(aim)
+  @tosses += 1
+}
+
+// Moves everything on by one tick, and returns what happened to her.
+pub fn Game.tick(edit self) -> Event? {
+  claim @is_won == (@doll.layers() == @exit.wanted and @exit.door.has(@doll.body.position))
+  claim identical(@exit, old @exit) and @tosses == old @tosses
+  claim @doll.layers() - old @doll.layers() == match result {
+    some(:knocked(_)) => -1
+    some(:dressed) => 1
+    else => 0
+  }
+
+  // A shell stays where it fell until she puts it on.
+  claim every i, shell in old @doll.nest.loose {
+    if shell.body.is_resting() and shell.size > @doll.layers() {
+      identical(@doll.nest.loose[i], shell)
+    }
+  }
+
+  solids = cabinet + @blocks + @gates.map(gate => gate.block())
+  @doll.drop_shells(solids)
+  event = if @is_won { none } else { @doll.advance(solids) }
+  for edit gate in @gates { gate.advance(@doll) }
+  @is_won = @doll.layers() == @exit.wanted and @is_at_exit()
+  event
+}
