@@ -1,0 +1,10 @@
+// The rooms, in the order that they're played.
+import ./first_lessons
+import ./kit { Room }
+
+pub const rooms: List<Room> = [
+  first_lessons.low_arch,
+  first_lessons.smaller_still,
+  first_lessons.soft_landing,
+  first_lessons.bookcase,
+]

@@ -1,0 +1,47 @@
+import ../rules/aim { Aim }
+import ../rules/blocks { cabinet, fits }
+import ../rules/body { ticks_a_second }
+import ../rules/game { Game }
+import ../rules/sizes { radius }
+
+// Plays one toss to its end, and checks at every tick that nothing is inside a block or a gate.
+fn play(edit game: Game, aim: Aim) {
+  game.toss(aim)
+  for _ in 0..15 * ticks_a_second {
+    if not game.is_moving() { return }
+    _ = game.tick()
+    solids = cabinet + game.blocks + game.gates.map(gate => gate.block())
+    expect fits(game.doll.body.position, game.doll.radius(), solids)
+    for shell in game.doll.nest.loose {
+      expect fits(shell.body.position, radius(shell.size), solids)
+    }
+  }
+
+  panic("the toss was still going after 15 seconds")
+}
+
+test "every room's solution wins at its last toss, within par" {
+  room = rooms[each(0..rooms.size)]
+  var game = Game(room.layout)
+  for aim in room.solution { play(edit game, aim) }
+  expect game.is_won and game.tosses == room.solution.size and game.tosses <= room.par
+}
+
+test "every room has a gap that she starts too large for" {
+  for room in rooms {
+    expect room.layout.blocks.any(block => block.toy is :arch(size) and size < 5)
+  }
+}
+
+// It follows the solution for a while first, to reach the far parts of a room.
+test "any toss comes to rest, and nothing is ever inside a block" (
+  room: u8,
+  lead: u8,
+  aims: [Aim],
+) {
+  set_time_limit(2m)
+  chosen = rooms[Int(room) % rooms.size]
+  var game = Game(chosen.layout)
+  for aim in chosen.solution[..Int(lead) % chosen.solution.size] { play(edit game, aim) }
+  for aim in aims { play(edit game, aim) }
+}

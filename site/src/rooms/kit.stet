@@ -1,0 +1,42 @@
+// What a room is, and the pieces that rooms are built from. Here `base` is a height above the
+// floor, which is easier to design with than a distance from the ceiling.
+import ../rules/aim { Aim }
+import ../rules/blocks { Block, Toy, room_height }
+import ../rules/game { Exit, Layout }
+import ../rules/geometry { Rect, Vector, vector }
+import ../rules/sizes { Layers, clearance, most_layers, radius }
+
+// `par` is the most tosses that earn three stars, and `solution` is one way through.
+pub data Room { title: Text, tip: Text, layout: Layout, par: Int, solution: List<Aim> }
+
+fn standing(left: F64, width: F64, height: F64, base: F64) -> Rect {
+  Rect { left, top: room_height - base - height, width, height }
+}
+
+pub fn start_at(x: F64, base: F64 = 0.0) -> Vector {
+  vector(x, room_height - base - radius(most_layers) - 0.001)
+}
+
+pub fn exit_at(x: F64, wanted: Layers, base: F64 = 0.0) -> Exit {
+  Exit { door: standing(x - 42.0, 84.0, 112.0, base), wanted }
+}
+
+pub fn toy(kind: Toy, left: F64, width: F64, height: F64, base: F64 = 0.0) -> Block {
+  Block { toy: kind, area: standing(left, width, height, base) }
+}
+
+// A shelf whose top is at `level`.
+pub fn shelf(left: F64, width: F64, level: F64) -> Block {
+  toy(:plank, left, width, 24.0, base: level - 24.0)
+}
+
+// A wall that comes down from `ceiling`, and leaves room under it for a doll of `size`.
+pub fn arch(left: F64, size: Layers, base: F64 = 0.0, ceiling: F64 = room_height) -> Block {
+  underside = base + clearance(size)
+  toy(:arch(size), left, 72.0, ceiling - underside, base: underside)
+}
+
+// Each toss is a lean and a strength.
+pub fn tosses(aims: [(Int, Int)]) -> List<Aim> {
+  aims.map(((lean, strength)) => Aim { lean, strength })
+}
