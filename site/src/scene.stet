@@ -1,0 +1,40 @@
+// Everything in the room, from the back wall to the front.
+import ./art/cabinet { BackWall, Frame }
+import ./art/cottage { Cottage }
+import ./art/matryoshka { Figure, ShellBack, ShellFront }
+import ./art/toys { ArchPosts, Toy }
+import ./rules/blocks { fits }
+import ./rules/game { Game }
+import ./rules/geometry { Vector, vector }
+import ./rules/nest { Shell }
+import ./rules/sizes { radius }
+
+pub fn translate(point: Vector) -> Text { "translate({point.x.to_fixed(1)} {point.y.to_fixed(1)})" }
+
+pub view Scene(game: Game) {
+  <BackWall/>
+  for i, block in game.blocks key i { <ArchPosts block={block}/> }
+  <Cottage exit={game.exit} is_open={game.doll.layers() == game.exit.wanted}/>
+  for shell in game.doll.nest.loose {
+    <g transform={translate(shell.body.position)}>
+      <ShellBack size={shell.size} opens_left={not has_room_on_right(shell, game)}/>
+    </g>
+  }
+  <Heroine game={game}/>
+  for shell in game.doll.nest.loose {
+    <g class="shell" transform={translate(shell.body.position)}><ShellFront size={shell.size}/></g>
+  }
+  for i, block in game.blocks key i { <Toy block={block}/> }
+  <Frame/>
+}
+
+fn has_room_on_right(shell: Shell, game: Game) -> Bool {
+  reach = radius(shell.size)
+  fits(shell.body.position + vector(1.6 * reach, -0.2 * reach), 0.3 * reach, game.blocks)
+}
+
+view Heroine(game: Game) {
+  <g class="doll" transform={translate(game.doll.body.position)}>
+    <Figure size={game.doll.layers()}/>
+  </g>
+}
