@@ -20,5 +20,3 @@
 .size-1 { --dress: #e8701c; --scarf: #ff9fbd }
 
 body { background: radial-gradient(ellipse at 50% 40%, #33201f, #170f13 80%) fixed }
-
-.stage { display: block; width: 100% }

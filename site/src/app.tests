@@ -1,4 +1,5 @@
-import test_tabs { css, open_tab }
+import test_tabs { css, open_tab, wait }
+import ./helpers { aim, layers, place_of, toss }
 
 with test_tabs
 
@@ -8,4 +9,37 @@ test "the first room shows a doll of five, an arch that fits four and an exit th
   expect tab.attribute(css(".doll"), "transform") == "translate(230.0 572.0)"
   expect tab.texts(css(".fits-size")) == ["4"] and tab.texts(css(".wanted")) == ["4"]
   expect tab.count(css(".shell")) == 0
+}
+
+test "a hard landing leaves her shell where she came down" {
+  tab = open_tab("/")
+  toss(tab, 15, 100)
+
+  // She starts at 230, and the range is 770² × sin 30° / 1500 = 198.
+  (x, y) = place_of(tab, ".shell")
+  expect x.is_near(428.0, 2.0) and y == 572.0
+  expect layers(tab) == "4" and tab.texts(css(".shell .numeral")) == ["5"]
+  expect tab.count(css(".cottage.open")) == 1
+}
+
+test "a toss ends in the same place at any frame rate" {
+  places = [12, 60, 144].map(rate => {
+    tab = open_tab("/")
+    tab.set_frame_rate(rate)
+    toss(tab, 20, 100)
+    place_of(tab, ".doll")
+  })
+
+  expect places[0] == places[1] and places[1] == places[2] and places[0].0 > 500.0
+}
+
+test "Toss does nothing while she's in the air" {
+  tab = open_tab("/")
+  aim(tab, 0, 60)
+  tab.click("Toss")
+  wait(200ms)
+  aim(tab, 90, 100)
+  tab.press_in("Toss", "enter")
+  wait(3s)
+  expect place_of(tab, ".doll") == (230.0, 572.0)
 }

@@ -1,7 +1,7 @@
 // Everything in the room, from the back wall to the front.
 import ./art/cabinet { BackWall, Frame }
 import ./art/cottage { Cottage }
-import ./art/matryoshka { Figure, ShellBack, ShellFront }
+import ./art/matryoshka { Figure, Mood, ShellBack, ShellFront }
 import ./art/toys { ArchPosts, Toy }
 import ./rules/blocks { fits }
 import ./rules/game { Game }
@@ -33,8 +33,16 @@ fn has_room_on_right(shell: Shell, game: Game) -> Bool {
   fits(shell.body.position + vector(1.6 * reach, -0.2 * reach), 0.3 * reach, game.blocks)
 }
 
+// She leans into her flight, and rocks on her base when she stops. The key starts her pop afresh
+// whenever her size changes.
 view Heroine(game: Game) {
-  <g class="doll" transform={translate(game.doll.body.position)}>
-    <Figure size={game.doll.layers()}/>
+  doll = game.doll
+  tilt = (doll.body.velocity.x / 22.0).clamp(-32.0, 32.0).round()
+  mood: Mood = if doll.body.velocity.length() > 260.0 { :thrilled } else { :calm }
+
+  <g class="doll" transform={translate(doll.body.position)}>
+    <g class="tilt" class.resting={doll.body.is_resting()} style.rotate="{tilt}deg">
+      <g class="pop" key={doll.layers()}><Figure size={doll.layers()} mood={mood}/></g>
+    </g>
   </g>
 }

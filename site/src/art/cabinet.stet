@@ -1,13 +1,19 @@
 // The cabinet that every room is set in. Nothing on its back wall is solid, so that's kept dim.
 import ../rules/blocks { room_height, room_width }
+import ../rules/geometry { Vector, vector }
 
 const side = 20.0
 const floor = 40.0
 
-pub const picture_width = room_width + 2.0 * side
+const picture_width = room_width + 2.0 * side
 pub const view_box = "{-side} {-side} {picture_width} {room_height + side + floor}"
 
 const flags_a_swag = 7
+
+// An event gives pixels on the screen, and the picture may be drawn at any size.
+pub fn picture_point(event: PointerEvent) -> Vector {
+  vector(event.x, event.y) * (picture_width / event.width) - side
+}
 
 pub view BackWall() {
   <defs>

@@ -1,0 +1,38 @@
+// The sliders and buttons under the picture.
+import ./play
+import ./rules/aim { Aim }
+
+pub view AimControls() {
+  aim = play.aim
+
+  <div class="aiming">
+    <label>
+      "Lean"
+      <input
+        type="range"
+        min="-90"
+        max="90"
+        aria-label="Lean"
+        value={aim.lean}
+        on.input={play.set_aim(Aim { ..play.aim, lean: value })}
+      />
+      <span class="reading">"{aim.lean}°"</span>
+    </label>
+    <label>
+      "Strength"
+      <input
+        type="range"
+        min="10"
+        max="100"
+        aria-label="Strength"
+        value={aim.strength}
+        on.input={play.set_aim(Aim { ..play.aim, strength: value })}
+      />
+      <span class="reading">"{aim.strength}%"</span>
+    </label>
+    // It's never `disabled`, since that would drop the keyboard's focus at every toss.
+    <button class="primary" aria-disabled={not play.game.can_toss()} on.click={play.toss()}>
+      "Toss"
+    </button>
+  </div>
+}

@@ -1,0 +1,23 @@
+import test_tabs { BrowserTab, css, wait }
+
+// Sets the sliders, presses Toss, and waits for everything to stop.
+pub fn toss(tab: BrowserTab, lean: Int, strength: Int) {
+  aim(tab, lean, strength)
+  tab.click("Toss")
+  wait(5s)
+}
+
+pub fn aim(tab: BrowserTab, lean: Int, strength: Int) {
+  tab.type("Lean", "{lean}")
+  tab.type("Strength", "{strength}")
+}
+
+pub fn layers(tab: BrowserTab) -> Text { tab.texts(css(".doll .numeral")).join(" ") }
+
+// Where an element is drawn, to the nearest unit. Its transform is "translate(X Y)".
+pub fn place_of(tab: BrowserTab, selector: Str) -> (F64, F64) {
+  transform = tab.attribute(css(selector), "transform") else panic("it has no transform")
+  numbers = transform.replace("translate(", "").replace(")", "").split(' ').list()
+  [x, y] = numbers.filter_map(it => it.to_float()) else { panic("its transform has another form") }
+  (x.round(), y.round())
+}

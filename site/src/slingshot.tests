@@ -1,0 +1,60 @@
+import test_tabs { BrowserTab, css, open_tab, wait }
+import ./helpers { place_of }
+
+with test_tabs
+
+const start = (230.0, 572.0)
+
+fn pull_back() -> BrowserTab {
+  tab = open_tab("/")
+  tab.point_at(css(".stage"), 600.0, 200.0)
+  tab.pointer_down()
+  tab.point_at(css(".stage"), 540.0, 280.0)
+  tab
+}
+
+fn has_moved(tab: BrowserTab) -> Bool {
+  wait(2s)
+  place_of(tab, ".doll") != start
+}
+
+test "pulling down and left, and letting go, tosses her up and right" {
+  tab = pull_back()
+  expect tab.texts(css(".reading")) == ["37°", "50%"] and not has_moved(tab)
+  tab.pointer_up()
+  expect has_moved(tab) and place_of(tab, ".doll").0 > 320.0 and tab.count(css(".band")) == 0
+}
+
+test "a pull that's brought back to where it began is no toss" {
+  tab = pull_back()
+  tab.point_at(css(".stage"), 603.0, 202.0)
+  tab.pointer_up()
+  expect not has_moved(tab)
+}
+
+test "a plain click is no toss" {
+  tab = open_tab("/")
+  tab.click(css(".stage"))
+  expect not has_moved(tab)
+}
+
+test "a touch that's canceled is no toss" {
+  tab = open_tab("/")
+  tab.finger_down(css(".stage"), 300.0, 100.0)
+  tab.finger_move(css(".stage"), 200.0, 200.0)
+  expect tab.count(css(".band")) == 1
+  tab.cancel_touch()
+  expect not has_moved(tab) and tab.count(css(".band")) == 0
+}
+
+test "a second finger neither aims nor tosses" {
+  tab = open_tab("/")
+  tab.finger_down(css(".stage"), 300.0, 100.0)
+  tab.finger_move(css(".stage"), 200.0, 200.0)
+  tab.finger_down(css(".stage"), 500.0, 100.0, finger: 2)
+  tab.finger_move(css(".stage"), 600.0, 200.0, finger: 2)
+  tab.finger_up(finger: 2)
+  expect not has_moved(tab) and tab.value("Lean") == "45"
+  tab.finger_up()
+  expect has_moved(tab)
+}

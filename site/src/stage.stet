@@ -1,0 +1,30 @@
+// The picture of the room, which is also what the player pulls on.
+import ./art/cabinet { view_box }
+import ./play
+import ./scene { Scene }
+import ./slingshot { Pull }
+
+pub view Stage() {
+  <svg
+    class="stage"
+    class.pulling={slingshot.pull is not none}
+    viewBox={view_box}
+    role="img"
+    aria-label="The toy shelf"
+    on.pointerdown={slingshot.grab(event)}
+    on.pointermove={slingshot.stretch(event)}
+    on.pointerup={slingshot.release(event)}
+    on.pointercancel={slingshot.cancel()}
+  >
+    <Scene game={play.game}/>
+    if slingshot.pull is some(pull) { <Band pull={pull}/> }
+  </svg>
+}
+
+view Band(pull: Pull) {
+  <g class="band" class.slack={pull.aim is none}>
+    <circle cx={pull.from.x} cy={pull.from.y} r="18"/>
+    <line x1={pull.from.x} y1={pull.from.y} x2={pull.to.x} y2={pull.to.y}/>
+    <circle class="knob" cx={pull.to.x} cy={pull.to.y} r="9"/>
+  </g>
+}
