@@ -20,3 +20,14 @@
 .size-1 { --dress: #e8701c; --scarf: #ff9fbd }
 
 body { background: radial-gradient(ellipse at 50% 40%, #33201f, #170f13 80%) fixed }
+
+/* Words that are written over the picture. */
+.lettering {
+  fill: currentColor;
+  stroke: #170f13;
+  stroke-width: 6;
+  stroke-linejoin: round;
+  paint-order: stroke;
+  font: 700 23px var(--font-sans);
+  text-anchor: middle;
+}

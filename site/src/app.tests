@@ -43,3 +43,26 @@ test "Toss does nothing while she's in the air" {
   wait(3s)
   expect place_of(tab, ".doll") == (230.0, 572.0)
 }
+
+test "the arc says what a toss will do, and where" {
+  tab = open_tab("/")
+  aim(tab, 0, 82)
+  expect tab.texts(css(".verdict")) == ["Stops here"]
+  aim(tab, 15, 100)
+  expect tab.texts(css(".verdict")) == ["Knocks off shell 5"]
+  promised = place_of(tab, ".ghost-doll")
+  tab.click("Toss")
+  expect tab.count(css(".arc")) == 0
+  wait(5s)
+  expect place_of(tab, ".shell") == promised
+}
+
+test "she puts a shell back on by dropping gently into it" {
+  tab = open_tab("/")
+  toss(tab, 0, 100)
+  aim(tab, 0, 50)
+  expect tab.texts(css(".verdict")) == ["Puts on shell 5"]
+  toss(tab, 0, 50)
+  expect layers(tab) == "5" and tab.count(css(".shell")) == 0
+  expect tab.count(css(".cottage.open")) == 0
+}

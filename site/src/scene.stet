@@ -17,7 +17,7 @@ pub view Scene(game: Game) {
   <Cottage exit={game.exit} is_open={game.doll.layers() == game.exit.wanted}/>
   for shell in game.doll.nest.loose {
     <g transform={translate(shell.body.position)}>
-      <ShellBack size={shell.size} opens_left={not has_room_on_right(shell, game)}/>
+      <ShellBack size={shell.size} lid_shift={lid_shift(shell, game)}/>
     </g>
   }
   <Heroine game={game}/>
@@ -28,9 +28,15 @@ pub view Scene(game: Game) {
   <Frame/>
 }
 
-fn has_room_on_right(shell: Shell, game: Game) -> Bool {
-  reach = radius(shell.size)
-  fits(shell.body.position + vector(1.6 * reach, -0.2 * reach), 0.3 * reach, game.blocks)
+// A lid goes on whichever side has a clear bit of floor, and otherwise right behind its cup.
+fn lid_shift(shell: Shell, game: Game) -> F64 {
+  (center, reach) = (shell.body.position, radius(shell.size))
+  [-1.2, 1.2].first_where(shift => {
+    spot = center + vector(shift * reach, 0.0)
+    is_over_floor = not fits(spot + vector(0.0, reach + 4.0), 1.0, game.blocks)
+    fits(spot, 0.8 * reach, blocks.cabinet + game.blocks)
+      and (is_over_floor or not shell.body.is_resting())
+  }) else 0.0
 }
 
 // She leans into her flight, and rocks on her base when she stops. The key starts her pop afresh

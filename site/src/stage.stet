@@ -1,8 +1,19 @@
 // The picture of the room, which is also what the player pulls on.
+import ./art/arc { Arc }
 import ./art/cabinet { view_box }
 import ./play
+import ./rules/forecast { forecast }
 import ./scene { Scene }
 import ./slingshot { Pull }
+
+// A slack pull shows no arc, since letting go of it wouldn't toss her.
+live is_slack = slingshot.pull is some(pull) and pull.aim is none
+
+live outlook = if play.game.can_toss() and not @is_slack {
+  some(forecast(play.game, play.aim))
+} else {
+  none
+}
 
 pub view Stage() {
   <svg
@@ -17,6 +28,7 @@ pub view Stage() {
     on.pointercancel={slingshot.cancel()}
   >
     <Scene game={play.game}/>
+    if @outlook is some(outlook) { <Arc forecast={outlook} size={play.game.doll.layers()}/> }
     if slingshot.pull is some(pull) { <Band pull={pull}/> }
   </svg>
 }

@@ -22,6 +22,14 @@
 .eyes { fill: var(--ink); transform-origin: 0 -47px; animation: blink 4.5s infinite }
 @keyframes blink { 0%, 94%, 100% { scale: 1 } 97% { scale: 1 0.1 } }
 
-/* The lid swings open about one end of the rim. */
-.hinge { transform-origin: 84px 15px; rotate: 112deg; animation: swing-open 0.45s ease-out }
-@keyframes swing-open { 0% { rotate: 0deg } 60% { rotate: 128deg } }
+/* A lid that comes off turns a somersault, and lands beside its cup. */
+.loose-lid {
+  filter: brightness(0.8);
+  transform-origin: 0 -40px;
+  transition: translate 0.25s;
+  animation: fly-off 0.6s ease-in-out;
+}
+@keyframes fly-off {
+  0% { translate: 0 0; rotate: -360deg; filter: none }
+  40% { translate: 0 -150px }
+}

@@ -28,11 +28,10 @@ pub view Silhouette(size: Layers) {
 }
 
 // An empty shell is drawn in two parts, so that she can drop in between them.
-pub view ShellBack(size: Layers, opens_left: Bool) {
+// Its lid is set down `lid_shift` radii to the right.
+pub view ShellBack(size: Layers, lid_shift: F64) {
   <g class="painted size-{size}" transform={scale(size)}>
-    <g transform={if opens_left { "scale(-1 1)" } else { none }}>
-      <g class="hinge"><Lid mood={:asleep}/><ellipse class="hollow" cy="15" rx="80" ry="12"/></g>
-    </g>
+    <g class="loose-lid" style.translate="{lid_shift * 100.0}px 85px"><Lid mood={:asleep}/></g>
     <ellipse class="hollow" cy="15" rx="80" ry="15"/>
   </g>
 }

@@ -1,0 +1,23 @@
+import ../rooms/all { rooms }
+
+fn play(edit game: Game, aim: Aim) {
+  game.toss(aim)
+  while game.is_moving() { _ = game.tick() }
+}
+
+test "a toss does what its forecast said" (room: u8, lead: u8, aim: Aim) {
+  chosen = rooms[Int(room) % rooms.size]
+  var game = Game(chosen.layout)
+  for earlier in chosen.solution[..Int(lead) % chosen.solution.size] { play(edit game, earlier) }
+
+  before = game.doll.layers()
+  expected = forecast(game, aim)
+  play(edit game, aim)
+  (layers, position) = (game.doll.layers(), game.doll.body.position)
+  match expected.outcome {
+    :stops => expect layers == before and position == expected.end and not game.is_won
+    :leaves => expect layers == before and position == expected.end and game.is_won
+    :puts_on(size) => expect size == before + 1 and layers == size and position == expected.end
+    :sheds(size) => expect size == before and layers < before
+  }
+}
