@@ -19,7 +19,7 @@
 .size-2 { --dress: #9a50cc; --scarf: #52cfc6 }
 .size-1 { --dress: #e8701c; --scarf: #ff9fbd }
 
-body { background: radial-gradient(ellipse at 50% 40%, #33201f, #170f13 80%) fixed }
+body { min-height: 100dvh; background: radial-gradient(ellipse at 50% 40%, #33201f, #170f13 80%) fixed }
 
 /* Words that are written over the picture. */
 .lettering {

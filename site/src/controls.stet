@@ -1,6 +1,18 @@
 // The sliders and buttons under the picture.
+import icons { Icon }
 import ./play
 import ./rules/aim { Aim }
+
+pub view Retries() {
+  <div class="retries">
+    <button disabled={not play.can_undo} on.click={play.take_back()}>
+      <Icon name={icons.undo_2}/>"Undo"
+    </button>
+    <button disabled={play.game.tosses == 0} on.click={play.restart()}>
+      <Icon name={icons.rotate_ccw}/>"Restart"
+    </button>
+  </div>
+}
 
 pub view AimControls() {
   aim = play.aim

@@ -21,3 +21,14 @@ pub fn place_of(tab: BrowserTab, selector: Str) -> (F64, F64) {
   [x, y] = numbers.filter_map(it => it.to_float()) else { panic("its transform has another form") }
   (x.round(), y.round())
 }
+
+// What she's wearing, what the exit wants, the tosses so far, and par.
+pub fn figures(tab: BrowserTab) -> Text { tab.texts(css(".scoreboard dd")).join(" ") }
+
+pub fn tip(tab: BrowserTab) -> Text { tab.texts(css(".tip")).join(" ") }
+
+// It takes two tosses.
+pub fn win_first_room(tab: BrowserTab) {
+  toss(tab, 20, 100)
+  toss(tab, 85, 95)
+}

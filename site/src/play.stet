@@ -1,4 +1,5 @@
 // The game that's being played, and the clock that runs it.
+import extra/undo
 import ./rooms/all { rooms }
 import ./rules/aim { Aim }
 import ./rules/body { ticks_a_second }
@@ -7,12 +8,38 @@ import ./rules/game { Game }
 const tick_ms = 1000.0 / F64(ticks_a_second)
 const first_aim = Aim { lean: 35, strength: 80 }
 
+pub var room_index = 0
 pub var game = Game(rooms[0].layout)
 pub var aim = first_aim
 
+var history = undo.History<Game>.new()
+
+pub live room = rooms[@room_index]
+pub live can_undo = @history.can_undo()
+
+pub fn enter(index: Int) {
+  @room_index = index
+  @game = Game(rooms[index].layout)
+  @aim = first_aim
+  @history.clear()
+}
+
+// Undo takes this back too. It goes to the last time that she was ready for a toss.
+pub fn restart() {
+  if @game.tosses == 0 { return }
+  if @game.can_toss() { @history.record(@game) }
+  @game = Game(@room.layout)
+}
+
+pub fn take_back() { @history.undo(edit @game) }
+
 pub fn set_aim(chosen: Aim) { @aim = chosen }
 
-pub fn toss() { @game.toss(@aim) }
+pub fn toss() {
+  if not @game.can_toss() { return }
+  @history.record(@game)
+  @game.toss(@aim)
+}
 
 task run_clock {
   run while @game.is_moving()

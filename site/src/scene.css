@@ -1,5 +1,6 @@
 .tilt { transition: rotate 0.18s ease-out }
 .resting { animation: rock 1.1s ease-out }
+.home .tilt { transition: rotate 0.3s, translate 0.3s ease-out; animation: rock 1.1s 0.3s infinite }
 .pop { animation: pop 0.35s ease-out }
 
 @keyframes rock {

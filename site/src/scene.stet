@@ -43,11 +43,23 @@ fn lid_shift(shell: Shell, game: Game) -> F64 {
 // whenever her size changes.
 view Heroine(game: Game) {
   doll = game.doll
-  tilt = (doll.body.velocity.x / 22.0).clamp(-32.0, 32.0).round()
-  mood: Mood = if doll.body.velocity.length() > 260.0 { :thrilled } else { :calm }
+  velocity = if game.is_won { vector(0.0, 0.0) } else { doll.body.velocity }
+  tilt = (velocity.x / 22.0).clamp(-32.0, 32.0).round()
+  mood: Mood = if velocity.length() > 260.0 { :thrilled } else { :calm }
+  door = game.exit.door
+  to_doorstep = if game.is_won {
+    vector(door.middle(), door.bottom()) - doll.feet()
+  } else {
+    vector(0.0, 0.0)
+  }
 
-  <g class="doll" transform={translate(doll.body.position)}>
-    <g class="tilt" class.resting={doll.body.is_resting()} style.rotate="{tilt}deg">
+  <g class="doll" class.home={game.is_won} transform={translate(doll.body.position)}>
+    <g
+      class="tilt"
+      class.resting={doll.body.is_resting()}
+      style.rotate="{tilt}deg"
+      style.translate="{to_doorstep.x}px {to_doorstep.y}px"
+    >
       <g class="pop" key={doll.layers()}><Figure size={doll.layers()} mood={mood}/></g>
     </g>
   </g>

@@ -1,0 +1,56 @@
+import test_tabs { css, open_tab, wait }
+import ./helpers { figures, layers, place_of, tip, win_first_room }
+
+with test_tabs
+
+test "winning a room leads on to the next, where she has all five layers again" {
+  tab = open_tab("/")
+  expect figures(tab) == "5 4 0 3" and not tab.is_visible("She's home!")
+  win_first_room(tab)
+  expect figures(tab) == "4 4 2 3" and tab.is_visible("She's home!")
+  expect tab.is_visible("2 tosses, and par is 3.") and tab.count(css(".member.shed")) == 1
+  tab.click("Next room")
+  expect tab.texts(css("header h2")) == ["Smaller Still 2 of {rooms.size}"]
+  expect figures(tab) == "5 2 0 5" and tab.is_disabled("Undo") and tab.count(css(".shell")) == 0
+}
+
+test "Undo takes back one toss at a time, even in mid-air" {
+  tab = open_tab("/")
+  helpers.toss(tab, 15, 100)
+  landed = place_of(tab, ".doll")
+  tab.click("Toss")
+  wait(300ms)
+  tab.click("Undo")
+  wait(3s)
+  expect place_of(tab, ".doll") == landed and figures(tab) == "4 4 1 3"
+  tab.click("Undo")
+  expect figures(tab) == "5 4 0 3" and tab.count(css(".shell")) == 0 and tab.is_disabled("Undo")
+}
+
+test "Undo takes back a restart" {
+  tab = open_tab("/")
+  helpers.toss(tab, 15, 100)
+  tab.click("Restart")
+  expect figures(tab) == "5 4 0 3" and tab.is_disabled("Restart")
+  tab.click("Undo")
+  expect figures(tab) == "4 4 1 3"
+}
+
+test "a restart in mid-air stops the toss" {
+  tab = open_tab("/")
+  helpers.aim(tab, 15, 100)
+  tab.click("Toss")
+  wait(300ms)
+  tab.click("Restart")
+  wait(3s)
+  expect layers(tab) == "5" and place_of(tab, ".doll") == (230.0, 572.0)
+}
+
+test "a doll that has lost too many shells is told which to put on" {
+  tab = open_tab("/")
+  helpers.toss(tab, 0, 100)
+  expect tip(tab) == rooms[0].tip
+  helpers.toss(tab, 0, 100)
+  expect tip(tab)
+    == "She has 3 layers, and the exit wants 4. Drop her gently into shell 4 to put it back on, or undo."
+}

@@ -1,0 +1,21 @@
+hgroup { display: grid; gap: 0 }
+h1 {
+  color: var(--gold);
+  font: 700 0.75rem var(--font-sans);
+  letter-spacing: 0.16em;
+  text-transform: uppercase;
+}
+h2 { font-size: 1.5rem; line-height: 1.2 }
+h2 small { margin-left: 0.3em; color: var(--muted-foreground); font: 0.85rem var(--font-sans); white-space: nowrap }
+
+.scoreboard { display: flex; align-items: center; gap: 1.1rem }
+.family { flex: none; height: 2.9rem }
+.member { transition: opacity 0.3s }
+.shed { opacity: 0.22 }
+.goal { stroke: var(--gold); stroke-width: 6; stroke-linecap: round }
+
+dl { display: flex; gap: 1.1rem; margin: 0; text-align: center }
+dl > div { display: block }
+dt { color: var(--muted-foreground); font-size: 0.75rem; white-space: nowrap }
+dd { margin: 0; font-size: 1.35rem; font-weight: 700; line-height: 1.15 }
+.matched dd { color: #9cf0a8 }
