@@ -1,6 +1,7 @@
 // Everything in the room, from the back wall to the front.
 import ./art/cabinet { BackWall, Frame }
 import ./art/cottage { Cottage }
+import ./art/machinery { GateBack, GateFront }
 import ./art/matryoshka { Figure, Mood, ShellBack, ShellFront }
 import ./art/toys { ArchPosts, Toy }
 import ./rules/blocks { fits }
@@ -14,6 +15,7 @@ pub fn translate(point: Vector) -> Text { "translate({point.x.to_fixed(1)} {poin
 pub view Scene(game: Game) {
   <BackWall/>
   for i, block in game.blocks key i { <ArchPosts block={block}/> }
+  for i, gate in game.gates key i { <GateBack gate={gate} number={i}/> }
   <Cottage exit={game.exit} is_open={game.doll.layers() == game.exit.wanted}/>
   for shell in game.doll.nest.loose {
     <g transform={translate(shell.body.position)}>
@@ -26,6 +28,7 @@ pub view Scene(game: Game) {
   }
   for i, block in game.blocks key i { <Toy block={block}/> }
   <Frame/>
+  for i, gate in game.gates key i { <GateFront gate={gate} number={i}/> }
 }
 
 // A lid goes on whichever side has a clear bit of floor, and otherwise right behind its cup.

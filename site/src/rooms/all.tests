@@ -2,6 +2,7 @@ import ../rules/aim { Aim }
 import ../rules/blocks { cabinet, fits }
 import ../rules/body { ticks_a_second }
 import ../rules/game { Game }
+import ../rules/geometry { vector }
 import ../rules/sizes { radius }
 
 // Plays one toss to its end, and checks at every tick that nothing is inside a block or a gate.
@@ -44,4 +45,15 @@ test "any toss comes to rest, and nothing is ever inside a block" (
   var game = Game(chosen.layout)
   for aim in chosen.solution[..Int(lead) % chosen.solution.size] { play(edit game, aim) }
   for aim in aims { play(edit game, aim) }
+}
+
+test "every gate has a wall above it to slide into" {
+  for room in rooms {
+    for gate in room.layout.gates {
+      above = vector(gate.doorway.middle(), gate.doorway.top - gate.doorway.height)
+      expect room.layout.blocks.any(
+        it => it.area.has(above) and it.area.bottom() == gate.doorway.top
+      )
+    }
+  }
 }

@@ -3,6 +3,7 @@
 import ../rules/aim { Aim }
 import ../rules/blocks { Block, Toy, room_height }
 import ../rules/game { Exit, Layout }
+import ../rules/gate { Gate, Switch }
 import ../rules/geometry { Rect, Vector, vector }
 import ../rules/sizes { Layers, clearance, most_layers, radius }
 
@@ -34,6 +35,27 @@ pub fn shelf(left: F64, width: F64, level: F64) -> Block {
 pub fn arch(left: F64, size: Layers, base: F64 = 0.0, ceiling: F64 = room_height) -> Block {
   underside = base + clearance(size)
   toy(:arch(size), left, 72.0, ceiling - underside, base: underside)
+}
+
+const gate_width = 56.0
+const gate_height = 136.0
+
+pub fn gate(left: F64, switches: [Switch], base: F64 = 0.0) -> Gate {
+  Gate { doorway: standing(left, gate_width, gate_height, base), switches }
+}
+
+// The wall that a gate slides up into.
+pub fn gatehouse(left: F64, base: F64 = 0.0, ceiling: F64 = room_height) -> Block {
+  underside = base + gate_height
+  toy(:plank, left, gate_width, ceiling - underside, base: underside)
+}
+
+pub fn plate(x: F64, least: Layers = 1, base: F64 = 0.0) -> Switch {
+  Switch { trigger: :plate(least), at: vector(x, room_height - base) }
+}
+
+pub fn bell(x: F64, level: F64) -> Switch {
+  Switch { trigger: :bell, at: vector(x, room_height - level) }
 }
 
 // Each toss is a lean and a strength.

@@ -1,18 +1,11 @@
 import ../rooms/all { rooms }
 
+// Plays a toss to its end, and compares that with its forecast.
 fn play(edit game: Game, aim: Aim) {
-  game.toss(aim)
-  while game.is_moving() { _ = game.tick() }
-}
-
-test "a toss does what its forecast said" (room: u8, lead: u8, aim: Aim) {
-  chosen = rooms[Int(room) % rooms.size]
-  var game = Game(chosen.layout)
-  for earlier in chosen.solution[..Int(lead) % chosen.solution.size] { play(edit game, earlier) }
-
   before = game.doll.layers()
   expected = forecast(game, aim)
-  play(edit game, aim)
+  game.toss(aim)
+  while game.is_moving() { _ = game.tick() }
   (layers, position) = (game.doll.layers(), game.doll.body.position)
   match expected.outcome {
     :stops => expect layers == before and position == expected.end and not game.is_won
@@ -20,4 +13,17 @@ test "a toss does what its forecast said" (room: u8, lead: u8, aim: Aim) {
     :puts_on(size) => expect size == before + 1 and layers == size and position == expected.end
     :sheds(size) => expect size == before and layers < before
   }
+}
+
+test "each toss of each solution does what its forecast said" {
+  room = rooms[each(0..rooms.size)]
+  var game = Game(room.layout)
+  for aim in room.solution { play(edit game, aim) }
+}
+
+test "any toss does what its forecast said" (room: u8, lead: u8, aim: Aim) {
+  chosen = rooms[Int(room) % rooms.size]
+  var game = Game(chosen.layout)
+  for earlier in chosen.solution[..Int(lead) % chosen.solution.size] { play(edit game, earlier) }
+  play(edit game, aim)
 }

@@ -1,0 +1,70 @@
+// Gates and their switches. A gate, its switches and the cords between them share a color.
+import ../rules/gate { Gate, Switch, plate_width }
+import ../rules/geometry { Rect }
+import ../rules/sizes { Layers }
+
+// A gate has a lamp for each switch, on the wall above it.
+fn lamp_y(doorway: Rect, index: Int) -> F64 { doorway.top - 30.0 - 40.0 * F64(index) }
+
+// The parts that are behind her: the cords, the bells and the gate itself.
+pub view GateBack(gate: Gate, number: Int) {
+  <g class="circuit-{number}">
+    for i, switch in gate.switches key i {
+      rail = min(switch.at.y - 150.0, lamp_y(gate.doorway, i))
+      <g class.on={switch.is_on}>
+        <path class="cord" d="M {switch.at.x} {switch.at.y} V {rail} H {gate.doorway.middle()}"/>
+        <g transform="translate({switch.at.x} {switch.at.y})">
+          match switch.trigger {
+            :bell => <Bell/>
+            :plate(least) => if least > 1 { <WeightTag least={least}/> }
+          }
+        </g>
+      </g>
+    }
+    <Grille area={gate.block().area}/>
+  </g>
+}
+
+// The parts that are set into the woodwork: the plates and the lamps.
+pub view GateFront(gate: Gate, number: Int) {
+  <g class="circuit-{number}">
+    for i, switch in gate.switches key i {
+      <g class.on={switch.is_on}>
+        <circle class="lamp" cx={gate.doorway.middle()} cy={lamp_y(gate.doorway, i)} r="14"/>
+        if switch.trigger is :plate(_) { <Plate switch={switch}/> }
+      </g>
+    }
+  </g>
+}
+
+view Grille(area: Rect) {
+  <g class="grille" transform="translate({area.left} {area.top})">
+    <rect x="3" width={area.width - 6.0} height={area.height - 2.0} rx="3"/>
+    <path d="M 20 0 V {area.height - 3.0} M 36 0 V {area.height - 3.0}"/>
+    for i in 1..5 {
+      <path d="M 4 {area.height * F64(i) / 5.0} H {area.width - 4.0}"/>
+    }
+  </g>
+}
+
+view Plate(switch: Switch) {
+  <g transform="translate({switch.at.x - plate_width / 2.0} {switch.at.y})">
+    <rect class="socket" x="-3" width={plate_width + 6.0} height="17" rx="3"/>
+    <rect class="plate" y="-8" width={plate_width} height="14" rx="5"/>
+  </g>
+}
+
+view WeightTag(least: Layers) {
+  <g class="weight-tag size-{least}" transform="translate(0 -118)">
+    <rect x="-52" y="-18" width="104" height="34" rx="8"/>
+    <text y="6">"NEEDS {least}"</text>
+  </g>
+}
+
+view Bell() {
+  <g class="bell">
+    <circle cy="22" r="7"/>
+    <path d="M -26 19 Q -17 10 -17 -6 A 17 19 0 0 1 17 -6 Q 17 10 26 19 Z"/>
+    <path class="ribbon" d="M 0 -26 l -15 -9 v 17 l 30 -17 v 17 Z"/>
+  </g>
+}
