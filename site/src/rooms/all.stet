@@ -1,6 +1,7 @@
 // The rooms, in the order that they're played.
 import ./first_lessons
 import ./kit { Room }
+import ./puzzles
 import ./switches
 
 pub const rooms: List<Room> = [
@@ -12,4 +13,8 @@ pub const rooms: List<Room> = [
   switches.dress_up_again,
   switches.drum_roll,
   switches.down_the_well,
+  puzzles.heavy_and_light,
+  puzzles.there_and_back,
+  puzzles.special_delivery,
+  puzzles.staircase,
 ]
