@@ -5,6 +5,8 @@
 :root {
   color-scheme: dark;
   --font-heading: "Iowan Old Style", "Palatino Linotype", Palatino, Georgia, serif;
+  --secondary: #43302f;
+  --popover: #24171b;
   --radius: 10px;
   --ink: #2b1410;
   --cream: #fff4dc;
@@ -18,6 +20,10 @@
 .size-3 { --dress: #2a9659; --scarf: #e8476a }
 .size-2 { --dress: #9a50cc; --scarf: #52cfc6 }
 .size-1 { --dress: #e8701c; --scarf: #ff9fbd }
+
+.blue-wall { --wallpaper: #1f3a4d }
+.green-wall { --wallpaper: #1d4038 }
+.plum-wall { --wallpaper: #3d2745 }
 
 body { min-height: 100dvh; background: radial-gradient(ellipse at 50% 40%, #33201f, #170f13 80%) fixed }
 

@@ -16,3 +16,4 @@ header, footer {
 }
 .theater { position: relative }
 .tip { color: var(--cream); font: italic 1.1rem/1.3 var(--font-heading); text-align: center }
+nav { display: flex; gap: 0.4rem }

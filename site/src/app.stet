@@ -1,25 +1,33 @@
 // A game of tossing a nesting doll across a toy shelf. README.md has a map of the files.
+import icons { Icon }
 import ./controls { AimControls, Retries }
 import ./play
+import ./room_list { RoomList }
 import ./rules/advice { advice }
 import ./scoreboard { RoomTitle, Scoreboard }
 import ./stage { Stage }
 import ./victory { Victory }
+
+var is_browsing = false
 
 view Page() {
   <main>
     <header>
       <RoomTitle/>
       <Scoreboard/>
+      <nav>
+        <button on.click={@is_browsing = true}><Icon name={icons.layout_grid}/>"Rooms"</button>
+      </nav>
     </header>
     <div class="theater">
       <Stage/>
-      if play.game.is_won { <Victory/> }
+      if play.game.is_won { <Victory on.browse={@is_browsing = true}/> }
     </div>
     <p class="tip" role="status">{advice(play.game) else play.room.tip}</p>
     <footer>
       <Retries/>
       <AimControls/>
     </footer>
+    if @is_browsing { <RoomList on.close={@is_browsing = false}/> }
   </main>
 }

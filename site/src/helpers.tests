@@ -32,3 +32,8 @@ pub fn win_first_room(tab: BrowserTab) {
   toss(tab, 20, 100)
   toss(tab, 85, 95)
 }
+
+pub fn go_to(tab: BrowserTab, room: Str) {
+  tab.click("Rooms")
+  tab.click(room)
+}

@@ -4,12 +4,13 @@ import ./rooms/all { rooms }
 import ./rules/aim { Aim }
 import ./rules/body { ticks_a_second }
 import ./rules/game { Game }
+import ./saved
 
 const tick_ms = 1000.0 / F64(ticks_a_second)
 const first_aim = Aim { lean: 35, strength: 80 }
 
-pub var room_index = 0
-pub var game = Game(rooms[0].layout)
+pub var room_index = saved.last_room_index()
+pub var game = Game(rooms[@room_index].layout)
 pub var aim = first_aim
 
 var history = undo.History<Game>.new()
@@ -22,6 +23,7 @@ pub fn enter(index: Int) {
   @game = Game(rooms[index].layout)
   @aim = first_aim
   @history.clear()
+  saved.record_visit(@room)
 }
 
 // Undo takes this back too. It goes to the last time that she was ready for a toss.
@@ -41,6 +43,12 @@ pub fn toss() {
   @game.toss(@aim)
 }
 
+fn tick() {
+  was_won = @game.is_won
+  _ = @game.tick()
+  if @game.is_won and not was_won { saved.record_win(@room, @game.tosses) }
+}
+
 task run_clock {
   run while @game.is_moving()
 
@@ -53,7 +61,7 @@ task run_clock {
     last_frame = now
     while owed_ms >= tick_ms and @game.is_moving() {
       owed_ms -= tick_ms
-      _ = @game.tick()
+      tick()
     }
   }
 }

@@ -1,5 +1,5 @@
-// Everything in the room, from the back wall to the front.
-import ./art/cabinet { BackWall, Frame }
+// Everything in the room, from back to front.
+import ./art/cabinet { Frame }
 import ./art/cottage { Cottage }
 import ./art/machinery { GateBack, GateFront }
 import ./art/matryoshka { Figure, Mood, ShellBack, ShellFront }
@@ -12,8 +12,16 @@ import ./rules/sizes { radius }
 
 pub fn translate(point: Vector) -> Text { "translate({point.x.to_fixed(1)} {point.y.to_fixed(1)})" }
 
+// The wallpaper changes every four rooms.
+pub fn wallpaper(room_index: Int) -> Literal {
+  match room_index / 4 {
+    0 => "blue-wall"
+    1 => "green-wall"
+    else => "plum-wall"
+  }
+}
+
 pub view Scene(game: Game) {
-  <BackWall/>
   for i, block in game.blocks key i { <ArchPosts block={block}/> }
   for i, gate in game.gates key i { <GateBack gate={gate} number={i}/> }
   <Cottage exit={game.exit} is_open={game.doll.layers() == game.exit.wanted}/>

@@ -5,7 +5,7 @@ h1 {
   letter-spacing: 0.16em;
   text-transform: uppercase;
 }
-h2 { font-size: 1.5rem; line-height: 1.2 }
+h2 { font: 700 1.6rem/1.2 var(--font-heading) }
 h2 small { margin-left: 0.3em; color: var(--muted-foreground); font: 0.85rem var(--font-sans); white-space: nowrap }
 
 .scoreboard { display: flex; align-items: center; gap: 1.1rem }

@@ -1,9 +1,9 @@
 // The picture of the room, which is also what the player pulls on.
 import ./art/arc { Arc }
-import ./art/cabinet { view_box }
+import ./art/cabinet { BackWall, view_box }
 import ./play
 import ./rules/forecast { forecast }
-import ./scene { Scene }
+import ./scene { Scene, wallpaper }
 import ./slingshot { Pull }
 
 // A slack pull shows no arc, since letting go of it wouldn't toss her.
@@ -17,7 +17,7 @@ live outlook = if play.game.can_toss() and not @is_slack {
 
 pub view Stage() {
   <svg
-    class="stage"
+    class="stage {wallpaper(play.room_index)}"
     class.pulling={slingshot.pull is not none}
     viewBox={view_box}
     role="img"
@@ -27,7 +27,8 @@ pub view Stage() {
     on.pointerup={slingshot.release(event)}
     on.pointercancel={slingshot.cancel()}
   >
-    <Scene game={play.game}/>
+    <BackWall/>
+    <Scene key={play.room_index} game={play.game}/>
     if @outlook is some(outlook) { <Arc forecast={outlook} size={play.game.doll.layers()}/> }
     if slingshot.pull is some(pull) { <Band pull={pull}/> }
   </svg>

@@ -1,17 +1,31 @@
 // The card that comes up when she's home.
 import ./play
 import ./rooms/all { rooms }
+import ./rules/progress { stars }
+import ./saved
+import ./star_row { Stars }
 
-pub view Victory() {
+pub view Victory(on.browse) {
+  (tosses, par) = (play.game.tosses, play.room.par)
   next = play.room_index + 1
+  is_finale = next == rooms.size and saved.is_all_won
 
   <section class="victory" aria-label="Room finished">
-    <h2>"She's home!"</h2>
-    <p>"{play.game.tosses.with_noun("toss", "tosses")}, and par is {play.room.par}."</p>
+    <h2>
+      if is_finale { "The whole family is home!" } else { "She's home!" }
+    </h2>
+    <div class="prize"><Stars earned={stars(tosses, par)}/></div>
+    <p>"{tosses.with_noun("toss", "tosses")}, and par is {par}."</p>
+    if saved.best_in(play.room) is some(best) and best < tosses { <p>"Your best is {best}."</p> }
+    if is_finale {
+      <p>"That's every room, with {saved.all_stars} of {3 * rooms.size} stars."</p>
+    }
     <div class="choices">
       <button on.click={play.enter(play.room_index)}>"Play again"</button>
       if next < rooms.size {
         <button class="primary" autofocus on.click={play.enter(next)}>"Next room"</button>
+      } else {
+        <button class="primary" autofocus on.click={on.browse()}>"Choose a room"</button>
       }
     </div>
   </section>

@@ -1,4 +1,4 @@
-.wall { fill: var(--wallpaper, #1f3a4d); transition: fill 0.6s }
+.wall { fill: var(--wallpaper); transition: fill 0.6s }
 .sprig { fill: #fff; opacity: 0.05 }
 .grain { fill: none; stroke: #3b1d0a; stroke-opacity: 0.22; stroke-width: 1.5; stroke-linecap: round }
 .bunting { opacity: 0.4 }

@@ -1,0 +1,62 @@
+// The dialog for choosing a room. Every room is open from the start.
+import icons { Icon }
+import widgets/dialog { Dialog }
+import ./art/cabinet { view_box }
+import ./play
+import ./rooms/all { rooms }
+import ./rooms/kit { Room }
+import ./rules/game { Game }
+import ./saved
+import ./scene { Scene, wallpaper }
+import ./star_row { Stars }
+
+pub view RoomList(on.close) {
+  <Dialog class="room-list" aria-label="Rooms" on.close={on.close()}>
+    <header>
+      <h2>"Rooms"</h2>
+      <p class="total">"{saved.all_stars} of {3 * rooms.size} stars"</p>
+      <button class="icon ghost" aria-label="Close" on.click={on.close()}>
+        <Icon name={icons.x}/>
+      </button>
+    </header>
+    <div class="rooms">
+      for index, room in rooms key index {
+        <RoomCard
+          room={room}
+          index={index}
+          on.choose={
+            // Choosing the room that she's already in mustn't throw away a game that's under way.
+            if index != play.room_index or play.game.is_won { play.enter(index) }
+            on.close()
+          }
+        />
+      }
+    </div>
+  </Dialog>
+}
+
+view RoomCard(room: Room, index: Int, on.choose) {
+  is_current = index == play.room_index
+
+  <button
+    class="plain room"
+    aria-label={room.title}
+    aria-describedby="score-{index}"
+    aria-current={is_current}
+    autofocus={is_current}
+    on.click={on.choose()}
+  >
+    <svg class="thumbnail {wallpaper(index)}" viewBox={view_box} aria-hidden="true">
+      <Scene game={Game(room.layout)}/>
+    </svg>
+    <strong>"{index + 1}. {room.title}"</strong>
+    <span class="score" id="score-{index}">
+      <Stars earned={saved.stars_in(room)}/>
+      if saved.best_in(room) is some(best) {
+        "Best {best}, par {room.par}"
+      } else {
+        "Par {room.par}"
+      }
+    </span>
+  </button>
+}
