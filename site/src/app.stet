@@ -5,6 +5,7 @@ import ./play
 import ./room_list { RoomList }
 import ./rules/advice { advice }
 import ./scoreboard { RoomTitle, Scoreboard }
+import ./sound
 import ./stage { Stage }
 import ./victory { Victory }
 
@@ -17,6 +18,14 @@ view Page() {
       <Scoreboard/>
       <nav>
         <button on.click={@is_browsing = true}><Icon name={icons.layout_grid}/>"Rooms"</button>
+        <button
+          class="icon"
+          aria-label="Sound"
+          aria-pressed={not sound.is_muted}
+          on.click={sound.toggle()}
+        >
+          <Icon name={if sound.is_muted { icons.volume_x } else { icons.volume_2 }}/>
+        </button>
       </nav>
     </header>
     <div class="theater">

@@ -1,10 +1,12 @@
 // The game that's being played, and the clock that runs it.
 import extra/undo
+import ./effects
 import ./rooms/all { rooms }
 import ./rules/aim { Aim }
 import ./rules/body { ticks_a_second }
 import ./rules/game { Game }
 import ./saved
+import ./sound
 
 const tick_ms = 1000.0 / F64(ticks_a_second)
 const first_aim = Aim { lean: 35, strength: 80 }
@@ -23,6 +25,7 @@ pub fn enter(index: Int) {
   @game = Game(rooms[index].layout)
   @aim = first_aim
   @history.clear()
+  effects.clear()
   saved.record_visit(@room)
 }
 
@@ -41,12 +44,20 @@ pub fn toss() {
   if not @game.can_toss() { return }
   @history.record(@game)
   @game.toss(@aim)
+  sound.toss(@game.doll.layers())
 }
 
 fn tick() {
-  was_won = @game.is_won
-  _ = @game.tick()
-  if @game.is_won and not was_won { saved.record_win(@room, @game.tosses) }
+  (was_won, switches_before) = (@game.is_won, @game.switches())
+  if @game.tick() is some(event) { effects.mark_event(event, @game) }
+  for i, switch in @game.switches() {
+    if switch.is_on != switches_before[i].is_on { effects.mark_switch(switch) }
+  }
+
+  if @game.is_won and not was_won {
+    effects.mark_win(@game)
+    saved.record_win(@room, @game.tosses)
+  }
 }
 
 task run_clock {

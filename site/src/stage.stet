@@ -1,6 +1,7 @@
 // The picture of the room, which is also what the player pulls on.
 import ./art/arc { Arc }
 import ./art/cabinet { BackWall, view_box }
+import ./effects { Bursts }
 import ./play
 import ./rules/forecast { forecast }
 import ./scene { Scene, wallpaper }
@@ -30,6 +31,7 @@ pub view Stage() {
     <BackWall/>
     <Scene key={play.room_index} game={play.game}/>
     if @outlook is some(outlook) { <Arc forecast={outlook} size={play.game.doll.layers()}/> }
+    <Bursts/>
     if slingshot.pull is some(pull) { <Band pull={pull}/> }
   </svg>
 }

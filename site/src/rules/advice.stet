@@ -10,7 +10,7 @@ pub fn advice(game: Game) -> Text? {
   if layers > wanted and game.is_at_exit() { return "{gap} Knock off {layers - wanted} more." }
 
   // While there's a bell to ring, she may have to be this small.
-  has_errand = game.gates.any(gate => gate.switches.any(it => it.trigger == :bell and not it.is_on))
+  has_errand = game.switches().any(it => it.trigger == :bell and not it.is_on)
   if layers < wanted and (game.is_at_exit() or not has_errand) {
     return "{gap} Drop her gently into shell {layers + 1} to put it back on, or undo."
   }

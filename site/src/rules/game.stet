@@ -3,7 +3,7 @@ import ./aim { Aim }
 import ./blocks { Block, cabinet }
 import ./body { Body }
 import ./doll { Doll, Event }
-import ./gate { Gate }
+import ./gate { Gate, Switch }
 import ./geometry { Rect, Vector }
 import ./sizes { Layers }
 
@@ -37,6 +37,8 @@ pub fn Game.new(layout: Layout) -> Game {
     is_won: false,
   }
 }
+
+pub fn Game.switches(self) -> List<Switch> { @gates.flat_map(gate => gate.switches) }
 
 pub fn Game.is_at_exit(self) -> Bool { @exit.door.has(@doll.body.position) }
 
