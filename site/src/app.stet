@@ -11,6 +11,12 @@ import ./victory { Victory }
 
 var is_browsing = false
 
+live tip = if play.is_showing {
+  "Here's one way through. Your own game is waiting just as you left it."
+} else {
+  advice(play.game) else play.room.tip
+}
+
 view Page() {
   <main>
     <header>
@@ -30,9 +36,9 @@ view Page() {
     </header>
     <div class="theater">
       <Stage/>
-      if play.game.is_won { <Victory on.browse={@is_browsing = true}/> }
+      if play.has_won { <Victory on.browse={@is_browsing = true}/> }
     </div>
-    <p class="tip" role="status">{advice(play.game) else play.room.tip}</p>
+    <p class="tip" role="status">{@tip}</p>
     <footer>
       <Retries/>
       <AimControls/>

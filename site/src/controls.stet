@@ -8,8 +8,15 @@ pub view Retries() {
     <button disabled={not play.can_undo} on.click={play.take_back()}>
       <Icon name={icons.undo_2}/>"Undo"
     </button>
-    <button disabled={play.game.tosses == 0} on.click={play.restart()}>
+    <button disabled={not play.can_restart} on.click={play.restart()}>
       <Icon name={icons.rotate_ccw}/>"Restart"
+    </button>
+    <button on.click={play.toggle_showing()}>
+      if play.is_showing {
+        <Icon name={icons.square}/>"Stop showing"
+      } else {
+        <Icon name={icons.lightbulb}/>"Show me"
+      }
     </button>
   </div>
 }
@@ -25,6 +32,7 @@ pub view AimControls() {
         min="-90"
         max="90"
         aria-label="Lean"
+        disabled={play.is_showing}
         value={aim.lean}
         on.input={play.set_aim(Aim { ..play.aim, lean: value })}
       />
@@ -37,14 +45,13 @@ pub view AimControls() {
         min="10"
         max="100"
         aria-label="Strength"
+        disabled={play.is_showing}
         value={aim.strength}
         on.input={play.set_aim(Aim { ..play.aim, strength: value })}
       />
       <span class="reading">"{aim.strength}%"</span>
     </label>
     // It's never `disabled`, since that would drop the keyboard's focus at every toss.
-    <button class="primary" aria-disabled={not play.game.can_toss()} on.click={play.toss()}>
-      "Toss"
-    </button>
+    <button class="primary" aria-disabled={not play.can_toss} on.click={play.toss()}>"Toss"</button>
   </div>
 }

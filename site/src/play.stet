@@ -17,10 +17,18 @@ pub var aim = first_aim
 
 var history = undo.History<Game>.new()
 
+// The player's own game and aim, while the page is showing them a solution.
+var set_aside: (Game, Aim)? = none
+
 pub live room = rooms[@room_index]
-pub live can_undo = @history.can_undo()
+pub live is_showing = @set_aside is not none
+pub live can_toss = @game.can_toss() and not @is_showing
+pub live can_undo = @history.can_undo() and not @is_showing
+pub live can_restart = @game.tosses > 0 and not @is_showing
+pub live has_won = @game.is_won and not @is_showing
 
 pub fn enter(index: Int) {
+  stop_showing()
   @room_index = index
   @game = Game(rooms[index].layout)
   @aim = first_aim
@@ -31,20 +39,57 @@ pub fn enter(index: Int) {
 
 // Undo takes this back too. It goes to the last time that she was ready for a toss.
 pub fn restart() {
-  if @game.tosses == 0 { return }
+  if not @can_restart { return }
   if @game.can_toss() { @history.record(@game) }
   @game = Game(@room.layout)
 }
 
-pub fn take_back() { @history.undo(edit @game) }
+pub fn take_back() {
+  if @can_undo { @history.undo(edit @game) }
+}
 
-pub fn set_aim(chosen: Aim) { @aim = chosen }
+pub fn set_aim(chosen: Aim) {
+  if not @is_showing { @aim = chosen }
+}
 
 pub fn toss() {
-  if not @game.can_toss() { return }
+  if not @can_toss { return }
   @history.record(@game)
+  launch()
+}
+
+fn launch() {
   @game.toss(@aim)
   sound.toss(@game.doll.layers())
+}
+
+pub fn toggle_showing() {
+  if @is_showing { return stop_showing() }
+  @set_aside = (@game, @aim)
+  @game = Game(@room.layout)
+}
+
+fn stop_showing() {
+  (own_game, own_aim) = @set_aside else return
+  @game = own_game
+  @aim = own_aim
+  @set_aside = none
+  effects.clear()
+}
+
+// Each toss's arc is left up for a moment first, so that the player can see how it was aimed.
+task show_solution {
+  run while @is_showing
+
+  for step in @room.solution {
+    @aim = step
+    await sleep(1100ms)
+    launch()
+    while @game.is_moving() { await sleep(100ms) }
+  }
+
+  await sleep(1500ms)
+  stop_showing()
 }
 
 fn tick() {
@@ -56,7 +101,7 @@ fn tick() {
 
   if @game.is_won and not was_won {
     effects.mark_win(@game)
-    saved.record_win(@room, @game.tosses)
+    if @has_won { saved.record_win(@room, @game.tosses) }
   }
 }
 

@@ -1,4 +1,4 @@
-import test_tabs { css, open_tab, wait }
+import test_tabs { becomes_true, css, open_tab, wait }
 import ./helpers { figures, layers, place_of, tip, win_first_room }
 
 with test_tabs
@@ -53,4 +53,40 @@ test "a doll that has lost too many shells is told which to put on" {
   helpers.toss(tab, 0, 100)
   expect tip(tab)
     == "She has 3 layers, and the exit wants 4. Drop her gently into shell 4 to put it back on, or undo."
+}
+
+test "Show me plays the room through, scores nothing, and gives the player's game back" {
+  tab = open_tab("/")
+  helpers.toss(tab, 0, 100)
+  tab.click("Show me")
+  expect figures(tab) == "5 4 0 3" and tab.is_disabled("Undo") and tab.is_disabled("Toss")
+  expect becomes_true(10s, () => tab.count(css(".doll.home")) == 1)
+  expect not tab.is_visible("She's home!")
+  wait(3s)
+  expect figures(tab) == "4 4 1 3" and tab.texts(css(".reading")) == ["0°", "100%"]
+  tab.click("Undo")
+  expect figures(tab) == "5 4 0 3" and tab.is_disabled("Undo")
+  tab.click("Rooms")
+  expect tab.is_visible("0 of 36 stars")
+}
+
+test "a showing can be stopped in mid-air, and started again from the top" {
+  tab = open_tab("/")
+  tab.click("Show me")
+  wait(1500ms)
+  expect figures(tab) == "5 4 1 3"
+  tab.click("Stop showing")
+  wait(5s)
+  expect figures(tab) == "5 4 0 3" and place_of(tab, ".doll") == (230.0, 572.0)
+  tab.click("Show me")
+  expect becomes_true(10s, () => tab.count(css(".doll.home")) == 1)
+}
+
+test "going to another room ends a showing" {
+  tab = open_tab("/")
+  tab.click("Show me")
+  wait(1500ms)
+  helpers.go_to(tab, "Smaller Still")
+  wait(10s)
+  expect figures(tab) == "5 2 0 5" and tab.is_visible("Show me")
 }

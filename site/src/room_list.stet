@@ -26,7 +26,7 @@ pub view RoomList(on.close) {
           index={index}
           on.choose={
             // Choosing the room that she's already in mustn't throw away a game that's under way.
-            if index != play.room_index or play.game.is_won { play.enter(index) }
+            if index != play.room_index or play.has_won { play.enter(index) }
             on.close()
           }
         />

@@ -10,7 +10,7 @@ pub data Pull { pointer: Int, from: Vector, to: Vector, aim: Aim? = none }
 pub var pull: Pull? = none
 
 pub fn grab(event: PointerEvent) {
-  if event.button != 0 or @pull is not none { return }
+  if event.button != 0 or @pull is not none or play.is_showing or play.has_won { return }
   at = picture_point(event)
   @pull = Pull { pointer: event.id, from: at, to: at }
 }
