@@ -1,6 +1,8 @@
 // A game of tossing a nesting doll across a toy shelf. README.md has a map of the files.
 import icons { Icon }
 import ./controls { AimControls, Retries }
+import ./help { Help }
+import ./keys
 import ./play
 import ./room_list { RoomList }
 import ./rules/advice { advice }
@@ -9,7 +11,9 @@ import ./sound
 import ./stage { Stage }
 import ./victory { Victory }
 
-var is_browsing = false
+type OpenPanel = rooms | help
+
+var open_panel: OpenPanel? = none
 
 live tip = if play.is_showing {
   "Here's one way through. Your own game is waiting just as you left it."
@@ -18,31 +22,39 @@ live tip = if play.is_showing {
 }
 
 view Page() {
-  <main>
+  <main on.keydown={keys.press(event)}>
     <header>
       <RoomTitle/>
       <Scoreboard/>
-      <nav>
-        <button on.click={@is_browsing = true}><Icon name={icons.layout_grid}/>"Rooms"</button>
-        <button
-          class="icon"
-          aria-label="Sound"
-          aria-pressed={not sound.is_muted}
-          on.click={sound.toggle()}
-        >
-          <Icon name={if sound.is_muted { icons.volume_x } else { icons.volume_2 }}/>
-        </button>
-      </nav>
+      <Menu/>
     </header>
     <div class="theater">
       <Stage/>
-      if play.has_won { <Victory on.browse={@is_browsing = true}/> }
+      if play.has_won { <Victory on.browse={@open_panel = :rooms}/> }
     </div>
     <p class="tip" role="status">{@tip}</p>
     <footer>
       <Retries/>
       <AimControls/>
     </footer>
-    if @is_browsing { <RoomList on.close={@is_browsing = false}/> }
+    if @open_panel == :rooms { <RoomList on.close={@open_panel = none}/> }
+    if @open_panel == :help { <Help on.close={@open_panel = none}/> }
   </main>
+}
+
+view Menu() {
+  <nav>
+    <button on.click={@open_panel = :rooms}><Icon name={icons.layout_grid}/>"Rooms"</button>
+    <button
+      class="icon"
+      aria-label="Sound"
+      aria-pressed={not sound.is_muted}
+      on.click={sound.toggle()}
+    >
+      <Icon name={if sound.is_muted { icons.volume_x } else { icons.volume_2 }}/>
+    </button>
+    <button class="icon" aria-label="How to play" on.click={@open_panel = :help}>
+      <Icon name={icons.circle_question_mark}/>
+    </button>
+  </nav>
 }

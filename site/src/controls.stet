@@ -22,36 +22,45 @@ pub view Retries() {
 }
 
 pub view AimControls() {
-  aim = play.aim
-
   <div class="aiming">
-    <label>
-      "Lean"
-      <input
-        type="range"
-        min="-90"
-        max="90"
-        aria-label="Lean"
-        disabled={play.is_showing}
-        value={aim.lean}
-        on.input={play.set_aim(Aim { ..play.aim, lean: value })}
-      />
-      <span class="reading">"{aim.lean}°"</span>
-    </label>
-    <label>
-      "Strength"
-      <input
-        type="range"
-        min="10"
-        max="100"
-        aria-label="Strength"
-        disabled={play.is_showing}
-        value={aim.strength}
-        on.input={play.set_aim(Aim { ..play.aim, strength: value })}
-      />
-      <span class="reading">"{aim.strength}%"</span>
-    </label>
+    <Slider
+      label="Lean"
+      unit="°"
+      least={-90}
+      most={90}
+      amount={play.aim.lean}
+      on.choose={play.set_aim(Aim { ..play.aim, lean: value })}
+    />
+    <Slider
+      label="Strength"
+      unit="%"
+      least={10}
+      most={100}
+      amount={play.aim.strength}
+      on.choose={play.set_aim(Aim { ..play.aim, strength: value })}
+    />
     // It's never `disabled`, since that would drop the keyboard's focus at every toss.
-    <button class="primary" aria-disabled={not play.can_toss} on.click={play.toss()}>"Toss"</button>
+    <button id="toss" class="primary" aria-disabled={not play.can_toss} on.click={play.toss()}>
+      "Toss"
+    </button>
   </div>
+}
+
+// A slider keeps the arrow keys for itself, and Space tosses from it.
+view Slider(label: Str, unit: Str, least: Int, most: Int, amount: Int, on.choose: Int) {
+  <label>
+    {label}
+    <input
+      type="range"
+      min={least}
+      max={most}
+      aria-label={label}
+      disabled={play.is_showing}
+      value={amount}
+      on.input={on.choose(value)}
+      on.keydown={if event.key.starts_with("Arrow") { event.stop_propagation() }}
+      on.keydown.space.prevent={play.toss()}
+    />
+    <span class="reading">"{amount}{unit}"</span>
+  </label>
 }

@@ -1,8 +1,3 @@
-.room-list { width: min(62rem, 100vw - 1.5rem); max-width: none }
-header { display: flex; align-items: center; gap: 1rem }
-h2 { font: 700 1.6rem var(--font-heading) }
-.total { margin-right: auto; color: var(--gold) }
-
 .rooms { display: grid; grid-template-columns: repeat(auto-fill, minmax(min(13rem, 42%), 1fr)); gap: 0.6rem }
 .room { display: grid; align-content: start; justify-content: stretch; gap: 0.25rem; padding: 0.4rem; border-radius: 10px; text-align: left }
 .room:hover, .room[aria-current="true"] { background: #fff2 }

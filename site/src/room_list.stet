@@ -1,7 +1,6 @@
 // The dialog for choosing a room. Every room is open from the start.
-import icons { Icon }
-import widgets/dialog { Dialog }
 import ./art/cabinet { view_box }
+import ./panel { Panel }
 import ./play
 import ./rooms/all { rooms }
 import ./rooms/kit { Room }
@@ -11,14 +10,9 @@ import ./scene { Scene, wallpaper }
 import ./star_row { Stars }
 
 pub view RoomList(on.close) {
-  <Dialog class="room-list" aria-label="Rooms" on.close={on.close()}>
-    <header>
-      <h2>"Rooms"</h2>
-      <p class="total">"{saved.all_stars} of {3 * rooms.size} stars"</p>
-      <button class="icon ghost" aria-label="Close" on.click={on.close()}>
-        <Icon name={icons.x}/>
-      </button>
-    </header>
+  total = "{saved.all_stars} of {3 * rooms.size} stars"
+
+  <Panel title="Rooms" note={total} is_wide={true} on.close={on.close()}>
     <div class="rooms">
       for index, room in rooms key index {
         <RoomCard
@@ -32,7 +26,7 @@ pub view RoomList(on.close) {
         />
       }
     </div>
-  </Dialog>
+  </Panel>
 }
 
 view RoomCard(room: Room, index: Int, on.choose) {

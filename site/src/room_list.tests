@@ -6,7 +6,7 @@ with test_tabs
 fn first_score(tab: BrowserTab) -> Text {
   tab.click("Rooms")
   stars = tab.attribute(css("#score-0 .stars"), "aria-label") else ""
-  score = "{stars}. {tab.texts(css("#score-0"))[0]}. {tab.texts(css(".total"))[0]}"
+  score = "{stars}. {tab.texts(css("#score-0"))[0]}. {tab.texts(css(".note"))[0]}"
   tab.click("Close")
   score
 }

@@ -58,3 +58,10 @@ test "a second finger neither aims nor tosses" {
   tab.finger_up()
   expect has_moved(tab)
 }
+
+test "Escape lets go of a pull without tossing" {
+  tab = pull_back()
+  tab.press("escape")
+  tab.pointer_up()
+  expect not has_moved(tab)
+}

@@ -1,0 +1,78 @@
+import test_tabs { css, open_tab, wait }
+import ./helpers { figures, toss, win_first_room }
+
+with test_tabs
+
+test "the arrows aim in fives, or in ones with Shift, and Space tosses" {
+  tab = open_tab("/")
+  for key in ["left", "left", "left", "up", "up", "up", "up", "up", "shift+down", "shift+right"] {
+    tab.press(key)
+  }
+
+  expect tab.texts(css(".reading")) == ["21°", "99%"]
+  tab.press("space")
+  wait(4s)
+  expect figures(tab) == "4 4 1 3"
+}
+
+test "Space tosses with nothing focused, and Z and R take tosses back" {
+  tab = open_tab("/")
+  for _ in 0..2 {
+    tab.press("space")
+    wait(3s)
+  }
+
+  expect figures(tab) == "5 4 2 3"
+  tab.press("z")
+  expect figures(tab) == "5 4 1 3"
+  tab.press("r")
+  expect figures(tab) == "5 4 0 3"
+}
+
+test "Space on a button presses only that button, until an arrow aims again" {
+  tab = open_tab("/")
+  for _ in 0..3 { toss(tab, 0, 20) }
+  tab.click("Undo")
+  tab.press("space")
+  expect figures(tab) == "5 4 1 3"
+  tab.press("up")
+  tab.press("space")
+  expect figures(tab) == "5 4 2 3"
+}
+
+test "a slider keeps its own arrows, and Space tosses from it" {
+  tab = open_tab("/")
+  tab.press_in("Strength", "right")
+  expect tab.texts(css(".reading")) == ["35°", "81%"]
+  tab.press("space")
+  expect figures(tab) == "5 4 1 3"
+}
+
+test "Space goes on to the next room, and then tosses there" {
+  tab = open_tab("/")
+  win_first_room(tab)
+  tab.press("space")
+  expect figures(tab) == "5 2 0 5"
+  tab.press("space")
+  expect figures(tab) == "5 2 1 5"
+}
+
+test "keys don't reach the game while the help is open" {
+  tab = open_tab("/")
+  toss(tab, 0, 20)
+  tab.click("How to play")
+  expect tab.is_visible("Lean left")
+  tab.press("z")
+  tab.press("escape")
+  expect not tab.is_visible("Lean left") and figures(tab) == "5 4 1 3"
+}
+
+test "keys can't toss, aim or restart during a showing" {
+  tab = open_tab("/")
+  toss(tab, 0, 20)
+  tab.press("s")
+  for key in ["left", "space", "z", "r"] { tab.press(key) }
+  expect figures(tab) == "5 4 0 3" and tab.texts(css(".reading")) == ["20°", "100%"]
+  tab.press("s")
+  expect figures(tab) == "5 4 1 3"
+}
