@@ -6,6 +6,7 @@
   color-scheme: dark;
   --font-heading: "Iowan Old Style", "Palatino Linotype", Palatino, Georgia, serif;
   --secondary: #43302f;
+  --accent: #43302f;
   --popover: #24171b;
   --radius: 10px;
   --ink: #2b1410;
@@ -36,4 +37,14 @@ body { min-height: 100dvh; background: radial-gradient(ellipse at 50% 40%, #3320
   paint-order: stroke;
   font: 700 23px var(--font-sans);
   text-anchor: middle;
+}
+
+/* The picture is small on a phone, so its words are drawn larger there. */
+@media (max-width: 46rem) {
+  .lettering { font-size: 34px; stroke-width: 9 }
+}
+
+/* She still flies, since that's the game, but nothing else moves. */
+@media (prefers-reduced-motion: reduce) {
+  main * { animation: none !important; transition: none !important }
 }

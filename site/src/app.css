@@ -15,5 +15,32 @@ header, footer {
   gap: 0.5rem 1rem;
 }
 .theater { position: relative }
-.tip { color: var(--cream); font: italic 1.1rem/1.3 var(--font-heading); text-align: center }
+.tip { margin: 0; color: var(--cream); font: italic 1.1rem/1.3 var(--font-heading); text-align: center }
 nav { display: flex; gap: 0.4rem }
+.turn-phone { display: none; color: var(--muted-foreground); text-align: center }
+
+/* A phone that's upright. The title and the menu share a row, with the scores below them. */
+@media (max-width: 46rem) {
+  main { align-content: start; gap: 0.9rem; padding-block: 0.9rem }
+  header > :global(.scoreboard) { order: 1; width: 100%; justify-content: space-between }
+  footer { flex-direction: column-reverse; align-items: stretch; gap: 1rem }
+  .tip { min-height: 3.9em }
+}
+@media (max-width: 46rem) and (orientation: portrait) and (pointer: coarse) {
+  .turn-phone { display: block; order: 1 }
+}
+
+/* A phone on its side. The picture gets the height, and the rest goes down the right. */
+@media (max-height: 32rem) and (orientation: landscape) {
+  main {
+    grid-template: 1fr auto / minmax(0, calc((100dvh - 3.8rem) * 1240 / 680)) 10.5rem;
+    justify-content: center;
+    gap: 0.3rem 0.7rem;
+    width: calc(100% - 1rem);
+    padding-block: 0.4rem;
+  }
+  .theater { grid-area: 1 / 1; align-self: center }
+  .tip { grid-area: 2 / 1; min-height: 2.2em; font-size: 0.85rem; line-height: 1.1 }
+  header { grid-area: 1 / 2 / 3; align-content: start }
+  footer { grid-area: 1 / 2 / 3; align-self: end }
+}

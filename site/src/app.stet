@@ -33,6 +33,7 @@ view Page() {
       if play.has_won { <Victory on.browse={@open_panel = :rooms}/> }
     </div>
     <p class="tip" role="status">{@tip}</p>
+    <p class="turn-phone">"Turn your phone sideways for a bigger shelf."</p>
     <footer>
       <Retries/>
       <AimControls/>

@@ -66,3 +66,22 @@ test "she puts a shell back on by dropping gently into it" {
   expect layers(tab) == "5" and tab.count(css(".shell")) == 0
   expect tab.count(css(".cottage.open")) == 0
 }
+
+test "the page fits the window, on a laptop and on a phone either way up" {
+  set_time_limit(2m)
+  (width, height) = each((1366, 650), (390, 760), (844, 390), (667, 375))
+  tab = open_tab("/")
+  tab.resize(width, height)
+  helpers.go_to(tab, "Light on Her Feet")
+  expect not tab.overflows_horizontally(css("html"))
+  stage = tab.bounding_box(css(".stage"))
+  for control in ["Rooms", "Undo", "Show me", css(".tip")] {
+    box = tab.bounding_box(control)
+    expect box.y + box.height <= F64(height) and not box.overlaps(stage)
+  }
+}
+
+test "random clicks and keys never break the page" {
+  set_time_limit(2m)
+  open_tab("/").run_random_steps(60)
+}

@@ -4,3 +4,17 @@
 .reading { min-width: 2.6em; color: var(--foreground); font-variant-numeric: tabular-nums }
 .primary { min-width: 5rem }
 .retries { display: flex; gap: 0.5rem }
+
+@media (max-width: 46rem) {
+  .aiming { display: grid; grid-template-columns: 1fr auto }
+  .aiming label { grid-column: 1 }
+  .name { width: 3.8rem }
+  .aiming input { flex: 1 }
+  .primary { grid-area: 1 / 2 / 3; height: 100% }
+  .retries > * { flex: 1 }
+}
+
+@media (max-height: 32rem) and (orientation: landscape) {
+  .aiming { display: none }
+  .retries { flex: 1; flex-direction: column; gap: 0.3rem }
+}

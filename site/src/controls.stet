@@ -49,7 +49,7 @@ pub view AimControls() {
 // A slider keeps the arrow keys for itself, and Space tosses from it.
 view Slider(label: Str, unit: Str, least: Int, most: Int, amount: Int, on.choose: Int) {
   <label>
-    {label}
+    <span class="name">{label}</span>
     <input
       type="range"
       min={least}

@@ -12,7 +12,7 @@ pub const listed: List<Command<Order>> = [
   Command { id: :nudge(0, 5), label: "Stronger", keys: "up" },
   Command { id: :nudge(0, -5), label: "Gentler", keys: "down" },
   Command { id: :toss, label: "Toss", keys: "space" },
-  Command { id: :cancel, label: "Let go of a pull", keys: "escape" },
+  Command { id: :cancel, label: "Cancel a pull", keys: "escape" },
   Command { id: :undo, label: "Undo", keys: "z" },
   Command { id: :restart, label: "Restart", keys: "r" },
   Command { id: :show, label: "Show me", keys: "s" },

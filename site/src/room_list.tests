@@ -65,6 +65,9 @@ test "the whole game can be played through to its ending" {
   set_time_limit(2m)
   tab = open_tab("/")
   tab.set_frame_rate(10)
+
+  // With no sound, the test can stay in the simulated browser, which is much quicker.
+  tab.click("Sound")
   for index, room in rooms {
     if index > 0 { tab.click("Next room") }
     for aim in room.solution { toss(tab, aim.lean, aim.strength) }

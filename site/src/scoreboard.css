@@ -19,3 +19,18 @@ dl > div { display: block }
 dt { color: var(--muted-foreground); font-size: 0.75rem; white-space: nowrap }
 dd { margin: 0; font-size: 1.35rem; font-weight: 700; line-height: 1.15 }
 .matched dd { color: #9cf0a8 }
+
+@media (max-width: 46rem) {
+  h1 { font-size: 0.65rem }
+  h2 { font-size: 1.2rem }
+  hgroup { flex: 1 1 9rem }
+  .scoreboard, dl { gap: 0.8rem }
+}
+
+@media (max-height: 32rem) and (orientation: landscape) {
+  h1 { font-size: 0.6rem }
+  h2 { font-size: 1.05rem }
+  .family { display: none }
+  dl { display: grid; grid-template-columns: 1fr 1fr; gap: 0.1rem 1rem; text-align: left }
+  dd { font-size: 1.1rem }
+}

@@ -65,3 +65,11 @@ test "Escape lets go of a pull without tossing" {
   tab.pointer_up()
   expect not has_moved(tab)
 }
+
+test "a newcomer is shown how to pull, until they try it" {
+  tab = open_tab("/")
+  expect tab.count(css(".coach")) == 1
+  tab.point_at(css(".stage"), 600.0, 200.0)
+  tab.pointer_down()
+  expect tab.count(css(".coach")) == 0
+}

@@ -1,9 +1,11 @@
 // The picture of the room, which is also what the player pulls on.
 import ./art/arc { Arc }
 import ./art/cabinet { BackWall, view_box }
+import ./art/coach { Coach }
 import ./effects { Bursts }
 import ./play
 import ./rules/forecast { forecast }
+import ./saved
 import ./scene { Scene, wallpaper }
 import ./slingshot { Pull }
 
@@ -15,6 +17,12 @@ live outlook = if play.game.can_toss() and not @is_slack {
 } else {
   none
 }
+
+live needs_coach = play.room_index == 0
+  and saved.all_stars == 0
+  and play.game.tosses == 0
+  and slingshot.pull is none
+  and not play.is_showing
 
 pub view Stage() {
   <svg
@@ -31,6 +39,7 @@ pub view Stage() {
     <BackWall/>
     <Scene key={play.room_index} game={play.game}/>
     if @outlook is some(outlook) { <Arc forecast={outlook} size={play.game.doll.layers()}/> }
+    if @needs_coach { <Coach doll={play.game.doll.body.position}/> }
     <Bursts/>
     if slingshot.pull is some(pull) { <Band pull={pull}/> }
   </svg>

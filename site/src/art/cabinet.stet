@@ -46,7 +46,7 @@ view Sprig(x: Int, y: Int) {
 }
 
 view MoonWindow() {
-  <g class="window" transform="translate(290 205)">
+  <g class="window" transform="translate(200 205)">
     <circle class="night" r="74"/>
     <path class="moon" d="M 36 -52 A 22 22 0 1 0 54 -20 A 19 19 0 0 1 36 -52"/>
     <path class="stars" d="M -40 -30 v 0 M -18 -50 v 0 M -48 20 v 0 M -20 44 v 0 M 30 28 v 0"/>

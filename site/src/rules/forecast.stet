@@ -7,6 +7,7 @@ import ./geometry { Vector }
 import ./sizes { Layers }
 
 const ticks_a_dot = 9
+const least_dot_spacing = 11.0
 const dots_onward = 9
 const most_ticks = 10 * ticks_a_second
 
@@ -22,7 +23,9 @@ pub fn forecast(game: Game, aim: Aim) -> Forecast {
   for tick in 1..=most_ticks {
     outcome = advance(edit trial)
     if outcome != :stops or trial.doll.body.is_resting() { break }
-    if tick % ticks_a_dot == 0 { path.push(trial.doll.body.position) }
+    here = trial.doll.body.position
+    is_crowded = path.last() is some(last) and (here - last).length() < least_dot_spacing
+    if tick % ticks_a_dot == 0 and not is_crowded { path.push(here) }
   }
 
   end = trial.doll.body.position
