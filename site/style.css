@@ -5,9 +5,9 @@
 :root {
   color-scheme: dark;
   --font-heading: "Iowan Old Style", "Palatino Linotype", Palatino, Georgia, serif;
-  --secondary: #43302f;
-  --accent: #43302f;
-  --popover: #24171b;
+  --secondary: light-dark(#f0e2dc, #43302f);
+  --accent: var(--secondary);
+  --popover: light-dark(#fff4dc, #24171b);
   --radius: 10px;
   --ink: #2b1410;
   --cream: #fff4dc;

@@ -41,12 +41,12 @@ pub view Scene(game: Game) {
 
 // A lid goes on whichever side has a clear bit of floor, and otherwise right behind its cup.
 fn lid_shift(shell: Shell, game: Game) -> F64 {
+  solids = blocks.cabinet + game.blocks
   (center, reach) = (shell.body.position, radius(shell.size))
   [-1.2, 1.2].first_where(shift => {
     spot = center + vector(shift * reach, 0.0)
-    is_over_floor = not fits(spot + vector(0.0, reach + 4.0), 1.0, game.blocks)
-    fits(spot, 0.8 * reach, blocks.cabinet + game.blocks)
-      and (is_over_floor or not shell.body.is_resting())
+    is_over_floor = not fits(spot + vector(0.0, reach + 4.0), 1.0, solids)
+    fits(spot, 0.8 * reach, solids) and (is_over_floor or not shell.body.is_resting())
   }) else 0.0
 }
 

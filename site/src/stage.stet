@@ -36,7 +36,7 @@ pub view Stage() {
     on.pointerup={slingshot.release(event)}
     on.pointercancel={slingshot.cancel()}
   >
-    <BackWall/>
+    <BackWall window_x={play.room.window_x}/>
     <Scene key={play.room_index} game={play.game}/>
     if @outlook is some(outlook) { <Arc forecast={outlook} size={play.game.doll.layers()}/> }
     if @needs_coach { <Coach doll={play.game.doll.body.position}/> }

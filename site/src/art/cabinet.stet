@@ -15,7 +15,7 @@ pub fn picture_point(event: PointerEvent) -> Vector {
   vector(event.x, event.y) * (picture_width / event.width) - side
 }
 
-pub view BackWall() {
+pub view BackWall(window_x: F64) {
   <defs>
     <pattern id="wallpaper" width="100" height="124" patternUnits="userSpaceOnUse">
       <Sprig x={25} y={34}/>
@@ -33,7 +33,7 @@ pub view BackWall() {
   </defs>
   <rect class="wall" width={room_width} height={room_height}/>
   <rect fill="url(#wallpaper)" width={room_width} height={room_height}/>
-  <MoonWindow/>
+  <MoonWindow x={window_x}/>
   for swag in 0..3 { <Bunting left={F64(swag) * 400.0}/> }
   <rect fill="url(#lamplight)" width={room_width} height={room_height}/>
 }
@@ -45,8 +45,8 @@ view Sprig(x: Int, y: Int) {
   </g>
 }
 
-view MoonWindow() {
-  <g class="window" transform="translate(200 205)">
+view MoonWindow(x: F64) {
+  <g class="window" transform="translate({x} 205)">
     <circle class="night" r="74"/>
     <path class="moon" d="M 36 -52 A 22 22 0 1 0 54 -20 A 19 19 0 0 1 36 -52"/>
     <path class="stars" d="M -40 -30 v 0 M -18 -50 v 0 M -48 20 v 0 M -20 44 v 0 M 30 28 v 0"/>

@@ -42,6 +42,7 @@ pub const soft_landing = Room {
   },
   par: 5,
   solution: tosses([(10, 95), (85, 100), (-55, 100), (-75, 50)]),
+  window_x: 880.0,
 }
 
 pub const bookcase = Room {
@@ -59,4 +60,5 @@ pub const bookcase = Room {
   },
   par: 6,
   solution: tosses([(-75, 95), (-75, 90), (-15, 90), (40, 75), (25, 100), (80, 60)]),
+  window_x: 400.0,
 }

@@ -7,8 +7,16 @@ import ../rules/gate { Gate, Switch }
 import ../rules/geometry { Rect, Vector, vector }
 import ../rules/sizes { Layers, clearance, most_layers, radius }
 
-// `par` is the most tosses that earn three stars, and `solution` is one way through.
-pub data Room { title: Text, tip: Text, layout: Layout, par: Int, solution: List<Aim> }
+// `par` is the most tosses that earn three stars, and `solution` is one way through. The window is
+// only scenery, and goes wherever the wall is bare.
+pub data Room {
+  title: Text,
+  tip: Text,
+  layout: Layout,
+  par: Int,
+  solution: List<Aim>,
+  window_x: F64 = 200.0,
+}
 
 fn standing(left: F64, width: F64, height: F64, base: F64) -> Rect {
   Rect { left, top: room_height - base - height, width, height }

@@ -13,6 +13,7 @@ pub const heavy_and_light = Room {
   },
   par: 8,
   solution: tosses([(20, 80), (30, 100), (0, 90), (-45, 60), (35, 100), (55, 40), (80, 80)]),
+  window_x: 400.0,
 }
 
 pub const there_and_back = Room {
@@ -28,6 +29,7 @@ pub const there_and_back = Room {
   solution: tosses([
     (-15, 95), (-15, 90), (10, 95), (-75, 85), (85, 80), (-5, 35), (-50, 75), (45, 95), (80, 85),
   ]),
+  window_x: 600.0,
 }
 
 pub const special_delivery = Room {
@@ -50,6 +52,7 @@ pub const special_delivery = Room {
     (5, 90), (60, 100), (-15, 95), (-75, 55), (85, 70), (25, 55), (-5, 50), (55, 100), (-20, 100),
     (60, 85),
   ]),
+  window_x: 800.0,
 }
 
 pub const staircase = Room {
@@ -75,4 +78,5 @@ pub const staircase = Room {
     (30, 65), (90, 80), (-75, 45), (-55, 100), (-30, 45), (-25, 85), (-20, 95), (-25, 90),
     (-75, 80),
   ]),
+  window_x: 800.0,
 }

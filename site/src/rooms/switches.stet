@@ -13,6 +13,7 @@ pub const hold_the_door = Room {
   },
   par: 4,
   solution: tosses([(20, 100), (70, 100)]),
+  window_x: 400.0,
 }
 
 pub const dress_up_again = Room {
@@ -26,6 +27,7 @@ pub const dress_up_again = Room {
   },
   par: 7,
   solution: tosses([(-15, 95), (-75, 70), (65, 70), (20, 55), (40, 90), (60, 80)]),
+  window_x: 600.0,
 }
 
 pub const drum_roll = Room {
@@ -67,4 +69,5 @@ pub const down_the_well = Room {
   },
   par: 5,
   solution: tosses([(60, 80), (65, 100), (60, 85), (50, 95)]),
+  window_x: 400.0,
 }

@@ -57,7 +57,7 @@ fn Switch.senses(self, doll: Doll) -> Bool {
 }
 
 // The size of the largest thing that's at rest on a plate, or 0 if it's bare.
-pub fn Switch.load(self, doll: Doll) -> Int {
+fn Switch.load(self, doll: Doll) -> Int {
   var sizes = doll.nest.loose.filter(it => @bears(it.body, it.size)).map(it => it.size)
   if @bears(doll.body, doll.layers()) { sizes.push(doll.layers()) }
   sizes.max() else 0
