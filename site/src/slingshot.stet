@@ -10,7 +10,10 @@ pub data Pull { pointer: Int, from: Vector, to: Vector, aim: Aim? = none }
 pub var pull: Pull? = none
 
 pub fn grab(event: PointerEvent) {
-  if event.button != 0 or @pull is not none or play.is_showing or play.has_won { return }
+  if event.button != 0 or play.is_showing or play.has_won { return }
+
+  // If the same pointer goes down twice, its release was lost, so it starts afresh.
+  if @pull is some(held) and held.pointer != event.id { return }
   at = picture_point(event)
   @pull = Pull { pointer: event.id, from: at, to: at }
 }

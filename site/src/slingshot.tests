@@ -73,3 +73,11 @@ test "a newcomer is shown how to pull, until they try it" {
   tab.pointer_down()
   expect tab.count(css(".coach")) == 0
 }
+
+test "a context menu, which swallows the release, cancels a pull" {
+  tab = pull_back()
+  tab.fire_event(css(".stage"), "contextmenu")
+  expect tab.count(css(".band")) == 0
+  tab.pointer_up()
+  expect not has_moved(tab)
+}

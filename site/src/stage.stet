@@ -35,6 +35,7 @@ pub view Stage() {
     on.pointermove={slingshot.stretch(event)}
     on.pointerup={slingshot.release(event)}
     on.pointercancel={slingshot.cancel()}
+    on.contextmenu={slingshot.cancel()}
   >
     <BackWall window_x={play.room.window_x}/>
     <Scene key={play.room_index} game={play.game}/>
