@@ -31,10 +31,6 @@ pub fn Doll.layers(self) -> Layers { @nest.layers }
 pub fn Doll.radius(self) -> F64 { radius(@layers()) }
 pub fn Doll.feet(self) -> Vector { @body.position + vector(0.0, @radius()) }
 
-pub fn Doll.is_still(self) -> Bool {
-  @body.is_resting() and @nest.loose.all(shell => shell.body.is_resting())
-}
-
 pub fn Doll.toss(edit self, aim: Aim) {
   claim @layers() == old @layers()
   claim every i, shell in old @nest.loose { identical(@nest.loose[i].body, shell.body) }
@@ -54,20 +50,29 @@ pub fn Doll.advance(edit self, blocks: [Block]) -> Event? {
   claim (@layers() < old @layers()) == (is_knock and old @layers() > 1)
   claim old @layers() - 1 <= @layers() <= old @layers() + 1
 
-  // She grows only by dropping gently into the shell that's one size larger, and ends up in its
-  // place.
-  claim if @layers() > old @layers() {
-    any shell in old @nest.loose {
-      shell.size == old @layers() + 1
-        and old @body.velocity.length() <= 620.0
-        and shell.is_entered(old @feet(), (old self).next_step(blocks).0.feet())
-        and identical(@body, shell.body)
-    }
+  // She grows just when she drops gently into the shell that's one size larger, and she ends up in
+  // its place.
+  spec is_catch = any shell in old @nest.loose {
+    shell.size == old @layers() + 1
+      and shell.body.is_resting()
+      and not shell.is_fresh
+      and old @body.velocity.length() <= 620.0
+      and shell.is_entered(old @feet(), (old self).next_step(blocks).0.feet())
+  }
+
+  claim (@layers() > old @layers()) == (is_catch and not (is_knock and old @layers() > 1))
+  claim every shell in old @nest.loose {
+    if shell.size == @layers() { identical(@body, shell.body) }
   }
 
   // A shell that she doesn't put on is left as it was.
   claim every i, shell in old @nest.loose {
     shell.size == @layers() or identical(@nest.loose[i], shell)
+  }
+
+  // A shell that comes off starts from where she is.
+  claim every shell in @nest.loose {
+    if shell.size == old @layers() { identical(shell.body.position, @body.position) }
   }
 
   claim (result is some(:knocked(_))) == (@layers() < old @layers())

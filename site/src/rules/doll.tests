@@ -9,7 +9,7 @@ fn fly(edit doll: Doll, lean: Int, strength: Int, blocks: [Block] = []) -> List<
   solids = cabinet + blocks
   var events = List<Text>()
   doll.toss(Aim { lean, strength })
-  while not doll.is_still() {
+  while not (doll.body.is_resting() and doll.nest.loose.all(it => it.body.is_resting())) {
     doll.drop_shells(solids)
     match doll.advance(solids) {
       some(:knocked(_)) => events.push("knocked")
