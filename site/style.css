@@ -5,7 +5,7 @@
 :root {
   color-scheme: dark;
   --font-heading: "Iowan Old Style", "Palatino Linotype", Palatino, Georgia, serif;
-  --secondary: light-dark(#fff4dc, #43302f);
+  --secondary: light-dark(#fff4dc, #392726);
   --accent: var(--secondary);
   --popover: light-dark(#fff4dc, #24171b);
   --radius: 10px;

@@ -40,3 +40,7 @@ pub proof fn smaller_is_livelier(inner: Layers, outer: Layers) {
 
 // The height of a gap that lets this size through, and no larger one.
 pub fn clearance(size: Layers) -> F64 { 2.0 * radius(size) + 9.0 }
+
+pub proof fn gaps_fit_their_size(gap: Layers, size: Layers) {
+  claim (2.0 * radius(size) < clearance(gap)) == (size <= gap)
+}

@@ -1,0 +1,43 @@
+import test_tabs { css, open_tab }
+import ./helpers { aim, go_to, place_of, toss }
+
+with test_tabs
+
+test "the arc's dots follow the parabola of the toss" {
+  tab = open_tab("/")
+  aim(tab, 30, 80)
+  path = tab.attribute(css(".dots:not(.onward)"), "d") else ""
+  dots =
+    path.split('M').list()[1..].map(dot => dot.split(' ').list().filter_map(it => it.to_float()))
+
+  // She leaves (230, 572) at 616, so 308 across and 533.5 up. The tenth dot is 0.375 s later.
+  expect dots[9][0].is_near(345.5, 0.5) and dots[9][1].is_near(477.4, 1.5)
+}
+
+test "a shell on a plate lights its lamp and lifts the gate, and Undo drops it again" {
+  tab = open_tab("/")
+  go_to(tab, "Hold the Door")
+  toss(tab, 20, 100)
+  expect tab.count(css(".on .plate")) == 1 and tab.count(css(".on .lamp")) == 1
+  expect place_of(tab, ".grille") == (700.0, 348.0)
+  tab.click("Undo")
+  expect tab.count(css(".on")) == 0 and place_of(tab, ".grille") == (700.0, 484.0)
+}
+
+test "a heavy plate says what it needs, and one of two plates doesn't lift a gate" {
+  tab = open_tab("/")
+  go_to(tab, "Heavy and Light")
+  expect tab.texts(css(".weight-tag")) == ["NEEDS 5"]
+  toss(tab, 20, 80)
+  expect tab.count(css(".lamp")) == 2 and tab.count(css(".on .lamp")) == 1
+  expect place_of(tab, ".grille") == (800.0, 484.0)
+}
+
+test "each arch and each exit shows its own size" {
+  tab = open_tab("/")
+  go_to(tab, "Smaller Still")
+  expect tab.texts(css(".fits-size")) == ["3", "2"] and tab.texts(css(".wanted")) == ["2"]
+
+  // The first arch's gap is 73 high, which leaves 547 of the room's 620.
+  expect tab.attribute(css(".arch.size-3 .wood"), "height") == "547"
+}
