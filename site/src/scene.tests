@@ -41,3 +41,18 @@ test "each arch and each exit shows its own size" {
   // The first arch's gap is 73 high, which leaves 547 of the room's 620.
   expect tab.attribute(css(".arch.size-3 .wood"), "height") == "547"
 }
+
+test "the row of dolls dims just the shells that are off" {
+  tab = open_tab("/")
+  go_to(tab, "Smaller Still")
+  expect tab.count(css(".member.shed")) == 0
+  for _ in 0..2 { toss(tab, 0, 100) }
+  expect tab.texts(css(".member.shed .numeral")) == ["4", "5"]
+}
+
+test "the arc says when a toss will take her home" {
+  tab = open_tab("/")
+  toss(tab, 20, 100)
+  aim(tab, 85, 95)
+  expect tab.texts(css(".verdict")) == ["Home!"]
+}

@@ -27,7 +27,9 @@ test "pulling down and left, and letting go, tosses her up and right" {
 
 test "a pull that's brought back to where it began is no toss" {
   tab = pull_back()
+  expect tab.count(css(".arc")) == 1
   tab.point_at(css(".stage"), 603.0, 202.0)
+  expect tab.count(css(".arc")) == 0
   tab.pointer_up()
   expect not has_moved(tab)
 }

@@ -90,3 +90,20 @@ test "a toss in mid-air, or after she has left, is ignored" {
   play(edit game, -90, 100)
   expect game.is_won and game.tosses == 3
 }
+
+test "sliding over a plate doesn't press it" {
+  var game = gated([switch_at(400.0, :plate(1))])
+  game.toss(Aim { lean: 90, strength: 80 })
+  while game.is_moving() {
+    _ = game.tick()
+    expect game.gates[0].lift == 0
+  }
+
+  expect game.doll.body.position.x > 500.0
+}
+
+test "resting under a plate that's on a shelf doesn't press it" {
+  var game = gated([Switch { trigger: :plate(1), at: vector(300.0, 400.0) }])
+  play(edit game, 0, 20)
+  expect not is_open(game)
+}
