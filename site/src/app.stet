@@ -17,6 +17,8 @@ var open_panel: OpenPanel? = none
 
 live tip = if play.is_showing {
   "Here's one way through. Your own game is waiting just as you left it."
+} else if play.has_won {
+  "Home, and dressed just right."
 } else {
   advice(play.game) else play.room.tip
 }

@@ -9,6 +9,7 @@ test "winning a room leads on to the next, where she has all five layers again" 
   win_first_room(tab)
   expect figures(tab) == "4 4 2 3" and tab.is_visible("She's home!")
   expect tab.is_visible("2 tosses, and par is 3.") and tab.count(css(".member.shed")) == 1
+  expect tip(tab) == "Home, and dressed just right."
   tab.click("Next room")
   expect tab.texts(css("header h2")) == ["Smaller Still 2 of {rooms.size}"]
   expect figures(tab) == "5 2 0 5" and tab.is_disabled("Undo") and tab.count(css(".shell")) == 0

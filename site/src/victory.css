@@ -11,7 +11,7 @@
   padding: clamp(0.7rem, 3vmin, 1.6rem) clamp(1rem, 5vmin, 2.6rem);
   border: 3px solid var(--gold);
   border-radius: 18px;
-  background: #24141af2;
+  background: #24141a;
   box-shadow: 0 12px 50px #000c;
   text-align: center;
   animation: arrive 0.4s 0.5s backwards ease-out;
