@@ -34,6 +34,7 @@ pub fn Doll.feet(self) -> Vector { @body.position + vector(0.0, @radius()) }
 pub fn Doll.toss(edit self, aim: Aim) {
   claim @layers() == old @layers()
   claim every i, shell in old @nest.loose { identical(@nest.loose[i].body, shell.body) }
+  claim every shell in @nest.loose { not shell.is_fresh }
 
   @body.launch(aim.velocity(top_speed(@layers())))
   @nest.ready_shells()
@@ -70,9 +71,11 @@ pub fn Doll.advance(edit self, blocks: [Block]) -> Event? {
     shell.size == @layers() or identical(@nest.loose[i], shell)
   }
 
-  // A shell that comes off starts from where she is.
+  // A shell that comes off starts from where she is, and can't catch her until the next toss.
   claim every shell in @nest.loose {
-    if shell.size == old @layers() { identical(shell.body.position, @body.position) }
+    if shell.size == old @layers() {
+      identical(shell.body.position, @body.position) and shell.is_fresh
+    }
   }
 
   claim (result is some(:knocked(_))) == (@layers() < old @layers())
