@@ -57,3 +57,18 @@ test "every gate has a wall above it to slide into" {
     }
   }
 }
+
+fn after(room: Room, aims: [(Int, Int)]) -> Game {
+  var game = Game(room.layout)
+  for aim in kit.tosses(aims) { play(edit game, aim) }
+  game
+}
+
+test "a hard knock on her head, under The Low Arch, takes a shell off" {
+  expect after(first_lessons.low_arch, [(25, 100)]).doll.layers() == 4
+  expect after(first_lessons.low_arch, [(25, 100), (30, 100)]).doll.layers() == 3
+}
+
+test "a hard knock in the corner of Smaller Still takes a shell off" {
+  expect after(first_lessons.smaller_still, [(-90, 95)]).doll.layers() == 4
+}

@@ -72,3 +72,43 @@ test "a drum throws off even a body that drops straight onto it" {
   expect run(vector(360.0, 500.0), vector(0.0, 0.0), [drum], lively).body.position.x > 420.0
   expect run(vector(360.0, 500.0), vector(0.0, 0.0), [drum]).body.position.x == 360.0
 }
+
+// What a body hits in one tick, during which gravity adds 6.25 to its downward speed.
+fn hit(from: Vector, velocity: Vector, blocks: [Block]) -> Impact {
+  var body = Body.resting_at(from)
+  body.launch(velocity - vector(0.0, 6.25))
+  body.advance(ball, cabinet + blocks) else panic("it hit nothing")
+}
+
+test "every side and corner of a block gives an impact, at the speed that went into it" {
+  (x, y) = (each(-1.0, 0.0, 1.0), each(-1.0, 0.0, 1.0))
+  normal = vector(x, y).normalize() else return
+  (toy, material) = each((Toy.books, Material.wood), (:cushion, :felt), (:drum, :drumskin))
+  surface = vector(350.0, 350.0) + vector(x, y) * 50.0
+  velocity = normal * -700.0
+  impact = hit(surface + normal * 21.0, velocity, [block(toy, 300.0, 300.0, 100.0, 100.0)])
+  expect impact.material == material and not impact.is_jam
+  expect impact.speed.is_near(700.0, 0.001) and (impact.normal - normal).length() < 0.001
+}
+
+// It meets the wall first if it starts 0.1 from it, and the ceiling first if it starts 2 from it.
+test "a corner's impact is the harder of its two, whichever comes first" {
+  from = each(vector(20.1, 21.5), vector(22.0, 20.1))
+  (velocity, normal) =
+    each((vector(-700.0, -600.0), vector(1.0, 0.0)), (vector(-600.0, -700.0), vector(0.0, 1.0)))
+
+  impact = hit(from, velocity, [])
+  expect impact.speed.is_near(700.0, 0.001) and (impact.normal - normal).length() < 0.001
+}
+
+test "a jam counts as what the body ran into, at the body's whole speed" {
+  (above, below, material) = each(
+    (Toy.books, Toy.plank, Material.wood),
+    (:cushion, :plank, :felt),
+    (:drum, :drum, :drumskin),
+  )
+
+  gap = [block(above, 125.0, 0.0, 100.0, 465.0), block(below, 0.0, 500.0, 300.0, 20.0)]
+  impact = hit(vector(111.0, 479.999), vector(700.0, 0.0), gap)
+  expect impact.is_jam and impact.material == material and impact.speed == 700.0
+}

@@ -92,3 +92,17 @@ test "a shell that's two sizes larger doesn't go on" {
   expect fly(edit doll, 10, 100) == ["knocked"] and doll.layers() == 3
   expect fly(edit doll, -40, 70) == ["too_big"] and doll.layers() == 3
 }
+
+test "a hard knock on her head takes a shell off, and a soft one doesn't" {
+  // The shelf is 24 above her head, so she reaches it at 637 or at 645.
+  (strength, layers) = each((90, 5), (91, 4))
+  var doll = on_floor(300.0)
+  _ = fly(edit doll, 0, strength, [block(:plank, 200.0, 480.0, 200.0, 20.0)])
+  expect doll.layers() == layers
+}
+
+test "a jam against a cushion takes nothing off" {
+  lintel = block(:cushion, 150.0, 0.0, 80.0, room_height - clearance(4))
+  var doll = on_floor(100.0)
+  expect fly(edit doll, 90, 100, [lintel]).is_empty() and doll.body.position.x < 150.0
+}
