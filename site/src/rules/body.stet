@@ -61,11 +61,12 @@ pub fn Body.advance(edit self, build: Build, blocks: [Block]) -> Impact? {
   if @is_resting() { return none }
 
   velocity = @velocity + vector(0.0, gravity * tick_seconds)
-  var step = propose_step(@position + velocity * tick_seconds, velocity, build, blocks)
+  ahead = @position + velocity * tick_seconds
+  var step = propose_step(ahead, velocity, build, blocks)
   if fits(step.position, build.radius, blocks) {
     @position = step.position
   } else {
-    step = jam(@position, velocity, step.impact?.material else :wood)
+    step = jam(@position, velocity, material_in_way(ahead, velocity, build.radius, blocks))
   }
 
   @slow_ticks = if step.velocity.length() < creeping_speed { @slow_ticks + 1 } else { 0 }
@@ -100,6 +101,16 @@ fn deepest_block(center: Vector, radius: F64, blocks: [Block]) -> Block? {
   blocks
     .filter(block => not block.area.is_clear_of(center, radius))
     .min_by(block => block.area.offset_of(center).length_squared())
+}
+
+// What a jam counts as, which is the block that the body runs into the fastest. The proposed step's
+// impact won't do, since it may come from a rebound that never happens. With no block in the way,
+// the body was leaving the room, which is made of wood.
+fn material_in_way(center: Vector, velocity: Vector, radius: F64, blocks: [Block]) -> Material {
+  in_way = blocks
+    .filter(block => not block.area.is_clear_of(center, radius))
+    .max_by(block => -velocity.dot(block.area.offset_of(center).normalize_or_zero()))
+  in_way.map(block => material_of(block.toy)) else :wood
 }
 
 fn jam(position: Vector, velocity: Vector, material: Material) -> Step {

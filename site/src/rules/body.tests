@@ -104,11 +104,20 @@ test "a corner's impact is the harder of its two, whichever comes first" {
 test "a jam counts as what the body ran into, at the body's whole speed" {
   (above, below, material) = each(
     (Toy.books, Toy.plank, Material.wood),
+    (:books, :cushion, :wood),
     (:cushion, :plank, :felt),
+    (:drum, :plank, :drumskin),
     (:drum, :drum, :drumskin),
   )
 
   gap = [block(above, 125.0, 0.0, 100.0, 465.0), block(below, 0.0, 500.0, 300.0, 20.0)]
   impact = hit(vector(111.0, 479.999), vector(700.0, 0.0), gap)
   expect impact.is_jam and impact.material == material and impact.speed == 700.0
+}
+
+// The corners are 39.9 apart, and one tick would carry the body just past the narrowest point.
+test "a jam between two cushions is felt, even if neither is met head on" {
+  gap = [block(:cushion, 0.0, 200.0, 100.0, 100.0), block(:cushion, 128.2, 328.2, 100.0, 100.0)]
+  impact = hit(vector(112.0, 316.2), vector(700.0, -700.0), gap)
+  expect impact.is_jam and impact.material == :felt
 }

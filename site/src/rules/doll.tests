@@ -101,8 +101,8 @@ test "a hard knock on her head takes a shell off, and a soft one doesn't" {
   expect doll.layers() == layers
 }
 
-test "a jam against a cushion takes nothing off" {
-  lintel = block(:cushion, 150.0, 0.0, 80.0, room_height - clearance(4))
+test "a jam against a cushion or a drum takes nothing off" {
+  lintel = block(each(Toy.cushion, Toy.drum), 150.0, 0.0, 80.0, room_height - clearance(4))
   var doll = on_floor(100.0)
   expect fly(edit doll, 90, 100, [lintel]).is_empty() and doll.body.position.x < 150.0
 }
