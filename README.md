@@ -16,7 +16,7 @@ It's written in Stet, whose pages are experimental, and it has only been tried i
 ## What the brief left open
 
 - The five layers are four shells and a solid baby, who has nothing to lose. Every room starts her with all five.
-- An impact is *hard* if she goes into wood at 640 units a second or more, which is a fall of about one and a half times her starting height. Everything is wood but cushions and drums. Two surfaces that she meets in the same tick are one impact.
+- An impact is *hard* if she goes into wood at 640 units a second or more, which is a fall of about one and a half times her starting height. Everything is wood but cushions and drums. Two surfaces that she meets in the same tick are one impact, which is hard if either is. She meets the second at whatever speed the first has left her.
 - If she *jams* in a gap that's too small, that's an impact at her whole speed, on whichever side of the gap she ran into harder.
 - A drop is *gentle* if her feet come down through a shell's opening at 620 or less.
 - A shell can't catch her during the toss that knocked it off, or she'd often bounce straight back in.

@@ -13,6 +13,9 @@ const gravity = 1500.0
 const creeping_speed = 12.0
 const ticks_to_rest = 24
 
+// A body reaches this speed by falling about 137 units.
+const hard_speed = 640.0
+
 // Anything slower than this doesn't bounce, or it would patter on for ever.
 const least_bounce_speed = 90.0
 
@@ -82,18 +85,23 @@ fn propose_step(position: Vector, velocity: Vector, build: Build, blocks: [Block
   var step = Step { position, velocity }
   for _ in 0..2 {
     block = deepest_block(step.position, build.radius, blocks) else break
-    offset = block.area.offset_of(step.position)
-    normal = offset.normalize_or_zero()
-    step.position += normal * (build.radius + skin - offset.length())
+    impact = impact_on(block, step.position, step.velocity)
+    depth = build.radius + skin - block.area.offset_of(step.position).length()
+    step.position += impact.normal * depth
 
-    speed = -step.velocity.dot(normal)
-    if speed <= 0.0 { continue }
-    impact = Impact { material: material_of(block.toy), normal, velocity: step.velocity, speed }
+    if not (impact.speed > 0.0) { continue }
     step.velocity = rebound(impact, build)
-    if speed > (step.impact?.speed else 0.0) { step.impact = impact }
+    if step.impact is some(first) and impact.hardness() <= first.hardness() { continue }
+    step.impact = impact
   }
 
   step
+}
+
+// Its speed is negative if the body is already on its way out of the block.
+fn impact_on(block: Block, center: Vector, velocity: Vector) -> Impact {
+  normal = block.area.offset_of(center).normalize_or_zero()
+  Impact { material: material_of(block.toy), normal, velocity, speed: -velocity.dot(normal) }
 }
 
 // Taking the deepest first keeps a body from tripping on the seam between two level blocks.
@@ -103,13 +111,13 @@ fn deepest_block(center: Vector, radius: F64, blocks: [Block]) -> Block? {
     .min_by(block => block.area.offset_of(center).length_squared())
 }
 
-// What a jam counts as, which is the block that the body runs into the fastest. The proposed step's
+// What a jam counts as, which is the block that the body runs into the hardest. The proposed step's
 // impact won't do, since it may come from a rebound that never happens. With no block in the way,
 // the body was leaving the room, which is made of wood.
 fn material_in_way(center: Vector, velocity: Vector, radius: F64, blocks: [Block]) -> Material {
   in_way = blocks
     .filter(block => not block.area.is_clear_of(center, radius))
-    .max_by(block => -velocity.dot(block.area.offset_of(center).normalize_or_zero()))
+    .max_by(block => impact_on(block, center, velocity).hardness())
   in_way.map(block => material_of(block.toy)) else :wood
 }
 
@@ -118,6 +126,11 @@ fn jam(position: Vector, velocity: Vector, material: Material) -> Step {
   impact = Impact { material, normal, velocity, speed: velocity.length(), is_jam: true }
   Step { position, velocity: velocity * -0.15, impact }
 }
+
+pub fn Impact.is_hard(self) -> Bool { @material == :wood and @speed >= hard_speed }
+
+// For ranking impacts. A hard one outranks any on a cushion or a drum, however fast that is.
+fn Impact.hardness(self) -> (Bool, F64) { (@is_hard(), @speed) }
 
 pub fn Impact.is_on_top(self) -> Bool { @normal.y < -0.999 }
 

@@ -6,8 +6,6 @@ import ./geometry { Vector, vector }
 import ./nest { Nest, Shell }
 import ./sizes { Layers, bounciness, radius, top_speed }
 
-// She reaches this speed by falling about 137 units.
-const hard_speed = 640.0
 const gentle_speed = 620.0
 
 // Contact that's slower than this is only her own weight, and isn't worth reporting.
@@ -84,7 +82,7 @@ pub fn Doll.advance(edit self, blocks: [Block]) -> Event? {
   (feet, speed) = (@feet(), @body.velocity.length())
   (moved, contact) = @next_step(blocks)
   @body = moved.body
-  if contact is some(impact) and is_hard(impact) and @layers() > 1 {
+  if contact is some(impact) and impact.is_hard() and @layers() > 1 {
     @nest.shed(@body)
     @body.launch(onward_velocity(impact))
     return :knocked(impact)
@@ -125,8 +123,6 @@ fn Doll.has_dropped_into_wrong_shell(self, feet_before: Vector) -> Bool {
   if @nest.next_shell() is some(next) and next.is_in_line(@feet()) { return false }
   @nest.loose.any(shell => @has_dropped_into(shell, feet_before))
 }
-
-fn is_hard(impact: Impact) -> Bool { impact.material == :wood and impact.speed >= hard_speed }
 
 // The shell takes the blow, so the doll inside springs away with no friction. If it was the shell
 // that jammed in a gap, she carries straight on.

@@ -106,3 +106,11 @@ test "a jam against a cushion or a drum takes nothing off" {
   var doll = on_floor(100.0)
   expect fly(edit doll, 90, 100, [lintel]).is_empty() and doll.body.position.x < 150.0
 }
+
+// She lands at 706, and meets the side first or second in the same tick.
+test "a hard landing takes a shell off, even if she hits something soft faster in the same tick" {
+  side = block(each(Toy.cushion, Toy.drum), 0.0, 400.0, 100.0, 220.0)
+  var doll = Doll(Body.resting_at(each(vector(148.5, 571.0), vector(153.0, 571.9))))
+  doll.body.launch(vector(-1300.0, 700.0))
+  expect doll.advance(cabinet + [side]) is some(:knocked(_)) and doll.layers() == 4
+}
