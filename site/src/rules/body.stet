@@ -61,6 +61,23 @@ pub fn Body.advance(edit self, build: Build, blocks: [Block]) -> Impact? {
   // It never moves into a block, so no speed can squeeze it along a gap that's too small.
   claim identical(@position, old @position) or fits(@position, build.radius, blocks)
 
+  // Every hard impact is reported, and none is made up.
+  claim is_hard_contact(result) == (old self).will_hit_hard(build, blocks)
+
+  // Open air is never an impact, and never stops it.
+  spec free = (old self).free_step()
+  claim if not old @is_resting() and fits(free.position, build.radius, blocks) {
+    result is none and identical(@position, free.position)
+  }
+
+  // Whichever way it's going, it can't run hard into wood unnoticed. Here that's all it runs into.
+  spec in_way = blocks.filter(block => not block.area.is_clear_of(free.position, build.radius))
+  claim if not old @is_resting()
+      and not in_way.is_empty()
+      and in_way.all(block => is_hard_contact(contact(block, free.position, free.velocity))) {
+    result is some(impact) and impact.material == :wood and (impact.is_jam or impact.speed >= 640.0)
+  }
+
   if @is_resting() { return none }
 
   velocity = @velocity + vector(0.0, gravity * tick_seconds)
@@ -82,8 +99,19 @@ data Step { position: Vector, velocity: Vector, impact: Impact? = none }
 // Pushes the body out of up to two blocks, as a corner needs. Two that it meets in the same tick
 // count as one impact, which is the harder of them.
 fn propose_step(position: Vector, velocity: Vector, build: Build, blocks: [Block]) -> Step {
+  spec first = collision(Step { position, velocity }, build, blocks)
+  spec second = collision(first, build, blocks)
+  claim identical(result.position, second.position) and identical(result.velocity, second.velocity)
+  claim identical(result.impact, harder(first.impact, second.impact))
+
   var step = Step { position, velocity }
-  for _ in 0..2 {
+  for round in 0..2 {
+    invariant identical(step, match round {
+      0 => Step { position, velocity }
+      1 => first
+      else => Step { ..second, impact: harder(first.impact, second.impact) }
+    })
+
     block = deepest_block(step.position, build.radius, blocks) else break
     impact = impact_on(block, step.position, step.velocity)
     depth = build.radius + skin - block.area.offset_of(step.position).length()
@@ -106,6 +134,18 @@ fn impact_on(block: Block, center: Vector, velocity: Vector) -> Impact {
 
 // Taking the deepest first keeps a body from tripping on the seam between two level blocks.
 fn deepest_block(center: Vector, radius: F64, blocks: [Block]) -> Block? {
+  claim (result is none) == every block in blocks { block.area.is_clear_of(center, radius) }
+  claim if result is some(found) {
+    not found.area.is_clear_of(center, radius) and any block in blocks { identical(block, found) }
+  }
+
+  claim if result is some(found) {
+    distance = found.area.offset_of(center).length_squared()
+    every block in blocks {
+      not (block.area.offset_of(center).length_squared() < distance)
+    }
+  }
+
   blocks
     .filter(block => not block.area.is_clear_of(center, radius))
     .min_by(block => block.area.offset_of(center).length_squared())
@@ -115,9 +155,34 @@ fn deepest_block(center: Vector, radius: F64, blocks: [Block]) -> Block? {
 // impact won't do, since it may come from a rebound that never happens. With no block in the way,
 // the body was leaving the room, which is made of wood.
 fn material_in_way(center: Vector, velocity: Vector, radius: F64, blocks: [Block]) -> Material {
+  // It's one of the blocks that the body would overlap, and none of those is hit harder.
+  claim if blocks.all(block => block.area.is_clear_of(center, radius)) {
+    result == :wood
+  } else {
+    any block in blocks {
+      material_of(block.toy) == result
+        and not block.area.is_clear_of(center, radius)
+        and every other in blocks {
+          other.area.is_clear_of(center, radius)
+            or not is_harder(contact(other, center, velocity), contact(block, center, velocity))
+        }
+    }
+  }
+
   in_way = blocks
     .filter(block => not block.area.is_clear_of(center, radius))
     .max_by(block => impact_on(block, center, velocity).hardness())
+  prove if in_way is some(block) {
+    not block.area.is_clear_of(center, radius) and any it in blocks { identical(it, block) }
+  }
+
+  prove if in_way is some(block) {
+    every other in blocks {
+      other.area.is_clear_of(center, radius)
+        or not is_harder(contact(other, center, velocity), contact(block, center, velocity))
+    }
+  }
+
   in_way.map(block => material_of(block.toy)) else :wood
 }
 
@@ -155,4 +220,72 @@ fn rebound(impact: Impact, build: Build) -> Vector {
 table grip(material: Material) -> F64 {
   :wood or :drumskin => 0.5
   :felt              => 1.2
+}
+
+// The rest says what an impact is, for the claims above. It's kept apart from the code that finds
+// one, so that a slip can't change both.
+
+// Whether the next tick takes the body into wood at 640 or more.
+pub spec fn Body.will_hit_hard(self, build: Build, blocks: [Block]) -> Bool {
+  if @is_resting() { return false }
+  free = @free_step()
+  first = collision(free, build, blocks)
+  second = collision(first, build, blocks)
+  if fits(second.position, build.radius, blocks) {
+    is_hard_contact(first.impact) or is_hard_contact(second.impact)
+  } else {
+    free.velocity.length() >= 640.0
+      and material_in_way(free.position, free.velocity, build.radius, blocks) == :wood
+  }
+}
+
+// Where the next tick would take the body if nothing were in its way.
+spec fn Body.free_step(self) -> Step {
+  velocity = @velocity + vector(0.0, gravity * tick_seconds)
+  Step { position: @position + velocity * tick_seconds, velocity }
+}
+
+// The body is pushed out of the block that it's deepest in, and rebounds if it was going into it.
+spec fn collision(from: Step, build: Build, blocks: [Block]) -> Step {
+  (center, velocity) = (from.position, from.velocity)
+  block = deepest_block(center, build.radius, blocks)
+    else return Step { position: center, velocity }
+  impact = contact(block, center, velocity)
+  position = center + impact.normal * (build.radius + skin - block.area.offset_of(center).length())
+  if impact.speed > 0.0 {
+    Step { position, velocity: rebound(impact, build), impact }
+  } else {
+    Step { position, velocity }
+  }
+}
+
+spec fn contact(block: Block, center: Vector, velocity: Vector) -> Impact {
+  normal = block.area.offset_of(center).normalize_or_zero()
+  material: Material = match block.toy {
+    :cushion => :felt
+    :drum => :drumskin
+    else => :wood
+  }
+
+  Impact { material, normal, velocity, speed: -velocity.dot(normal) }
+}
+
+spec fn is_hard_contact(found: Impact?) -> Bool {
+  found is some(impact) and impact.material == :wood and impact.speed >= 640.0
+}
+
+spec fn is_harder(one: Impact, other: Impact) -> Bool {
+  if is_hard_contact(one) == is_hard_contact(other) {
+    one.speed > other.speed
+  } else {
+    is_hard_contact(one)
+  }
+}
+
+spec fn harder(first: Impact?, second: Impact?) -> Impact? {
+  if first is some(one) and not (second is some(other) and is_harder(other, one)) {
+    first
+  } else {
+    second
+  }
 }

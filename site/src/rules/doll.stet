@@ -43,9 +43,7 @@ pub fn Doll.drop_shells(edit self, blocks: [Block]) { @nest.drop_shells(blocks) 
 // Moves her on by one tick.
 pub fn Doll.advance(edit self, blocks: [Block]) -> Event? {
   // A hard impact takes off exactly one shell, if she has one, and nothing else takes any off.
-  spec is_knock = (old self).next_step(blocks).1 is some(impact)
-    and impact.material == :wood
-    and impact.speed >= 640.0
+  spec is_knock = (old @body).will_hit_hard(build_of(old @layers()), blocks)
   claim (@layers() < old @layers()) == (is_knock and old @layers() > 1)
   claim old @layers() - 1 <= @layers() <= old @layers() + 1
 
@@ -101,16 +99,15 @@ pub fn Doll.advance(edit self, blocks: [Block]) -> Event? {
 
 // Where the next tick takes her if no shell comes off or goes on, and what she hits on the way.
 fn Doll.next_step(self, blocks: [Block]) -> (Doll, Impact?) {
-  size = @layers()
-  build = Build {
-    radius: radius(size),
-    bounciness: bounciness(size),
-    drum_speed: 1.3 * top_speed(size),
-  }
-
   var moved = self
-  impact = moved.body.advance(build, blocks)
+  impact = moved.body.advance(build_of(@layers()), blocks)
   (moved, impact)
+}
+
+fn build_of(size: Layers) -> Build {
+  claim result.radius == radius(size) and result.bounciness == bounciness(size)
+
+  Build { radius: radius(size), bounciness: bounciness(size), drum_speed: 1.3 * top_speed(size) }
 }
 
 fn Doll.has_dropped_into(self, shell: Shell, feet_before: Vector) -> Bool {
