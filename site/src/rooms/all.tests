@@ -72,3 +72,8 @@ test "a hard knock on her head, under The Low Arch, takes a shell off" {
 test "a hard knock in the corner of Smaller Still takes a shell off" {
   expect after(first_lessons.smaller_still, [(-90, 95)]).doll.layers() == 4
 }
+
+test "a near miss of the bell in Dress Up Again leaves the gate shut" {
+  game = after(switches.dress_up_again, [(0, 95), (-70, 90)])
+  expect not game.switches()[0].is_on and game.gates[0].lift == 0
+}

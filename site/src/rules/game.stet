@@ -78,6 +78,18 @@ pub fn Game.tick(edit self) -> Event? {
     }
   }
 
+  // Every gate and switch goes by where she and the shells are at the end of the tick.
+  claim @gates.size == old @gates.size
+  claim every i, gate in old @gates {
+    if @gates[i].lift < gate.lift { not gate.has_anything_under(@doll) }
+  }
+
+  claim every i, gate in old @gates {
+    if gate.lift == 0 {
+      (@gates[i].lift > 0) == every switch in gate.switches { switch.should_be_on(@doll) }
+    }
+  }
+
   solids = cabinet + @blocks + @gates.map(gate => gate.block())
   @doll.drop_shells(solids)
   event = if @is_won { none } else { @doll.advance(solids) }

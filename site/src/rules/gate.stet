@@ -36,7 +36,20 @@ pub fn Gate.advance(edit self, doll: Doll) {
   claim if old @lift == 0 { (@lift > 0) == @switches.all(it => it.is_on) }
 
   // It never comes down on her or on a shell.
-  claim if @lift < old @lift { is_empty(@doorway, doll) }
+  claim if @lift < old @lift { not @has_anything_under(doll) }
+
+  // It rises while its switches are on, and falls as soon as one is off and the way is clear.
+  claim if @switches.all(it => it.is_on) {
+    @lift == min(old @lift + 1, ticks_to_lift)
+  } else if not @has_anything_under(doll) {
+    @lift == max(old @lift - 1, 0)
+  }
+
+  // Each switch is read afresh, and nothing is moved.
+  claim identical(@doorway, old @doorway) and @switches.size == old @switches.size
+  claim every i, switch in old @switches {
+    identical(@switches[i], Switch { ..switch, is_on: switch.should_be_on(doll) })
+  }
 
   for edit switch in @switches { switch.is_on = switch.senses(doll) }
 
@@ -50,6 +63,8 @@ fn is_empty(doorway: Rect, doll: Doll) -> Bool {
 }
 
 fn Switch.senses(self, doll: Doll) -> Bool {
+  claim result == @should_be_on(doll)
+
   match @trigger {
     :bell => @is_on or (doll.body.position - @at).length() <= doll.radius() + bell_radius
     :plate(least) => @load(doll) >= least
@@ -67,4 +82,33 @@ fn Switch.bears(self, body: Body, size: Layers) -> Bool {
   body.is_resting()
     and (body.position.x - @at.x).abs() <= plate_width / 2.0 + 0.4 * radius(size)
     and (body.position.y + radius(size) - @at.y).abs() < 2.0
+}
+
+// The rest is for the claims. It's kept apart from `is_empty` and `senses`, so that a slip can't
+// change both.
+
+pub spec fn Gate.has_anything_under(self, doll: Doll) -> Bool {
+  not @doorway.is_clear_of(doll.body.position, radius(doll.nest.layers))
+    or any shell in doll.nest.loose {
+      not @doorway.is_clear_of(shell.body.position, radius(shell.size))
+    }
+}
+
+// Only she can ring a bell, and weights don't add up on a plate.
+pub spec fn Switch.should_be_on(self, doll: Doll) -> Bool {
+  layers = doll.nest.layers
+  match @trigger {
+    :bell => @is_on or (doll.body.position - @at).length() <= radius(layers) + 24.0
+    :plate(least) => (layers >= least and lies_on(@at, doll.body, layers))
+      or any shell in doll.nest.loose {
+        shell.size >= least and lies_on(@at, shell.body, shell.size)
+      }
+  }
+}
+
+// A plate is 120 wide, and a body's base reaches 0.4 of its radius to each side.
+spec fn lies_on(plate: Vector, body: Body, size: Layers) -> Bool {
+  body.is_resting()
+    and (body.position.x - plate.x).abs() <= 60.0 + 0.4 * radius(size)
+    and (body.position.y + radius(size) - plate.y).abs() < 2.0
 }
