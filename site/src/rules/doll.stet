@@ -2,7 +2,7 @@
 import ./aim { Aim }
 import ./blocks { Block }
 import ./body { Body, Build, Impact }
-import ./geometry { Vector, vector }
+import ./geometry { Rect, Vector, vector }
 import ./nest { Nest, Shell }
 import ./sizes { Layers, bounciness, radius, top_speed }
 
@@ -29,6 +29,12 @@ pub fn Doll.layers(self) -> Layers { @nest.layers }
 pub fn Doll.radius(self) -> F64 { radius(@layers()) }
 pub fn Doll.feet(self) -> Vector { @body.position + vector(0.0, @radius()) }
 
+// Whether neither she nor any loose shell overlaps the area.
+pub spec fn Doll.is_clear_of(self, area: Rect) -> Bool {
+  area.is_clear_of(@body.position, radius(@nest.layers))
+    and every shell in @nest.loose { area.is_clear_of(shell.body.position, radius(shell.size)) }
+}
+
 pub fn Doll.toss(edit self, aim: Aim) {
   claim @layers() == old @layers()
   claim every i, shell in old @nest.loose { identical(@nest.loose[i].body, shell.body) }
@@ -38,7 +44,13 @@ pub fn Doll.toss(edit self, aim: Aim) {
   @nest.ready_shells()
 }
 
-pub fn Doll.drop_shells(edit self, blocks: [Block]) { @nest.drop_shells(blocks) }
+pub fn Doll.drop_shells(edit self, blocks: [Block]) {
+  claim every block in blocks {
+    if (old self).is_clear_of(block.area) { @is_clear_of(block.area) }
+  }
+
+  @nest.drop_shells(blocks)
+}
 
 // Moves her on by one tick.
 pub fn Doll.advance(edit self, blocks: [Block]) -> Event? {
@@ -74,6 +86,11 @@ pub fn Doll.advance(edit self, blocks: [Block]) -> Event? {
     }
   }
 
+  // Neither moving nor changing size puts her or a shell inside a block.
+  claim every block in blocks {
+    if (old self).is_clear_of(block.area) { @is_clear_of(block.area) }
+  }
+
   claim (result is some(:knocked(_))) == (@layers() < old @layers())
   claim (result is some(:dressed)) == (@layers() > old @layers())
 
@@ -81,8 +98,28 @@ pub fn Doll.advance(edit self, blocks: [Block]) -> Event? {
   (moved, contact) = @next_step(blocks)
   @body = moved.body
   if contact is some(impact) and impact.is_hard() and @layers() > 1 {
+    prove every block in blocks {
+      if block.area.is_clear_of(@body.position, @radius()) {
+        block.area.is_clear_of(@body.position, radius(@layers() - 1))
+      }
+    } by {
+      smaller_fits(block.area, @body.position, @layers())
+    }
+
     @nest.shed(@body)
     @body.launch(onward_velocity(impact))
+    prove every block in blocks {
+      if moved.is_clear_of(block.area) { block.area.is_clear_of(@body.position, @radius()) }
+    }
+
+    prove every block in blocks {
+      if moved.is_clear_of(block.area) {
+        every shell in @nest.loose {
+          block.area.is_clear_of(shell.body.position, radius(shell.size))
+        }
+      }
+    }
+
     return :knocked(impact)
   }
 
@@ -99,9 +136,19 @@ pub fn Doll.advance(edit self, blocks: [Block]) -> Event? {
 
 // Where the next tick takes her if no shell comes off or goes on, and what she hits on the way.
 fn Doll.next_step(self, blocks: [Block]) -> (Doll, Impact?) {
+  claim identical(result.0.nest, @nest)
+  claim every block in blocks {
+    if @is_clear_of(block.area) { result.0.is_clear_of(block.area) }
+  }
+
   var moved = self
   impact = moved.body.advance(build_of(@layers()), blocks)
   (moved, impact)
+}
+
+proof fn smaller_fits(area: Rect, center: Vector, size: Layers) {
+  require size > 1
+  claim if area.is_clear_of(center, radius(size)) { area.is_clear_of(center, radius(size - 1)) }
 }
 
 fn build_of(size: Layers) -> Build {

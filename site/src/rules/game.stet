@@ -1,11 +1,11 @@
 // One attempt at one room.
 import ./aim { Aim }
-import ./blocks { Block, cabinet }
+import ./blocks { Block, cabinet, fits }
 import ./body { Body }
 import ./doll { Doll, Event }
 import ./gate { Gate, Switch }
 import ./geometry { Rect, Vector }
-import ./sizes { Layers }
+import ./sizes { Layers, most_layers, radius }
 
 // She leaves when her middle is in `door` and she has just the `wanted` number of layers.
 pub data Exit { door: Rect, wanted: Layers }
@@ -24,8 +24,11 @@ pub type Game {
   claim if @is_won {
     @doll.nest.layers == @exit.wanted and @exit.door.has(@doll.body.position)
   }
+  // Neither she nor a shell is ever inside a wall, a floor or a toy.
+  claim every block in cabinet + @blocks { @doll.is_clear_of(block.area) }
 
 pub fn Game.new(layout: Layout) -> Game {
+  require fits(layout.start, radius(most_layers), cabinet + layout.blocks)
   claim result.doll.layers() == 5 and not result.is_won
 
   Game {
@@ -78,10 +81,15 @@ pub fn Game.tick(edit self) -> Event? {
     }
   }
 
+  // Nothing moves into a gate, wherever that stood when the tick began.
+  claim every gate in old @gates {
+    if (old @doll).is_clear_of(gate.block().area) { @doll.is_clear_of(gate.block().area) }
+  }
+
   // Every gate and switch goes by where she and the shells are at the end of the tick.
   claim @gates.size == old @gates.size
   claim every i, gate in old @gates {
-    if @gates[i].lift < gate.lift { not gate.has_anything_under(@doll) }
+    if @gates[i].lift < gate.lift { @doll.is_clear_of(gate.doorway) }
   }
 
   claim every i, gate in old @gates {

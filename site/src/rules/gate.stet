@@ -36,12 +36,12 @@ pub fn Gate.advance(edit self, doll: Doll) {
   claim if old @lift == 0 { (@lift > 0) == @switches.all(it => it.is_on) }
 
   // It never comes down on her or on a shell.
-  claim if @lift < old @lift { not @has_anything_under(doll) }
+  claim if @lift < old @lift { doll.is_clear_of(@doorway) }
 
   // It rises while its switches are on, and falls as soon as one is off and the way is clear.
   claim if @switches.all(it => it.is_on) {
     @lift == min(old @lift + 1, ticks_to_lift)
-  } else if not @has_anything_under(doll) {
+  } else if doll.is_clear_of(@doorway) {
     @lift == max(old @lift - 1, 0)
   }
 
@@ -57,6 +57,7 @@ pub fn Gate.advance(edit self, doll: Doll) {
   @lift = if is_held { min(@lift + 1, ticks_to_lift) } else { max(@lift - 1, 0) }
 }
 
+// The claims use `Doll.is_clear_of` in place of this, so that a slip can't change both.
 fn is_empty(doorway: Rect, doll: Doll) -> Bool {
   doorway.is_clear_of(doll.body.position, doll.radius())
     and doll.nest.loose.all(shell => doorway.is_clear_of(shell.body.position, radius(shell.size)))
@@ -84,15 +85,7 @@ fn Switch.bears(self, body: Body, size: Layers) -> Bool {
     and (body.position.y + radius(size) - @at.y).abs() < 2.0
 }
 
-// The rest is for the claims. It's kept apart from `is_empty` and `senses`, so that a slip can't
-// change both.
-
-pub spec fn Gate.has_anything_under(self, doll: Doll) -> Bool {
-  not @doorway.is_clear_of(doll.body.position, radius(doll.nest.layers))
-    or any shell in doll.nest.loose {
-      not @doorway.is_clear_of(shell.body.position, radius(shell.size))
-    }
-}
+// The rest is for the claims. It's kept apart from `senses`, so that a slip can't change both.
 
 // Only she can ring a bell, and weights don't add up on a plate.
 pub spec fn Switch.should_be_on(self, doll: Doll) -> Bool {

@@ -1,6 +1,6 @@
 // Which shells the doll is wearing, and where the others are. Other files can't write these fields,
 // so the methods here are the only ways in which a shell can come off or go on.
-import ./blocks { Block }
+import ./blocks { Block, fits }
 import ./body { Body, Build }
 import ./geometry { Vector, vector }
 import ./sizes { Layers, most_layers, radius }
@@ -67,6 +67,12 @@ pub fn Nest.drop_shells(edit self, blocks: [Block]) {
   claim @layers == old @layers
   claim every i, shell in old @loose {
     if shell.body.is_resting() { identical(@loose[i], shell) }
+  }
+
+  // A shell never falls into a block.
+  claim every i, shell in old @loose {
+    now = @loose[i].body.position
+    identical(now, shell.body.position) or fits(now, radius(shell.size), blocks)
   }
 
   for edit shell in @loose {
