@@ -29,10 +29,15 @@ pub const cabinet: List<Block> = [
 ].map(area => Block { toy: :plank, area })
 
 pub fn is_in_room(point: Vector) -> Bool {
+  claim result == (0.0 <= point.x <= 1200.0 and 0.0 <= point.y <= 620.0)
+
   0.0 <= point.x <= room_width and 0.0 <= point.y <= room_height
 }
 
 // Whether a circle is in the room, and overlaps none of the blocks.
 pub fn fits(center: Vector, radius: F64, blocks: [Block]) -> Bool {
+  claim result
+    == (is_in_room(center) and every block in blocks { block.area.is_clear_of(center, radius) })
+
   is_in_room(center) and blocks.all(block => block.area.is_clear_of(center, radius))
 }

@@ -27,7 +27,17 @@ pub fn Doll.new(body: Body) -> Doll {
 
 pub fn Doll.layers(self) -> Layers { @nest.layers }
 pub fn Doll.radius(self) -> F64 { radius(@layers()) }
-pub fn Doll.feet(self) -> Vector { @body.position + vector(0.0, @radius()) }
+
+pub fn Doll.feet(self) -> Vector {
+  claim identical(result, @body.position + vector(0.0, radius(@nest.layers)))
+
+  @body.position + vector(0.0, @radius())
+}
+
+// Whether the next tick takes her into wood hard, while she has a shell to lose.
+pub spec fn Doll.will_shed(self, blocks: [Block]) -> Bool {
+  @nest.layers > 1 and @body.will_hit_hard(build_of(@nest.layers), blocks)
+}
 
 // Whether neither she nor any loose shell overlaps the area.
 pub spec fn Doll.is_clear_of(self, area: Rect) -> Bool {
@@ -55,8 +65,8 @@ pub fn Doll.drop_shells(edit self, blocks: [Block]) {
 // Moves her on by one tick.
 pub fn Doll.advance(edit self, blocks: [Block]) -> Event? {
   // A hard impact takes off exactly one shell, if she has one, and nothing else takes any off.
-  spec is_knock = (old @body).will_hit_hard(build_of(old @layers()), blocks)
-  claim (@layers() < old @layers()) == (is_knock and old @layers() > 1)
+  spec sheds = (old self).will_shed(blocks)
+  claim (@layers() < old @layers()) == sheds
   claim old @layers() - 1 <= @layers() <= old @layers() + 1
 
   // She grows just when she drops gently into the shell that's one size larger, and she ends up in
@@ -69,7 +79,7 @@ pub fn Doll.advance(edit self, blocks: [Block]) -> Event? {
       and shell.is_entered(old @feet(), (old self).next_step(blocks).0.feet())
   }
 
-  claim (@layers() > old @layers()) == (is_catch and not (is_knock and old @layers() > 1))
+  claim (@layers() > old @layers()) == (is_catch and not sheds)
   claim every shell in old @nest.loose {
     if shell.size == @layers() { identical(@body, shell.body) }
   }

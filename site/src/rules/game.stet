@@ -30,6 +30,11 @@ pub type Game {
 pub fn Game.new(layout: Layout) -> Game {
   require fits(layout.start, radius(most_layers), cabinet + layout.blocks)
   claim result.doll.layers() == 5 and not result.is_won
+  claim result.tosses == 0 and identical(result.doll.body.position, layout.start)
+  claim identical(
+    (result.blocks, result.gates, result.exit),
+    (layout.blocks, layout.gates, layout.exit),
+  )
 
   Game {
     doll: Doll(Body.resting_at(layout.start)),
@@ -58,6 +63,12 @@ pub fn Game.can_toss(self) -> Bool { not @is_won and not @is_moving() }
 pub fn Game.toss(edit self, aim: Aim) {
   claim @tosses == old @tosses + if old @can_toss() { 1 } else { 0 }
   claim @doll.layers() == old @doll.layers()
+  claim if not old @can_toss() { identical(self, old self) }
+
+  // A toss moves nothing by itself.
+  claim identical(self, Game { ..old self, doll: @doll, tosses: @tosses })
+  claim identical(@doll.body.position, old @doll.body.position)
+  claim every i, shell in old @doll.nest.loose { identical(@doll.nest.loose[i].body, shell.body) }
 
   if not @can_toss() { return }
   @doll.toss(aim)
@@ -68,6 +79,15 @@ pub fn Game.toss(edit self, aim: Aim) {
 pub fn Game.tick(edit self) -> Event? {
   claim @is_won == (@doll.layers() == @exit.wanted and @exit.door.has(@doll.body.position))
   claim identical(@exit, old @exit) and @tosses == old @tosses
+  claim identical(@blocks, old @blocks)
+
+  // Once she's home, she stays there.
+  claim if old @is_won { @is_won and identical(@doll.body, old @doll.body) }
+
+  // Until then, a hard knock on the cabinet, a toy or a gate takes off a shell.
+  spec everything = cabinet + old @blocks + (old @gates).map(gate => gate.block())
+  claim (@doll.layers() < old @doll.layers())
+    == (not old @is_won and (old @doll).will_shed(everything))
   claim @doll.layers() - old @doll.layers() == match result {
     some(:knocked(_)) => -1
     some(:dressed) => 1

@@ -12,6 +12,8 @@ pub fn Rect.bottom(self) -> F64 { @top + @height }
 pub fn Rect.middle(self) -> F64 { @left + @width / 2.0 }
 
 pub fn Rect.has(self, point: Vector) -> Bool {
+  claim result == (@left <= point.x <= @left + @width and @top <= point.y <= @top + @height)
+
   @left <= point.x <= @right() and @top <= point.y <= @bottom()
 }
 
@@ -21,5 +23,9 @@ pub fn Rect.offset_of(self, point: Vector) -> Vector {
 }
 
 pub fn Rect.is_clear_of(self, center: Vector, radius: F64) -> Bool {
+  spec nearest =
+    vector(min(max(center.x, @left), @left + @width), min(max(center.y, @top), @top + @height))
+  claim result == ((center - nearest).length_squared() >= radius * radius)
+
   @offset_of(center).length_squared() >= radius * radius
 }

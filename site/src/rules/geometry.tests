@@ -10,3 +10,17 @@ test "a circle that only touches a corner is clear of it" {
   expect box.is_clear_of(vector(43.0, 64.0), 5.0)
   expect not box.is_clear_of(vector(43.0, 64.0), 5.1)
 }
+
+// With whole numbers throughout, the box's nearest point is one of those that are tried.
+test "a circle is clear of a box just when it reaches none of the box's points" {
+  small = Rect { left: 10.0, top: 20.0, width: 3.0, height: 4.0 }
+  for x in 3..=20 {
+    for y in 13..=31 {
+      is_reached = [10, 11, 12, 13].any(
+        across => [20, 21, 22, 23, 24].any(down => (x - across).pow(2) + (y - down).pow(2) < 25)
+      )
+
+      expect small.is_clear_of(vector(F64(x), F64(y)), 5.0) == not is_reached
+    }
+  }
+}

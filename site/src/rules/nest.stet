@@ -90,5 +90,14 @@ pub fn Shell.is_in_line(self, point: Vector) -> Bool {
 
 // Whether something that moved from `from` to `to` came down through the opening.
 pub fn Shell.is_entered(self, from: Vector, to: Vector) -> Bool {
+  // The opening is as it's drawn, 0.15 of the radius below the center, and takes 0.9 to each side.
+  spec center = @body.position
+  claim result
+    == (from.y < center.y + 0.15 * radius(@size) <= to.y
+      and (to.x - center.x).abs() <= 0.9 * radius(@size))
+
+  // Nothing enters on its way up, or by sliding along the floor.
+  claim if result { from.y < to.y }
+
   from.y < @mouth().y <= to.y and @is_in_line(to)
 }
