@@ -8,8 +8,14 @@ import ./room_list { RoomList }
 import ./rules/advice { advice }
 import ./scoreboard { RoomTitle, Scoreboard }
 import ./sound
+import ./speaker { BrowserSpeaker, Speaker }
 import ./stage { Stage }
 import ./victory { Victory }
+
+with Speaker = BrowserSpeaker {}
+
+// No handler or task goes round `sound.sound`, which is silent while the sound is off.
+claim never uses Speaker.play except [sound.sound]
 
 type OpenPanel = rooms | help
 

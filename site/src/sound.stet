@@ -1,37 +1,19 @@
 // The game's sounds, which are all made from plain tones.
-import browser
 import storage
 import ./rules/blocks { Material }
 import ./rules/sizes { Layers }
+import ./speaker { Speaker, Tone }
 
 live muted = storage.slot("muted", false)
 pub live is_muted = @muted.value
 
-// A browser allows sound only after a click or a key press, so this is made for the first note.
-var audio: AudioContext? = none
-
 pub fn toggle() { @muted.set(not @muted.value) }
 
-// A tone starts after `delay`, and glides from `pitch` to `bend` times that while it dies away.
-data Tone { pitch: F64, seconds: F64, volume: F64, bend: F64 = 1.0, delay: F64 = 0.0 }
-
 fn sound(tone: Tone) {
-  if @is_muted { return }
-  if @audio is none and window.supports("AudioContext") { @audio = AudioContext() }
-  context = @audio else return
-  start = context.current_time + tone.delay
-  end = start + tone.seconds
+  claim Speaker.play.calls.size == if old @muted.value { 0 } else { 1 }
 
-  oscillator = OscillatorNode(context, type: :triangle)
-  oscillator.frequency.set_value_at_time(tone.pitch, start)
-  oscillator.frequency.exponential_ramp_to_value_at_time(tone.pitch * tone.bend, end)
-  loudness = GainNode(context)
-  loudness.gain.set_value_at_time(tone.volume, start)
-  loudness.gain.exponential_ramp_to_value_at_time(0.001, end)
-  oscillator.connect(loudness)
-  loudness.connect(context.destination)
-  oscillator.start(start)
-  oscillator.stop(end)
+  if @is_muted { return }
+  Speaker.play(tone)
 }
 
 // The five dolls are tuned to a pentatonic scale, with the smallest highest.

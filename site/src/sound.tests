@@ -1,0 +1,69 @@
+import test_tabs { BrowserTab, open_tab, wait }
+import ./helpers { aim, go_to, win_first_room }
+import ./rooms/all { rooms }
+
+data QuietSpeaker {}
+
+QuietSpeaker is Speaker {
+  fn play(self, _tone: Tone) {}
+}
+
+with test_tabs, Speaker = QuietSpeaker {}
+
+// The pitch of each tone so far.
+fn heard() -> List<F64> { Speaker.play.calls.map(call => call.args.tone.pitch) }
+
+test "a toss, a knock, a catch and a miss each have their sound" {
+  tab = open_tab("/")
+  expect heard().is_empty()
+
+  // The toss of size 5, the pop that leaves size 4, and then her bounces.
+  helpers.toss(tab, 0, 100)
+  expect heard()[..4] == [261.65, 240.0, 587.3, 587.3]
+
+  caught = heard().size
+  helpers.toss(tab, 0, 50)
+  expect heard()[caught..] == [293.65, 523.3 * 1.5, 523.3]
+
+  helpers.toss(tab, 0, 100)
+  missed = heard().size
+  helpers.toss(tab, 0, 100)
+  expect heard()[missed..][..3] == [293.65, 233.1, 220.0]
+}
+
+test "a plate clicks, a bell rings and a win has its fanfare, once each" {
+  (index, pitch) = each((4, 1400.0), (5, 2637.0), (0, 1046.5))
+  room = rooms[index]
+  tab = open_tab("/")
+  go_to(tab, room.title)
+  for step in room.solution { helpers.toss(tab, step.lean, step.strength) }
+  expect heard().count(it => it == pitch) == 1
+}
+
+fn switch_sound(tab: BrowserTab, is_by_key: Bool) {
+  if is_by_key { tab.press("m") } else { tab.click("Sound") }
+}
+
+test "nothing is heard while the sound is off, even after a reload, until it's put back on" {
+  is_by_key = each(false, true)
+  tab = open_tab("/")
+  switch_sound(tab, is_by_key)
+  win_first_room(tab)
+  expect tab.is_visible("She's home!") and heard().is_empty()
+  tab.reload()
+  helpers.toss(tab, 0, 100)
+  expect heard().is_empty()
+  switch_sound(tab, is_by_key)
+  helpers.toss(tab, 0, 50)
+  expect heard().size == 3
+}
+
+test "muting in mid-air silences the landing, even from another tab" {
+  (tab, other) = (open_tab("/"), open_tab("/"))
+  aim(tab, 0, 100)
+  tab.click("Toss")
+  wait(200ms)
+  each(tab, other).click("Sound")
+  wait(5s)
+  expect helpers.layers(tab) == "4" and heard() == [261.65]
+}
