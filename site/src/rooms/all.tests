@@ -1,17 +1,32 @@
 import ../rules/aim { Aim }
-import ../rules/blocks { cabinet, fits }
+import ../rules/blocks { Block, cabinet, fits }
 import ../rules/body { ticks_a_second }
 import ../rules/game { Game }
-import ../rules/geometry { vector }
-import ../rules/sizes { radius }
+import ../rules/geometry { Vector, vector }
+import ../rules/sizes { Layers, radius }
 
-// Plays one toss to its end, and checks at every tick that nothing is inside a block or a gate.
+fn solids_of(game: Game) -> List<Block> {
+  cabinet + game.blocks + game.gates.map(gate => gate.block())
+}
+
+// Whether a circle couldn't go a little lower.
+fn is_lying(center: Vector, size: Layers, game: Game) -> Bool {
+  not fits(center + vector(0.0, 0.5), radius(size), solids_of(game))
+}
+
+fn expect_nothing_in_mid_air(game: Game) {
+  expect game.is_won or is_lying(game.doll.body.position, game.doll.layers(), game)
+  expect game.doll.nest.loose.all(shell => is_lying(shell.body.position, shell.size, game))
+}
+
+// Plays one toss to its end. It checks at every tick that nothing is inside a block or a gate, and
+// at the end that everything lies on something.
 fn play(edit game: Game, aim: Aim) {
   game.toss(aim)
   for _ in 0..15 * ticks_a_second {
-    if not game.is_moving() { return }
+    if not game.is_moving() { return expect_nothing_in_mid_air(game) }
     _ = game.tick()
-    solids = cabinet + game.blocks + game.gates.map(gate => gate.block())
+    solids = solids_of(game)
     expect fits(game.doll.body.position, game.doll.radius(), solids)
     for shell in game.doll.nest.loose {
       expect fits(shell.body.position, radius(shell.size), solids)
@@ -76,4 +91,19 @@ test "a hard knock in the corner of Smaller Still takes a shell off" {
 test "a near miss of the bell in Dress Up Again leaves the gate shut" {
   game = after(switches.dress_up_again, [(0, 95), (-70, 90)])
   expect not game.switches()[0].is_on and game.gates[0].lift == 0
+}
+
+// Generated aims are often weak, and these reach the walls, the ceiling and the corners.
+test "a strong toss in any direction, from any stage of a solution, leaves everything lying down" {
+  set_time_limit(2m)
+  room = rooms[each(0..rooms.size)]
+  var game = Game(room.layout)
+  for step in room.solution {
+    for lean in -90..=90 by 15 {
+      var trial = copy game
+      play(edit trial, Aim { lean, strength: 100 })
+    }
+
+    play(edit game, step)
+  }
 }

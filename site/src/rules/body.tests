@@ -121,3 +121,10 @@ test "a jam between two cushions is felt, even if neither is met head on" {
   impact = hit(vector(112.0, 316.2), vector(700.0, -700.0), gap)
   expect impact.is_jam and impact.material == :felt
 }
+
+// It's slow for a few ticks at the top of each of some twenty bounces.
+test "a body that bounces for a long time still rests on the floor" {
+  bouncy = Build { ..ball, bounciness: 0.85 }
+  expect run(vector(400.0, 100.0), vector(0.0, 0.0), [], bouncy).body.position.y
+    .is_near(600.0, 0.01)
+}

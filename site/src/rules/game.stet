@@ -3,7 +3,7 @@ import ./aim { Aim }
 import ./blocks { Block, cabinet, fits }
 import ./body { Body }
 import ./doll { Doll, Event }
-import ./gate { Gate, Switch }
+import ./gate { Gate, Switch, ticks_to_lift }
 import ./geometry { Rect, Vector }
 import ./sizes { Layers, most_layers, radius }
 
@@ -52,12 +52,25 @@ pub fn Game.is_at_exit(self) -> Bool { @exit.door.has(@doll.body.position) }
 
 // Whether there's anything left for a tick to do. A shell goes on falling after she has left.
 pub fn Game.is_moving(self) -> Bool {
+  // The clock never stops with a shell in the air, or a gate half open.
+  claim result != ((@is_won or @doll.body.is_resting()) and @is_scenery_still())
+
   not (@is_won or @doll.body.is_resting())
     or @doll.nest.loose.any(shell => not shell.body.is_resting())
     or @gates.any(gate => gate.is_moving())
 }
 
-pub fn Game.can_toss(self) -> Bool { not @is_won and not @is_moving() }
+pub fn Game.can_toss(self) -> Bool {
+  claim result == (not @is_won and @doll.body.is_resting() and @is_scenery_still())
+
+  not @is_won and not @is_moving()
+}
+
+// Whether every shell is at rest, and every gate is right up or right down.
+spec fn Game.is_scenery_still(self) -> Bool {
+  (every shell in @doll.nest.loose { shell.body.is_resting() })
+    and every gate in @gates { gate.lift == 0 or gate.lift == ticks_to_lift }
+}
 
 // Does nothing unless everything is at rest, so when she's tossed makes no difference.
 pub fn Game.toss(edit self, aim: Aim) {

@@ -107,3 +107,13 @@ test "resting under a plate that's on a shelf doesn't press it" {
   play(edit game, 0, 20)
   expect not is_open(game)
 }
+
+test "a shell that comes off as she gets home still falls to the floor" {
+  door = Rect { left: 250.0, top: 0.0, width: 100.0, height: 620.0 }
+  shelf = Block { toy: :plank, area: Rect { left: 200.0, top: 480.0, width: 200.0, height: 20.0 } }
+  var game =
+    Game(Layout { start: vector(300.0, 571.999), blocks: [shelf], exit: Exit { door, wanted: 4 } })
+  play(edit game, 0, 100)
+  expect game.is_won and game.doll.body.position.y.is_near(548.0, 0.01)
+  expect game.doll.nest.loose[0].body.position.y.is_near(572.0, 0.01)
+}

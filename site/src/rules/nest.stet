@@ -38,6 +38,7 @@ pub fn Nest.shed(edit self, wearer: Body) {
   claim @layers == old @layers - 1
   claim identical(@loose[..@loose.size - 1], old @loose[..])
   claim identical(@loose[@loose.size - 1].body.position, wearer.position)
+  claim not @loose[@loose.size - 1].body.is_resting()
 
   var body = wearer
   body.launch(vector(0.0, 0.0))
