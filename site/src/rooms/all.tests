@@ -107,3 +107,42 @@ test "a strong toss in any direction, from any stage of a solution, leaves every
     play(edit game, step)
   }
 }
+
+// This measures each gap in the room itself, so it doesn't rely on how `arch` builds one.
+test "every arch lets through the size that it shows, and no larger one" {
+  room = rooms[each(0..rooms.size)]
+  solids = cabinet + room.layout.blocks
+  for block in room.layout.blocks {
+    :arch(size) = block.toy else continue
+    (x, underside) = (block.area.middle(), block.area.bottom())
+    floor = solids
+        .filter(it => it.area.left <= x <= it.area.right() and it.area.top > underside)
+        .map(it => it.area.top)
+        .min()
+      else panic("it has no floor")
+    expect floor - underside == [41.0, 57.0, 73.0, 89.0][size - 1]
+    expect 2.0 * radius(size) < floor - underside < 2.0 * radius(size + 1)
+
+    // There's no way over it either.
+    expect not fits(vector(x, block.area.top - 1.0), 0.5, solids)
+  }
+}
+
+test "every plate is set level into the top of something" {
+  room = rooms[each(0..rooms.size)]
+  solids = cabinet + room.layout.blocks
+  for switch in Game(room.layout).switches().filter(it => it.trigger != :bell) {
+    expect solids.any(it => it.area.top == switch.at.y and it.area.has(switch.at))
+  }
+}
+
+test "every room starts with her standing, its gates shut and its switches off" {
+  game = Game(rooms[each(0..rooms.size)].layout)
+  expect_nothing_in_mid_air(game)
+  expect game.can_toss() and game.gates.all(gate => gate.lift == 0 and not gate.switches.is_empty())
+  expect game.switches().all(switch => not switch.is_on)
+}
+
+test "no two rooms share a title, since scores are kept by title" {
+  expect Set.of(rooms.map(room => room.title)).size == 12
+}

@@ -128,3 +128,19 @@ test "a body that bounces for a long time still rests on the floor" {
   expect run(vector(400.0, 100.0), vector(0.0, 0.0), [], bouncy).body.position.y
     .is_near(600.0, 0.01)
 }
+
+test "a drum throws a body up at its own speed, and keeps the way that it was going" {
+  (across, onward) = each((-300.0, -300.0), (-20.0, -110.0), (20.0, 110.0), (300.0, 300.0))
+  var body = Body.resting_at(vector(360.0, 539.0))
+  body.launch(vector(across, 400.0))
+  _ = body.advance(Build { ..ball, drum_speed: 900.0 }, [block(:drum, 300.0, 560.0, 120.0, 60.0)])
+  expect body.velocity == vector(onward, -900.0)
+}
+
+test "a cushion's side gives no bounce, and a drum's bounces as wood does" {
+  (toy, back) = each((Toy.cushion, 0.0), (:drum, -150.0), (:books, -150.0))
+  var body = Body.resting_at(vector(279.0, 400.0))
+  body.launch(vector(500.0, 0.0))
+  _ = body.advance(Build { ..ball, drum_speed: 900.0 }, [block(toy, 300.0, 300.0, 120.0, 320.0)])
+  expect body.velocity.x.is_near(back, 0.001)
+}

@@ -114,3 +114,13 @@ test "a hard landing takes a shell off, even if she hits something soft faster i
   doll.body.launch(vector(-1300.0, 700.0))
   expect doll.advance(cabinet + [side]) is some(:knocked(_)) and doll.layers() == 4
 }
+
+test "a drum throws a smaller doll faster, and takes nothing off" {
+  (knocks, speed) = each((0, 1001.0), (1, 1079.0), (3, 1300.0))
+  var doll = on_floor(300.0)
+  for _ in 0..knocks { _ = fly(edit doll, 0, 100) }
+  doll.body = Body.resting_at(vector(660.0, 559.0 - doll.radius()))
+  doll.body.launch(vector(0.0, 900.0))
+  _ = doll.advance([block(:drum, 600.0, 560.0, 120.0, 60.0)])
+  expect doll.body.velocity.y.is_near(-speed, 0.001) and doll.layers() == 5 - knocks
+}

@@ -1,4 +1,5 @@
 import ./blocks { cabinet }
+import ./geometry { Rect }
 
 fn at(x: F64, y: F64) -> Body { Body.resting_at(vector(x, y)) }
 
@@ -31,4 +32,14 @@ test "a shell is entered only from above, and inside its rim" {
   expect not shell.is_entered(vector(330.0, 588.0), vector(330.0, 584.0))
   expect not shell.is_entered(vector(340.0, 584.0), vector(340.0, 588.0))
   expect not shell.is_entered(vector(290.0, 619.0), vector(295.0, 620.0))
+}
+
+test "a shell drops straight down however she was flying, and a drum doesn't throw it" {
+  var wearer = at(360.0, 200.0), nest = Nest()
+  wearer.launch(vector(700.0, -300.0))
+  nest.shed(wearer)
+  drum = Block { toy: :drum, area: Rect { left: 300.0, top: 560.0, width: 120.0, height: 60.0 } }
+  for _ in 0..1000 { nest.drop_shells(cabinet + [drum]) }
+  body = nest.loose[0].body
+  expect body.is_resting() and body.position.x == 360.0 and body.position.y.round() == 512.0
 }
