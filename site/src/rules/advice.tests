@@ -30,3 +30,32 @@ test "a doll that's too small is told the next shell, unless there's still a bel
   gate = Gate { doorway, switches: [Switch { trigger: :bell, at: vector(50.0, 500.0) }] }
   expect after_knocks(4, 900.0, 4, [gate]) is none
 }
+
+// She has four layers and stands at x = 300, and the exit at x = 400 wants five.
+fn small_with_bell_at(bell_x: F64) -> Game {
+  doorway = Rect { left: 700.0, top: 480.0, width: 40.0, height: 140.0 }
+  gate = Gate { doorway, switches: [Switch { trigger: :bell, at: vector(bell_x, 500.0) }] }
+  exit = Exit { door: Rect { left: 360.0, top: 500.0, width: 80.0, height: 120.0 }, wanted: 5 }
+  var game = Game(Layout { start: vector(300.0, 571.999), blocks: [], gates: [gate], exit })
+  game.toss(Aim { lean: 0, strength: 100 })
+  while game.is_moving() { _ = game.tick() }
+  game
+}
+
+const dress_again =
+  "She has 4 layers, and the exit wants 5. Drop her gently into shell 5 to put it back on, or undo."
+
+test "a bell that has rung doesn't hold the advice back" {
+  expect advice(small_with_bell_at(300.0)) == dress_again
+}
+
+test "a bell that hasn't rung holds the advice back only until she stops at the exit" {
+  var game = small_with_bell_at(50.0)
+  game.toss(Aim { lean: 90, strength: 48 })
+  while game.is_moving() {
+    expect advice(game) is none
+    _ = game.tick()
+  }
+
+  expect game.is_at_exit() and advice(game) == dress_again
+}

@@ -6,6 +6,7 @@ test "a pull gives a lean and a strength" {
 
 test "a pull that would send her downward skims her along the floor" {
   expect Aim.from_pull(vector(0.3, 0.4)) == Aim { lean: 90, strength: 50 }
+  expect Aim.from_pull(vector(-0.3, 0.4)) == Aim { lean: -90, strength: 50 }
 }
 
 test "a nudge stops at the limits" {

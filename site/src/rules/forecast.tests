@@ -27,3 +27,21 @@ test "any toss does what its forecast said" (room: u8, lead: u8, aim: Aim) {
   for earlier in chosen.solution[..Int(lead) % chosen.solution.size] { play(edit game, earlier) }
   play(edit game, aim)
 }
+
+test "a toss that lasts over four seconds, by way of the drum, is followed to its end" {
+  var game = Game(rooms[6].layout)
+  play(edit game, Aim { lean: 55, strength: 100 })
+}
+
+test "the glimpse after a knock is of where she really goes next" {
+  aim = Aim { lean: 20, strength: 100 }
+  var game = Game(rooms[0].layout)
+  expected = forecast(game, aim)
+  game.toss(aim)
+  while game.doll.layers() == 5 { _ = game.tick() }
+  expect game.doll.body.position == expected.end and expected.onward.size == 9
+  for dot in expected.onward {
+    for _ in 0..9 { _ = game.tick() }
+    expect game.doll.body.position == dot
+  }
+}

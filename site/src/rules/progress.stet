@@ -7,10 +7,14 @@ pub Progress is Json
 
 pub fn Progress.record_win(edit self, room: Str, tosses: Int) {
   claim @best.get(room) == min(tosses, old @best.get(room) else tosses)
+  claim @last_room == old @last_room
 
   // Playing again never costs anyone a score, in this room or in another.
   claim every title, earlier in old @best { @best.get(title) is some(now) and now <= earlier }
   claim every title, earlier in old @best { title == room or @best.get(title) == earlier }
+
+  // No other room gets a score for it.
+  claim every title, _ in @best { title == room or (old @best).has(title) }
 
   @best[room] = min(tosses, @best.get(room) else tosses)
 }
