@@ -76,3 +76,15 @@ test "keys can't toss, aim or restart during a showing" {
   tab.press("s")
   expect figures(tab) == "5 4 1 3"
 }
+
+test "a key that's held down undoes only one toss, but goes on aiming" {
+  tab = open_tab("/")
+  for _ in 0..3 { toss(tab, 0, 20) }
+  for key in ["z", "up"] {
+    tab.key_down(key)
+    tab.key_repeat(key)
+    tab.key_up(key)
+  }
+
+  expect figures(tab) == "5 4 2 3" and tab.texts(css(".reading")) == ["0°", "30%"]
+}

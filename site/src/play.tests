@@ -91,3 +91,38 @@ test "going to another room ends a showing" {
   wait(10s)
   expect figures(tab) == "5 2 0 5" and tab.is_visible("Show me")
 }
+
+test "Undo after a restart in mid-air goes back to before that toss" {
+  tab = open_tab("/")
+  helpers.toss(tab, 15, 100)
+  landed = place_of(tab, ".doll")
+  tab.click("Toss")
+  wait(300ms)
+  tab.click("Restart")
+  tab.click("Undo")
+  wait(3s)
+  expect place_of(tab, ".doll") == landed and figures(tab) == "4 4 1 3"
+}
+
+test "a toss waits while its tab is hidden" {
+  tab = open_tab("/")
+  helpers.aim(tab, 0, 100)
+  tab.click("Toss")
+  wait(200ms)
+  tab.hide()
+  wait(1m)
+  tab.show()
+  wait(100ms)
+  expect layers(tab) == "5" and place_of(tab, ".doll").1 < 450.0
+  wait(3s)
+  expect layers(tab) == "4"
+}
+
+test "another room starts with the first aim, and none of the last room's words" {
+  tab = open_tab("/")
+  helpers.aim(tab, 0, 100)
+  tab.click("Toss")
+  expect becomes_true(3s, () => tab.texts(css(".words")) == ["Pop!"])
+  helpers.go_to(tab, "Smaller Still")
+  expect tab.count(css(".burst")) == 0 and tab.texts(css(".reading")) == ["35°", "80%"]
+}

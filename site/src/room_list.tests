@@ -85,3 +85,11 @@ test "winning only the last room isn't the ending" {
   tab.click("Choose a room")
   expect tab.count(css(".room")) == 12
 }
+
+test "choosing the room that she has just won starts it again" {
+  tab = open_tab("/")
+  win_first_room(tab)
+  expect tab.is_visible("She's home!") and not tab.is_visible("Your best is 2.")
+  go_to(tab, "The Low Arch")
+  expect figures(tab) == "5 4 0 3"
+}

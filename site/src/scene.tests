@@ -56,3 +56,22 @@ test "the arc says when a toss will take her home" {
   aim(tab, 85, 95)
   expect tab.texts(css(".verdict")) == ["Home!"]
 }
+
+test "the cottage opens, and the scoreboard agrees, only at just the size that it wants" {
+  tab = open_tab("/")
+  for (open, matched) in [(0, 0), (1, 2), (0, 0)] {
+    expect tab.count(css(".cottage.open")) == open and tab.count(css(".matched")) == matched
+    toss(tab, 0, 100)
+  }
+}
+
+test "every shell is drawn, either on her or lying in the room" {
+  tab = open_tab("/")
+  go_to(tab, "Smaller Still")
+  for (strength, worn, loose) in [
+    (100, "4", "5"), (100, "3", "5 4"), (100, "2", "5 4 3"), (50, "3", "5 4"), (50, "4", "5"),
+  ] {
+    toss(tab, 0, strength)
+    expect helpers.layers(tab) == worn and tab.texts(css(".shell .numeral")).join(" ") == loose
+  }
+}

@@ -83,3 +83,19 @@ test "a context menu, which swallows the release, cancels a pull" {
   tab.pointer_up()
   expect not has_moved(tab)
 }
+
+test "a pull that's under way can't aim or toss once a showing starts" {
+  tab = pull_back()
+  tab.press("s")
+  tab.point_at(css(".stage"), 700.0, 280.0)
+  tab.pointer_up()
+  expect tab.texts(css(".reading")) == ["20°", "100%"] and helpers.figures(tab) == "5 4 0 3"
+}
+
+test "leaving the tab cancels a pull" {
+  tab = pull_back()
+  expect tab.count(css(".band")) == 1
+  tab.hide()
+  tab.show()
+  expect tab.count(css(".band")) == 0
+}
