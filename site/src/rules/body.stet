@@ -128,6 +128,8 @@ fn propose_step(position: Vector, velocity: Vector, build: Build, blocks: [Block
 
 // Its speed is negative if the body is already on its way out of the block.
 fn impact_on(block: Block, center: Vector, velocity: Vector) -> Impact {
+  claim identical(result, contact(block, center, velocity))
+
   normal = block.area.offset_of(center).normalize_or_zero()
   Impact { material: material_of(block.toy), normal, velocity, speed: -velocity.dot(normal) }
 }
@@ -174,6 +176,14 @@ fn material_in_way(center: Vector, velocity: Vector, radius: F64, blocks: [Block
     .max_by(block => impact_on(block, center, velocity).hardness())
   prove if in_way is some(block) {
     not block.area.is_clear_of(center, radius) and any it in blocks { identical(it, block) }
+  }
+
+  prove if in_way is some(block) {
+    every other in blocks {
+      other.area.is_clear_of(center, radius)
+        or not (impact_on(other, center, velocity).hardness()
+          > impact_on(block, center, velocity).hardness())
+    }
   }
 
   prove if in_way is some(block) {

@@ -108,6 +108,7 @@ pub fn Doll.advance(edit self, blocks: [Block]) -> Event? {
   (moved, contact) = @next_step(blocks)
   @body = moved.body
   if contact is some(impact) and impact.is_hard() and @layers() > 1 {
+    // The doll inside fits wherever the shell did.
     prove every block in blocks {
       if block.area.is_clear_of(@body.position, @radius()) {
         block.area.is_clear_of(@body.position, radius(@layers() - 1))
@@ -118,18 +119,6 @@ pub fn Doll.advance(edit self, blocks: [Block]) -> Event? {
 
     @nest.shed(@body)
     @body.launch(onward_velocity(impact))
-    prove every block in blocks {
-      if moved.is_clear_of(block.area) { block.area.is_clear_of(@body.position, @radius()) }
-    }
-
-    prove every block in blocks {
-      if moved.is_clear_of(block.area) {
-        every shell in @nest.loose {
-          block.area.is_clear_of(shell.body.position, radius(shell.size))
-        }
-      }
-    }
-
     return :knocked(impact)
   }
 

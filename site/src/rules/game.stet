@@ -126,6 +126,12 @@ pub fn Game.tick(edit self) -> Event? {
   }
 
   claim every i, gate in old @gates {
+    @gates[i].switches.size == gate.switches.size and every j, switch in gate.switches {
+      @gates[i].switches[j].is_on == switch.should_be_on(@doll)
+    }
+  }
+
+  claim every i, gate in old @gates {
     if gate.lift == 0 {
       (@gates[i].lift > 0) == every switch in gate.switches { switch.should_be_on(@doll) }
     }
