@@ -21,31 +21,44 @@ It's written in Stet, whose pages are experimental, and it has only been tried i
 - A drop is *gentle* if her feet come down through a shell's opening at 620 or less.
 - A shell can't catch her during the toss that knocked it off, or she'd often bounce straight back in.
 - Empty shells aren't solid. She passes any that doesn't catch her, and never moves one.
-- A plate is on while she or a shell rests on it, and a heavy one needs a given size. A bell stays rung. A gate lifts when all its switches are on, and stays up while anything is under it.
+- A plate is on while she or a shell rests on it, and a heavy one needs a given size. Weights don't add up. Only she can ring a bell, and it stays rung. A gate lifts when all its switches are on, and stays up while anything is under it.
 
 ## What's proved
 
 These hold at every tick, for any room and any toss. The claims are in site/src/rules.
 
 - Every shell is either worn or loose, and never both, neither or twice over. A loose shell's center is always inside the room. (nest, body)
-- Shells come off from the outside. A hard impact takes off exactly one, if she has one, and nothing else takes any off. Finding an impact and its speed is only tested. (doll, nest)
-- She can put on only the shell that's one size larger than she is. She does so just when she drops gently into it, once it's at rest and from an earlier toss, unless she takes a hard knock in that same tick. Where a shell's opening lies is only tested. (doll)
-- A shell starts from where she was knocked, and once it has come to rest it stays there until she puts it on. (doll, game)
-- A room is won just when she's in its exit with the number of layers that it asks for. (game)
-- Each smaller size has a higher top speed and more bounce. The gap for a size is taller than that size, and shorter than any larger one. That the arches are built to those gaps is only tested. (sizes)
-- A shut gate starts to lift just when all its switches are on, and a gate never comes down while she or a shell is in its doorway. What turns a switch on is only tested. (gate)
-- Recording a win never makes a best score worse, in that room or another. (progress)
+- Shells come off from the outside. She loses exactly one, if she has one, just when a tick takes her hard into wood, whether that's a floor, a wall, an underside, a corner, a gate or a jam. Nothing else takes any off. (game, doll, body, nest)
+- She can put on only the shell that's one size larger than she is. She does so just when her feet come down gently through its opening, once it's at rest and from an earlier toss, unless she takes a hard knock in that same tick. (doll, nest)
+- A shell starts from where she was knocked, and once it has come to rest it stays there until she puts it on. She can't be tossed while a shell or a gate is still moving. (doll, game)
+- A room is won just when she's in its exit with the number of layers that it asks for, and then she stays there. (game)
+- Each smaller size has a higher top speed and more bounce. The gap for a size is taller than that size, and shorter than any larger one. (sizes)
+- A bell is on just when she has touched it. A plate is on just when she, or a shell, rests on it and is large enough. (gate, game)
+- A shut gate starts to lift just when all its switches are on. It never comes down while she or a shell is in its doorway, and does come down when the doorway is clear and a switch is off. (gate, game)
+- Recording a win never makes a best score worse, and changes no other room's. (progress)
 
-No step of a flight ends inside a block. That's proved too, but only because each step is checked before it's taken, and refused if it wouldn't fit.
+One more is about the page. No tone starts while the sound is off, and the compiler checks that there's no other way to make a noise. A tone that has already started is left to die away. This rests on Stet's experimental model of a page's vars. (sound, app, package.stet)
+
+### Where the proofs stop
+
+- The claims follow a flight a tick at a time, in the same floating-point sums as the code, and look at the first two surfaces that she meets in a tick. They take some things from the code: gravity, each size's radius, how a body bounces, when it counts as resting, and where a gate stands for a given lift. Those are only tested.
+- Nothing proves that a shell falls, or that anything comes to rest.
+- The rules are proved of a game. That the page draws that game, and passes it the player's tosses and wins, is only tested.
+
+### What's checked as it runs
+
+Neither she nor a shell is ever inside a wall, a floor or a toy, even when she changes size, and neither moves into a gate. That's proved too, but it rests on two checks. Each step of a flight is checked before it's taken, and becomes a jam if it wouldn't fit. And a room whose starting place doesn't fit her is refused.
 
 ## What's only tested
 
-- Bounces, slides, cushions, drums, plates and bells, against answers worked out by hand.
+- Bounces, slides, cushions and drums, against answers worked out by hand.
 - Every room can be won within par. One test plays all twelve through the page.
-- Generated tosses all come to rest, leave nothing inside a block or a gate at any tick, and do what their arc said.
-- The page: pulling by mouse and touch, interrupted pulls, the keys, Undo, Show me, saving, the figures and drawings, and fitting a phone.
+- In every room, each arch's gap is the one for its size, with no way over it, and each plate lies level with what it's set in.
+- Generated tosses all come to rest, with her and every shell lying on something. They leave nothing inside a moving gate at any tick, and do what their arc said.
+- The page: pulling by mouse and touch, interrupted pulls, a hidden tab, the keys, Undo, Show me, saving, the advice, the figures and drawings, and fitting a phone.
+- Which tones a toss, a knock, a catch, a miss, a switch and a win ask for, and that the button and the M key mute them.
 
-No test listens to the sounds, so it's neither proved nor tested that they play, or that muting silences them. Playing takes sight, since the room's layout isn't described to a screen reader.
+The tests listen in place of the browser's speaker, so it's neither proved nor tested that a tone can really be heard. Playing takes sight, since the room's layout isn't described to a screen reader.
 
 ## The files
 
@@ -56,6 +69,7 @@ All are in site/src.
 | rules/ | The physics and the rules, with no vars or views. Time moves in fixed ticks, so a toss ends the same way at any frame rate |
 | rooms/ | The twelve rooms, each with a solution. A change to the physics may need new solutions, and a test will say so |
 | play, slingshot, keys, saved, sound, effects | The page's state, and what changes it |
+| speaker | The only code that uses the browser's audio. It's behind a port, so that tests can listen |
 | art/ | The SVG drawings |
 | app, and the rest | The views |
 
