@@ -77,6 +77,9 @@ pub fn Game.toss(edit self, aim: Aim) {
   claim @tosses == old @tosses + if old @can_toss() { 1 } else { 0 }
   claim @doll.layers() == old @doll.layers()
   claim if not old @can_toss() { identical(self, old self) }
+  claim if old @can_toss() {
+    every shell in @doll.nest.loose { not shell.is_fresh }
+  }
 
   // A toss moves nothing by itself.
   claim identical(self, Game { ..old self, doll: @doll, tosses: @tosses })
@@ -112,6 +115,11 @@ pub fn Game.tick(edit self) -> Event? {
     if shell.body.is_resting() and shell.size > @doll.layers() {
       identical(@doll.nest.loose[i], shell)
     }
+  }
+
+  // Only a toss lets a fresh shell catch her.
+  claim every i, shell in old @doll.nest.loose {
+    if shell.size > @doll.layers() { @doll.nest.loose[i].is_fresh == shell.is_fresh }
   }
 
   // Nothing moves into a gate, wherever that stood when the tick began.

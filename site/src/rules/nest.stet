@@ -70,6 +70,8 @@ pub fn Nest.drop_shells(edit self, blocks: [Block]) {
     if shell.body.is_resting() { identical(@loose[i], shell) }
   }
 
+  claim every i, shell in old @loose { @loose[i].is_fresh == shell.is_fresh }
+
   // A shell never falls into a block.
   claim every i, shell in old @loose {
     now = @loose[i].body.position
