@@ -146,3 +146,14 @@ test "every room starts with her standing, its gates shut and its switches off" 
 test "no two rooms share a title, since scores are kept by title" {
   expect Set.of(rooms.map(room => room.title)).size == 12
 }
+
+test "jamming in the first arch of Smaller Still takes off one shell" {
+  expect after(first_lessons.smaller_still, [(-75, 95), (56, 80)]).doll.layers() == 4
+  expect after(first_lessons.smaller_still, [(-75, 95), (56, 80), (47, 100)]).doll.layers() == 3
+}
+
+test "landing at the foot of an arch in There and Back takes off one shell" {
+  expect after(puzzles.there_and_back, [(-85, 97), (-35, 84), (57, 38)]).doll.layers() == 5
+  expect after(puzzles.there_and_back, [(-85, 97), (-35, 84), (57, 38), (-9, 100)]).doll.layers()
+    == 4
+}

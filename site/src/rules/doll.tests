@@ -124,3 +124,11 @@ test "a drum throws a smaller doll faster, and takes nothing off" {
   _ = doll.advance([block(:drum, 600.0, 560.0, 120.0, 60.0)])
   expect doll.body.velocity.y.is_near(-speed, 0.001) and doll.layers() == 5 - knocks
 }
+
+// She meets the floor at 906 and the wall at 700, in the same tick.
+test "a hard landing right in a corner takes off one shell" {
+  var doll = Doll(Body.resting_at(vector(48.5, 571.5)))
+  doll.body.launch(vector(-700.0, 900.0))
+  for _ in 0..1000 { _ = doll.advance(cabinet) }
+  expect doll.layers() == 4
+}
