@@ -20,12 +20,18 @@ fn expect_nothing_in_mid_air(game: Game) {
 }
 
 // Plays one toss to its end. It checks at every tick that nothing is inside a block or a gate, and
-// at the end that everything lies on something.
+// that a player could tell each knock from the last, and at the end that everything lies on
+// something.
 fn play(edit game: Game, aim: Aim) {
+  var last_knock = -ticks_a_second
   game.toss(aim)
-  for _ in 0..15 * ticks_a_second {
+  for tick in 0..15 * ticks_a_second {
     if not game.is_moving() { return expect_nothing_in_mid_air(game) }
-    _ = game.tick()
+    if game.tick() is some(:knocked(_)) {
+      expect tick - last_knock > ticks_a_second / 16
+      last_knock = tick
+    }
+
     solids = solids_of(game)
     expect fits(game.doll.body.position, game.doll.radius(), solids)
     for shell in game.doll.nest.loose {

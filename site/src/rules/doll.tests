@@ -132,3 +132,34 @@ test "a hard landing right in a corner takes off one shell" {
   for _ in 0..1000 { _ = doll.advance(cabinet) }
   expect doll.layers() == 4
 }
+
+// A doll who has already left her outer shells at the far end of the room, and is put down at `at`.
+fn wearing(layers: Layers, at: Vector) -> Doll {
+  var doll = on_floor(1100.0)
+  while doll.layers() > layers { _ = fly(edit doll, 0, 100) }
+  doll.body = Body.resting_at(at)
+  doll
+}
+
+// She starts just short of both the floor and a wall, whose gap is too small for her or isn't
+// there. Whatever she does next is too slow for another knock, apart from meeting the cushion.
+test "one bang never takes two shells, whatever her size, her speed and the gap" {
+  layers: Layers = each(3, 4, 5)
+  (reach, backstop) = (radius(layers), block(:cushion, 700.0, 0.0, 50.0, room_height))
+  for gap in 0..16 * (layers + 1) by 8 {
+    wall = block(:plank, 300.0, 0.0, 72.0, room_height - F64(gap))
+    overhang = max(F64(gap) - reach, 0.0)
+    distance = (reach * reach - overhang * overhang).sqrt()
+    ready = wearing(layers, vector(299.9 - distance, room_height - reach - 0.1))
+    solids = cabinet + [wall, backstop]
+    for across in 0..=1100 by 100 {
+      for down in -600..=1100 by 100 {
+        var doll = copy ready
+        doll.body.launch(vector(F64(across), F64(down)))
+        for _ in 0..60 { _ = doll.advance(solids) }
+        expect doll.layers() >= layers - 1
+        if down >= 700 { expect doll.layers() == layers - 1 }
+      }
+    }
+  }
+}
