@@ -17,6 +17,7 @@ It's written in Stet, whose pages are experimental, and it has only been tried i
 
 - The five layers are four shells and a solid baby, who has nothing to lose. Every room starts her with all five.
 - An impact is *hard* if she goes into wood at 640 units a second or more, which is a fall of about one and a half times her starting height. Everything is wood but cushions and drums. Two surfaces that she meets in the same tick are one impact, which is hard if either is. She meets the second at whatever speed the first has left her.
+- A knock lasts a sixteenth of a second. Anything else that she hits in that time is part of it, so one bang in a corner or a gap never costs two shells.
 - If she *jams* in a gap that's too small, that's an impact at her whole speed, on whichever side of the gap she ran into harder.
 - A drop is *gentle* if her feet come down through a shell's opening at 620 or less.
 - A shell can't catch her during the toss that knocked it off, or she'd often bounce straight back in.
@@ -28,7 +29,7 @@ It's written in Stet, whose pages are experimental, and it has only been tried i
 These hold at every tick, for any room and any toss. The claims are in site/src/rules.
 
 - Every shell is either worn or loose, and never both, neither or twice over. A loose shell's center is always inside the room. (nest, body)
-- Shells come off from the outside. She loses exactly one, if she has one, just when a tick takes her hard into wood, whether that's a floor, a wall, an underside, a corner, a gate or a jam. Nothing else takes any off. (game, doll, body, nest)
+- Shells come off from the outside. She loses exactly one, if she has one, just when a tick takes her hard into wood, whether that's a floor, a wall, an underside, a corner, a gate or a jam, unless she lost one in the 15 ticks before. Nothing else takes any off. (game, doll, body, nest)
 - She can put on only the shell that's one size larger than she is. She does so just when her feet come down gently through its opening, once it's at rest and from an earlier toss, unless she takes a hard knock in that same tick. (doll, nest)
 - A shell starts from where she was knocked, and once it has come to rest it stays there until she puts it on. She can't be tossed while a shell or a gate is still moving. (doll, game)
 - A room is won just when she's in its exit with the number of layers that it asks for, and then she stays there. (game)
@@ -52,6 +53,7 @@ Neither she nor a shell is ever inside a wall, a floor or a toy, even when she c
 ## What's only tested
 
 - Bounces, slides, cushions and drums, against answers worked out by hand.
+- However she's thrown into a corner or a gap that's too small, those 15 ticks are enough, and she loses only one shell.
 - Every room can be won within par. One test plays all twelve through the page.
 - In every room, each arch's gap is the one for its size, with no way over it, and each plate lies level with what it's set in.
 - Generated tosses all come to rest, with her and every shell lying on something. They leave nothing inside a moving gate at any tick, and do what their arc said.

@@ -11,18 +11,24 @@ const gentle_speed = 620.0
 // Contact that's slower than this is only her own weight, and isn't worth reporting.
 const faint_speed = 90.0
 
+// The doll inside takes a few ticks to reach whatever her shell was stopped by, and up to 14 in a
+// jam. So a knock lasts a sixteenth of a second, and anything that she hits meanwhile is part of
+// it.
+const ticks_a_knock = 15
+
 // Why a shell that she dropped into didn't go on.
 pub type Miss = too_fast | too_big
 
 // `knocked` and `dressed` are the only events that change her size.
 pub type Event = knocked(Impact) | bumped(Impact) | dressed | missed(Miss)
 
-pub type Doll { pub readonly body: Body, pub readonly nest: Nest }
+// `knock_ticks` is how much longer her last knock lasts.
+pub type Doll { pub readonly body: Body, pub readonly nest: Nest, pub readonly knock_ticks: Size }
 
 pub fn Doll.new(body: Body) -> Doll {
-  claim result.layers() == 5
+  claim result.layers() == 5 and result.knock_ticks == 0
 
-  Doll { body, nest: Nest() }
+  Doll { body, nest: Nest(), knock_ticks: 0 }
 }
 
 pub fn Doll.layers(self) -> Layers { @nest.layers }
@@ -34,9 +40,10 @@ pub fn Doll.feet(self) -> Vector {
   @body.position + vector(0.0, @radius())
 }
 
-// Whether the next tick takes her into wood hard, while she has a shell to lose.
+// Whether the next tick takes her into wood hard, while she has a shell to lose and her last knock
+// is over.
 pub spec fn Doll.will_shed(self, blocks: [Block]) -> Bool {
-  @nest.layers > 1 and @body.will_hit_hard(build_of(@nest.layers), blocks)
+  @nest.layers > 1 and @knock_ticks == 0 and @body.will_hit_hard(build_of(@nest.layers), blocks)
 }
 
 // Whether neither she nor any loose shell overlaps the area.
@@ -46,7 +53,7 @@ pub spec fn Doll.is_clear_of(self, area: Rect) -> Bool {
 }
 
 pub fn Doll.toss(edit self, aim: Aim) {
-  claim @layers() == old @layers()
+  claim @layers() == old @layers() and @knock_ticks == old @knock_ticks
   claim every i, shell in old @nest.loose { identical(@nest.loose[i].body, shell.body) }
   claim every shell in @nest.loose { not shell.is_fresh }
 
@@ -55,6 +62,7 @@ pub fn Doll.toss(edit self, aim: Aim) {
 }
 
 pub fn Doll.drop_shells(edit self, blocks: [Block]) {
+  claim @knock_ticks == old @knock_ticks
   claim every block in blocks {
     if (old self).is_clear_of(block.area) { @is_clear_of(block.area) }
   }
@@ -68,6 +76,10 @@ pub fn Doll.advance(edit self, blocks: [Block]) -> Event? {
   spec sheds = (old self).will_shed(blocks)
   claim (@layers() < old @layers()) == sheds
   claim old @layers() - 1 <= @layers() <= old @layers() + 1
+
+  // One bang never costs two shells, since she keeps the next for 15 ticks, and for no longer.
+  claim @knock_ticks == if @layers() < old @layers() { 15 } else { max(old @knock_ticks - 1, 0) }
+  claim if old @knock_ticks > 0 { @layers() >= old @layers() }
 
   // She grows just when she drops gently into the shell that's one size larger, and she ends up in
   // its place.
@@ -107,7 +119,9 @@ pub fn Doll.advance(edit self, blocks: [Block]) -> Event? {
   (feet, speed) = (@feet(), @body.velocity.length())
   (moved, contact) = @next_step(blocks)
   @body = moved.body
-  if contact is some(impact) and impact.is_hard() and @layers() > 1 {
+  if @knock_ticks > 0 {
+    @knock_ticks -= 1
+  } else if contact is some(impact) and impact.is_hard() and @layers() > 1 {
     // The doll inside fits wherever the shell did.
     prove every block in blocks {
       if block.area.is_clear_of(@body.position, @radius()) {
@@ -119,6 +133,7 @@ pub fn Doll.advance(edit self, blocks: [Block]) -> Event? {
 
     @nest.shed(@body)
     @body.launch(onward_velocity(impact))
+    @knock_ticks = ticks_a_knock
     return :knocked(impact)
   }
 

@@ -163,3 +163,12 @@ test "one bang never takes two shells, whatever her size, her speed and the gap"
     }
   }
 }
+
+// She lands at 700 and meets the wall at 800, which takes the next size down 12 or 18 ticks.
+test "a wall takes a second shell once the knock on the floor is over" {
+  (x, layers) = each((80.0, 4), (100.0, 3))
+  var doll = wearing(5, vector(x, 571.5))
+  doll.body.launch(vector(-800.0, 700.0))
+  for _ in 0..1000 { _ = doll.advance(cabinet) }
+  expect doll.layers() == layers
+}

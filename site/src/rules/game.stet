@@ -29,7 +29,7 @@ pub type Game {
 
 pub fn Game.new(layout: Layout) -> Game {
   require fits(layout.start, radius(most_layers), cabinet + layout.blocks)
-  claim result.doll.layers() == 5 and not result.is_won
+  claim result.doll.layers() == 5 and result.doll.knock_ticks == 0 and not result.is_won
   claim result.tosses == 0 and identical(result.doll.body.position, layout.start)
   claim identical(
     (result.blocks, result.gates, result.exit),
@@ -75,7 +75,7 @@ spec fn Game.is_scenery_still(self) -> Bool {
 // Does nothing unless everything is at rest, so when she's tossed makes no difference.
 pub fn Game.toss(edit self, aim: Aim) {
   claim @tosses == old @tosses + if old @can_toss() { 1 } else { 0 }
-  claim @doll.layers() == old @doll.layers()
+  claim @doll.layers() == old @doll.layers() and @doll.knock_ticks == old @doll.knock_ticks
   claim if not old @can_toss() { identical(self, old self) }
   claim if old @can_toss() {
     every shell in @doll.nest.loose { not shell.is_fresh }
@@ -109,6 +109,11 @@ pub fn Game.tick(edit self) -> Event? {
     some(:dressed) => 1
     else => 0
   }
+
+  // The 15 ticks in which she can't lose another start at a knock, and at nothing else.
+  claim old @is_won
+    or @doll.knock_ticks
+      == if result is some(:knocked(_)) { 15 } else { max(old @doll.knock_ticks - 1, 0) }
 
   // A shell stays where it fell until she puts it on.
   claim every i, shell in old @doll.nest.loose {
