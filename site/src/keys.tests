@@ -88,3 +88,13 @@ test "a key that's held down undoes only one toss, but goes on aiming" {
 
   expect figures(tab) == "5 4 2 3" and tab.texts(css(".reading")) == ["0°", "30%"]
 }
+
+test "in a short window, Space tosses after a room has been chosen by the keys" {
+  tab = open_tab("/")
+  tab.resize(683, 325)
+  tab.press_in("Rooms", "enter")
+  tab.press_in("Smaller Still", "enter")
+  tab.press("up")
+  tab.press("space")
+  expect figures(tab) == "5 2 1 5"
+}
