@@ -69,7 +69,7 @@ test "she puts a shell back on by dropping gently into it" {
 
 test "the page fits the window, on a laptop and on a phone either way up" {
   set_time_limit(2m)
-  (width, height) = each((1366, 650), (390, 760), (844, 390), (667, 375))
+  (width, height) = helpers.windows[each(0..helpers.windows.size)]
   tab = open_tab("/")
   tab.resize(width, height)
   helpers.go_to(tab, "Light on Her Feet")

@@ -37,3 +37,6 @@ pub fn go_to(tab: BrowserTab, room: Str) {
   tab.click("Rooms")
   tab.click(room)
 }
+
+// A laptop, a phone either way up, and the laptop at 200% zoom.
+pub const windows = [(1366, 650), (390, 760), (844, 390), (667, 375), (683, 325)]

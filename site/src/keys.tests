@@ -98,3 +98,17 @@ test "in a short window, Space tosses after a room has been chosen by the keys" 
   tab.press("space")
   expect figures(tab) == "5 2 1 5"
 }
+
+test "in any window, and from any button, an arrow and then Space tosses her" {
+  set_time_limit(2m)
+  (width, height) = helpers.windows[each(0..helpers.windows.size)]
+  tab = open_tab("/")
+  tab.resize(width, height)
+  for before, button in ["Rooms", "Sound", "How to play", "Show me", "Undo", "Restart"] {
+    tab.focus(button)
+    tab.press("left")
+    tab.press("space")
+    wait(3s)
+    expect figures(tab) == "5 4 {before + 1} 3"
+  }
+}
