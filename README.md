@@ -2,7 +2,7 @@
 
 A puzzle game in twelve rooms. Toss a nesting doll across a toy shelf. Each hard knock pops off her outer shell, and a smaller, livelier doll flies on. The empty shells stay where they fall, where they can hold a plate down or catch her later. Get her to the cottage wearing just the number of layers on its sign.
 
-- **To toss her,** press anywhere on the shelf, pull back and let go. Or use the sliders, or the arrow keys and Space. A dotted arc shows what the toss will do, as far as its first knock.
+- **To toss her,** press anywhere on the shelf, pull back and let go. Or use the sliders, or the arrow keys and Space. A short window has no sliders. A dotted arc shows what the toss will do, as far as its first knock.
 - **Undo** (Z) and **Restart** (R) are free. **Show me** (S) plays one way through, scores nothing, and then gives your game back.
 - Every room is open from the start. Par or better earns three stars, and up to three tosses over earns two. The browser keeps your best scores and the room that you're in, but not a half-played room.
 

@@ -42,5 +42,5 @@ nav { display: flex; gap: 0.4rem }
   .theater { grid-area: 1 / 1; align-self: center }
   .tip { grid-area: 2 / 1; min-height: 2.2em; font-size: 0.85rem; line-height: 1.1 }
   header { grid-area: 1 / 2 / 3; align-content: start }
-  footer { grid-area: 1 / 2 / 3; align-self: end }
+  footer { grid-area: 1 / 2 / 3; align-self: end; flex-direction: column; gap: 0.3rem }
 }

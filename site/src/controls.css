@@ -14,7 +14,12 @@
   .retries > * { flex: 1 }
 }
 
+/* There's no room for the sliders. Toss has to stay, since the arrow keys give it the focus. */
 @media (max-height: 32rem) and (orientation: landscape) {
-  .aiming { display: none }
-  .retries { flex: 1; flex-direction: column; gap: 0.3rem }
+  .aiming { display: grid; grid-template-columns: 1fr; width: 100% }
+  .aiming label { display: none }
+  .primary { grid-area: auto; height: auto }
+  .retries { display: grid; grid-template-columns: auto auto; gap: 0.3rem; width: 100% }
+  .retries > * { gap: 0.2rem; padding-inline: 0.2rem }
+  .retries > :last-child { grid-column: span 2 }
 }

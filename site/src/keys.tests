@@ -104,6 +104,7 @@ test "in any window, and from any button, an arrow and then Space tosses her" {
   (width, height) = helpers.windows[each(0..helpers.windows.size)]
   tab = open_tab("/")
   tab.resize(width, height)
+  tab.set_frame_rate(10)
   for before, button in ["Rooms", "Sound", "How to play", "Show me", "Undo", "Restart"] {
     tab.focus(button)
     tab.press("left")
