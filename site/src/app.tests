@@ -85,3 +85,10 @@ test "random clicks and keys never break the page" {
   set_time_limit(2m)
   open_tab("/").run_random_steps(60)
 }
+
+test "Undo doesn't cover the scores on a small phone that's on its side" {
+  tab = open_tab("/")
+  tab.resize(640, 280)
+  helpers.go_to(tab, "Light on Her Feet")
+  expect not tab.bounding_box(css(".scoreboard")).overlaps(tab.bounding_box("Undo"))
+}
