@@ -92,3 +92,17 @@ test "Undo doesn't cover the scores on a small phone that's on its side" {
   helpers.go_to(tab, "Light on Her Feet")
   expect not tab.bounding_box(css(".scoreboard")).overlaps(tab.bounding_box("Undo"))
 }
+
+test "no part of the page covers another, at any size of window" {
+  set_time_limit(2m)
+  tab = open_tab("/")
+  helpers.go_to(tab, "Light on Her Feet")
+  for width in [320, 568, 740, 1366] {
+    for height in [200, 260, 320, 512, 513, 760] {
+      tab.resize(width, height)
+      boxes = tab.bounding_boxes(css("hgroup, .scoreboard, button, label, .stage, .tip"))
+      for i, box in boxes { expect not boxes[..i].any(other => other.overlaps(box)) }
+      expect not tab.overflows_horizontally(css("html"))
+    }
+  }
+}
