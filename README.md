@@ -57,7 +57,7 @@ Neither she nor a shell is ever inside a wall, a floor or a toy, even when she c
 - Every room can be won within par. One test plays all twelve through the page.
 - In every room, each arch's gap is the one for its size, with no way over it, and each plate lies level with what it's set in.
 - Generated tosses all come to rest, with her and every shell lying on something. They leave nothing inside a moving gate at any tick, and do what their arc said.
-- The page: pulling by mouse and touch, interrupted pulls, a hidden tab, the keys, Undo, Show me, saving, the advice, the figures and drawings, and fitting a phone.
+- The page: pulling by mouse and touch, interrupted pulls, a hidden tab, the keys, Undo, Show me, saving, the advice, the figures and drawings, and fitting windows from 320 pixels wide.
 - Which tones a toss, a knock, a catch, a miss, a switch and a win ask for, and that the button and the M key mute them.
 
 The tests listen in place of the browser's speaker, so it's neither proved nor tested that a tone can really be heard. Playing takes sight, since the room's layout isn't described to a screen reader.

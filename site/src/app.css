@@ -1,6 +1,7 @@
 /* The picture is as large as it can be while the bars above and below it stay in the window. */
 main {
   display: grid;
+  grid-template-columns: minmax(0, 1fr);
   align-content: center;
   gap: 0.6rem;
   width: min(100% - 1.5rem, max(46rem, (100dvh - 11.5rem) * 1240 / 680));
@@ -33,14 +34,14 @@ nav { display: flex; gap: 0.4rem }
 /* A phone on its side. The picture gets the height, and the rest goes down the right. */
 @media (max-height: 32rem) and (orientation: landscape) {
   main {
-    grid-template: 1fr auto / minmax(0, calc((100dvh - 3.8rem) * 1240 / 680)) 10.5rem;
+    grid-template: auto 1fr auto / minmax(0, calc((100dvh - 3.8rem) * 1240 / 680)) 10.5rem;
     justify-content: center;
     gap: 0.3rem 0.7rem;
     width: calc(100% - 1rem);
     padding-block: 0.4rem;
   }
-  .theater { grid-area: 1 / 1; align-self: center }
-  .tip { grid-area: 2 / 1; min-height: 2.2em; font-size: 0.85rem; line-height: 1.1 }
-  header { grid-area: 1 / 2 / 3; align-content: start }
-  footer { grid-area: 1 / 2 / 3; align-self: end; flex-direction: column; gap: 0.3rem }
+  .theater { grid-area: 1 / 1 / 3; align-self: center }
+  .tip { grid-area: 3 / 1; min-height: 2.2em; font-size: 0.85rem; line-height: 1.1 }
+  header { grid-area: 1 / 2; align-content: start }
+  footer { grid-area: 2 / 2 / 4; align-self: end; flex-direction: column; gap: 0.3rem }
 }

@@ -9,7 +9,7 @@ h2 { font: 700 1.6rem/1.2 var(--font-heading) }
 h2 small { margin-left: 0.3em; color: var(--muted-foreground); font: 0.85rem var(--font-sans); white-space: nowrap }
 
 .scoreboard { display: flex; align-items: center; gap: 1.1rem }
-.family { flex: none; height: 2.9rem }
+.family { min-width: 0; height: 2.9rem }
 .member { transition: opacity 0.3s }
 .shed { opacity: 0.22 }
 .goal { stroke: var(--gold); stroke-width: 6; stroke-linecap: round }
