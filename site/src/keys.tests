@@ -113,3 +113,14 @@ test "in any window, and from any button, an arrow and then Space tosses her" {
     expect figures(tab) == "5 4 {before + 1} 3"
   }
 }
+
+test "Space that's held down on a slider tosses her once" {
+  tab = open_tab("/")
+  tab.type("Strength", "20")
+  tab.focus("Strength")
+  tab.key_down("space")
+  wait(2s)
+  tab.key_repeat("space")
+  tab.key_up("space")
+  expect figures(tab) == "5 4 1 3"
+}
