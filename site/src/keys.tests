@@ -124,3 +124,27 @@ test "Space that's held down on a slider tosses her once" {
   tab.key_up("space")
   expect figures(tab) == "5 4 1 3"
 }
+
+test "a held key tosses her once, wherever the focus is, and doesn't skip the card if she wins" {
+  set_time_limit(2m)
+  (control, key) =
+    each(("Lean", "space"), ("Strength", "space"), ("Toss", "space"), ("Toss", "enter"))
+
+  tab = open_tab("/")
+  tab.set_frame_rate(10)
+  for before, (lean, strength) in [(20, 100), (85, 95)] {
+    helpers.aim(tab, lean, strength)
+    tab.focus(control)
+    tab.key_down(key)
+    for _ in 0..2 {
+      wait(3s)
+      tab.key_repeat(key)
+    }
+
+    tab.key_up(key)
+    wait(3s)
+    expect figures(tab) == "4 4 {before + 1} 3"
+  }
+
+  expect tab.is_visible("She's home!")
+}
