@@ -59,7 +59,7 @@ view Slider(label: Str, unit: Str, least: Int, most: Int, amount: Int, on.choose
       value={amount}
       on.input={on.choose(value)}
       on.keydown={if event.key.starts_with("Arrow") { event.stop_propagation() }}
-      on.keydown.space.prevent={play.toss()}
+      on.keydown.space.prevent={if not event.repeat { play.toss() }}
     />
     <span class="reading">"{amount}{unit}"</span>
   </label>

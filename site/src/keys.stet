@@ -30,6 +30,9 @@ const unlisted: List<Command<Order>> = [
 var listener = Listener()
 
 pub fn press(event: KeyEvent) {
+  // A key that's held down mustn't press a button again, or one that has since taken the focus.
+  if event.repeat and event.key is " " | "Enter" { return event.prevent_default() }
+
   // Space belongs to the control that has the focus, if one does.
   if event.key == " " and not event.target_is_self { return }
   order = @listener.press(event, listed + unlisted) else return
