@@ -1,4 +1,4 @@
-import test_tabs { BrowserTab, open_tab, wait }
+import test_tabs { BrowserTab, becomes_true, open_tab, wait }
 import ./helpers { aim, go_to, win_first_room }
 import ./rooms/all { rooms }
 
@@ -66,4 +66,15 @@ test "muting in mid-air silences the landing, even from another tab" {
   each(tab, other).click("Sound")
   wait(5s)
   expect helpers.layers(tab) == "4" and heard() == [261.65]
+}
+
+test "muting during the fanfare stops the notes that are still to come" {
+  tab = open_tab("/")
+  helpers.toss(tab, 20, 100)
+  aim(tab, 85, 95)
+  tab.click("Toss")
+  expect becomes_true(5s, () => tab.is_visible("She's home!"))
+  tab.press("m")
+  wait(2s)
+  expect heard().has(523.3) and not heard().has(1046.5)
 }
