@@ -12,6 +12,9 @@ pub fn toggle() { @muted.set(not @muted.value) }
 fn sound(tone: Tone) {
   claim Speaker.play.calls.size == if old @muted.value { 0 } else { 1 }
 
+  // A tone starts as it's played, so that it can't start after the sound has been turned off.
+  claim before Speaker.play(played) { played.delay == 0.0 }
+
   if @is_muted { return }
   Speaker.play(tone)
 }
