@@ -12,11 +12,15 @@ pub fn toggle() { @muted.set(not @muted.value) }
 fn sound(tone: Tone) {
   claim Speaker.play.calls.size == if old @muted.value { 0 } else { 1 }
 
-  // A tone starts as it's played, so that it can't start after the sound has been turned off.
-  claim before Speaker.play(played) { played.delay == 0.0 }
-
   if @is_muted { return }
   Speaker.play(tone)
+}
+
+action sound_after(delay: Duration, tone: Tone) {
+  overlap if running
+
+  await sleep(delay)
+  sound(tone)
 }
 
 // The five dolls are tuned to a pentatonic scale, with the smallest highest.
@@ -43,7 +47,7 @@ pub fn bump(material: Material, size: Layers, speed: F64) {
 
 pub fn pop(size: Layers) {
   sound(Tone { pitch: 240.0, seconds: 0.08, volume: 0.4, bend: 0.5 })
-  sound(Tone { pitch: voice(size), seconds: 0.2, volume: 0.2, bend: 2.0, delay: 0.04 })
+  sound_after(40ms, Tone { pitch: voice(size), seconds: 0.2, volume: 0.2, bend: 2.0 })
 }
 
 pub fn snug(size: Layers) { tune([voice(size) * 1.5, voice(size)]) }
@@ -60,6 +64,6 @@ pub fn ring() {
 
 fn tune(pitches: [F64]) {
   for beat, pitch in pitches {
-    sound(Tone { pitch, seconds: 0.4, volume: 0.16, delay: 0.11 * F64(beat) })
+    sound_after(110ms * beat, Tone { pitch, seconds: 0.4, volume: 0.16 })
   }
 }

@@ -28,7 +28,9 @@ test "a toss, a knock, a catch and a miss each have their sound" {
   helpers.toss(tab, 0, 100)
   missed = heard().size
   helpers.toss(tab, 0, 100)
-  expect heard()[missed..][..3] == [293.65, 233.1, 220.0]
+
+  // She lands, and pops, between the two notes of the miss.
+  expect heard()[missed..][..5] == [293.65, 233.1, 240.0, 659.3, 220.0]
 }
 
 test "a plate clicks, a bell rings and a win has its fanfare, once each" {

@@ -1,8 +1,9 @@
 // The one way that the page makes a noise. It's a port, so that a test can listen.
 import browser
 
-// A tone starts after `delay`, and glides from `pitch` to `bend` times that while it dies away.
-pub data Tone { pitch: F64, seconds: F64, volume: F64, bend: F64 = 1.0, delay: F64 = 0.0 }
+// A tone glides from `pitch` to `bend` times that while it dies away. It always starts at once, so
+// that none can be waiting to start when the sound is turned off.
+pub data Tone { pitch: F64, seconds: F64, volume: F64, bend: F64 = 1.0 }
 
 pub port Speaker {
   play(tone: Tone)
@@ -17,7 +18,7 @@ pub BrowserSpeaker is Speaker {
   fn play(self, tone: Tone) {
     if speaker.audio is none and window.supports("AudioContext") { speaker.audio = AudioContext() }
     context = speaker.audio else return
-    start = context.current_time + tone.delay
+    start = context.current_time
     end = start + tone.seconds
 
     oscillator = OscillatorNode(context, type: :triangle)
