@@ -33,6 +33,7 @@ These hold at every tick, for any room and any toss. The claims are in site/src/
 - She can put on only the shell that's one size larger than she is. She does so just when her feet come down gently through its opening, once it's at rest and from an earlier toss, unless she takes a hard knock in that same tick. (doll, nest)
 - A shell starts from where she was knocked, and once it has come to rest it stays there until she puts it on. She can't be tossed while a shell or a gate is still moving. (doll, game)
 - A room is won just when she's in its exit with the number of layers that it asks for, and then she stays there. (game)
+- A toss sends her as it was aimed, by the top speed of the size that she is then. (doll, game)
 - Each smaller size has a higher top speed and more bounce. The gap for a size is taller than that size, and shorter than any larger one. (sizes)
 - A bell is on just when she has touched it. A plate is on just when she, or a shell, rests on it and is large enough. (gate, game)
 - A shut gate starts to lift just when all its switches are on. It never comes down while she or a shell is in its doorway, and does come down when the doorway is clear and a switch is off. (gate, game)
@@ -42,7 +43,7 @@ One more is about the page. No tone starts while the sound is off, and the compi
 
 ### Where the proofs stop
 
-- The claims follow a flight a tick at a time, in the same floating-point sums as the code, and look at the first two surfaces that she meets in a tick. They take some things from the code: gravity, each size's radius, how a body bounces, when it counts as resting, and where a gate stands for a given lift. Those are only tested.
+- The claims follow a flight a tick at a time, in the same floating-point sums as the code, and look at the first two surfaces that she meets in a tick. They take some things from the code: gravity, each size's radius, how an aim becomes a speed and a direction, how a body bounces, when it counts as resting, and where a gate stands for a given lift. Those are only tested.
 - Nothing proves that a shell falls, or that anything comes to rest.
 - The rules are proved of a game. That the page draws that game, and passes it the player's tosses and wins, is only tested.
 

@@ -57,6 +57,9 @@ pub fn Doll.toss(edit self, aim: Aim) {
   claim every i, shell in old @nest.loose { identical(@nest.loose[i].body, shell.body) }
   claim every shell in @nest.loose { not shell.is_fresh }
 
+  // She leaves as she was aimed, by the top speed of the size that she is now.
+  claim identical(@body.velocity, aim.velocity(top_speed(@layers()))) and not @body.is_resting()
+
   @body.launch(aim.velocity(top_speed(@layers())))
   @nest.ready_shells()
 }

@@ -5,7 +5,7 @@ import ./body { Body }
 import ./doll { Doll, Event }
 import ./gate { Gate, Switch, ticks_to_lift }
 import ./geometry { Rect, Vector }
-import ./sizes { Layers, most_layers, radius }
+import ./sizes { Layers, most_layers, radius, top_speed }
 
 // She leaves when her middle is in `door` and she has just the `wanted` number of layers.
 pub data Exit { door: Rect, wanted: Layers }
@@ -81,6 +81,11 @@ pub fn Game.toss(edit self, aim: Aim) {
     every shell in @doll.nest.loose { not shell.is_fresh }
   }
 
+  claim if old @can_toss() {
+    identical(@doll.body.velocity, aim.velocity(top_speed(@doll.layers())))
+      and not @doll.body.is_resting()
+  }
+
   // A toss moves nothing by itself.
   claim identical(self, Game { ..old self, doll: @doll, tosses: @tosses })
   claim identical(@doll.body.position, old @doll.body.position)
@@ -149,6 +154,17 @@ pub fn Game.tick(edit self) -> Event? {
       (@gates[i].lift > 0) == every switch in gate.switches { switch.should_be_on(@doll) }
     }
   }
+
+  // No gate is left up, or left half way, when it should be moving. And none moves sideways.
+  claim every i, gate in old @gates {
+    if @gates[i].switches.all(it => it.is_on) {
+      @gates[i].lift == min(gate.lift + 1, ticks_to_lift)
+    } else if @doll.is_clear_of(gate.doorway) {
+      @gates[i].lift == max(gate.lift - 1, 0)
+    }
+  }
+
+  claim every i, gate in old @gates { identical(@gates[i].doorway, gate.doorway) }
 
   solids = cabinet + @blocks + @gates.map(gate => gate.block())
   @doll.drop_shells(solids)
