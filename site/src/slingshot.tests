@@ -99,3 +99,13 @@ test "leaving the tab cancels a pull" {
   tab.show()
   expect tab.count(css(".band")) == 0
 }
+
+// The pull is 100 of the picture's units, which is half strength on a large screen.
+test "a small screen takes a longer pull, for its size" {
+  tab = open_tab("/")
+  tab.resize(390, 760)
+  tab.point_at(css(".stage"), 600.0, 200.0)
+  tab.pointer_down()
+  tab.point_at(css(".stage"), 540.0, 280.0)
+  expect tab.texts(css(".reading")) == ["37°", "28%"]
+}
