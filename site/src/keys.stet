@@ -30,8 +30,8 @@ const unlisted: List<Command<Order>> = [
 var listener = Listener()
 
 pub fn press(event: KeyEvent) {
-  // A key that's held down mustn't press a button again, or one that has since taken the focus.
-  if event.repeat and event.key is " " | "Enter" { return event.prevent_default() }
+  // Space that's held down mustn't press a button that has since taken the focus.
+  if event.repeat and event.key == " " { return event.prevent_default() }
 
   // Space belongs to the control that has the focus, if one does.
   if event.key == " " and not event.target_is_self { return }
