@@ -13,6 +13,13 @@ It's written in Stet, whose pages are experimental, and it has only been tried i
     stet prove          # proves the claims
     stet release        # writes the site to site/dist
 
+## Questions for the owner
+
+- **Is a sixteenth of a second right for one impact?** Hard hits that are closer than that cost one shell, even on two different surfaces. Counting each would let one bang in a corner or under an arch cost two.
+- **Should a half-played room be kept?** A reload, or choosing another room, drops it without asking, and Undo doesn't bring it back. The longest has a par of 12.
+- **Should muting cut off a tone that's sounding?** It dies away, which takes 1.3 seconds for a bell.
+- **Should the game be playable without sight?** Neither the room nor the arc is described to a screen reader.
+
 ## What the brief left open
 
 - The five layers are four shells and a solid baby, who has nothing to lose. Every room starts her with all five.
@@ -58,10 +65,10 @@ Neither she nor a shell is ever inside a wall, a floor or a toy, even when she c
 - Every room can be won within par. One test plays all twelve through the page.
 - In every room, each arch's gap is the one for its size, with no way over it, and each plate lies level with what it's set in.
 - Generated tosses all come to rest, with her and every shell lying on something. They leave nothing inside a moving gate at any tick, and do what their arc said.
-- The page: pulling by mouse and touch, interrupted pulls, a hidden tab, the keys, Undo, Show me, saving, the advice, the figures and drawings, and fitting windows from 320 pixels wide.
-- Which tones a toss, a knock, a catch, a miss, a switch and a win ask for, and that the button and the M key mute them.
+- The page: pulling by mouse and touch, interrupted pulls, a hidden tab, the keys in every layout, held keys, Undo, Show me, saving, the advice, the figures and drawings, and fitting windows from 320 pixels wide.
+- Which tones a toss, a knock, a catch, a miss, a switch and a win ask for, and that the button and the M key mute them, even partway through a tune.
 
-The tests listen in place of the browser's speaker, so it's neither proved nor tested that a tone can really be heard. Playing takes sight, since the room's layout isn't described to a screen reader.
+The tests listen in place of the browser's speaker, so it's neither proved nor tested that a tone can really be heard.
 
 ## The files
 
