@@ -4,7 +4,9 @@ A puzzle game in twelve rooms. Toss a nesting doll across a toy shelf. Each hard
 
 - **To toss her,** press anywhere on the shelf, pull back and let go. Or use the sliders, or the arrow keys and Space. A short window has no sliders. A dotted arc shows what the toss will do, as far as its first knock.
 - **Undo** (Z) and **Restart** (R) are free. **Show me** (S) plays one way through, scores nothing, and then gives your game back.
-- Every room is open from the start. Par or better earns three stars, and up to three tosses over earns two. The browser keeps your best scores and the room that you're in, but not a half-played room.
+- Every room is open from the start. Par or better earns three stars, and up to three tosses over earns two. The browser keeps your best scores, the room that you're in, and every half-played room.
+- **Muting** (M) stops new tones. One that's already sounding may die away.
+- The game isn't meant to be playable without sight, so neither the room nor the arc is described to a screen reader.
 
 It's written in Stet, whose pages are experimental, and it has only been tried in Chromium. These need Node 22.15 or later:
 
@@ -13,12 +15,14 @@ It's written in Stet, whose pages are experimental, and it has only been tried i
     stet prove          # proves the claims
     stet release        # writes the site to site/dist
 
-## Questions for the owner
+## A half-played room
 
-- **Is a sixteenth of a second right for one impact?** Hard hits that are closer than that cost one shell, even on two different surfaces. Counting each would let one bang in a corner or under an arch cost two.
-- **Should a half-played room be kept?** A reload, or choosing another room, drops it without asking, and Undo doesn't bring it back. The longest has a par of 12.
-- **Should muting cut off a tone that's sounding?** It dies away, which takes 1.3 seconds for a bell.
-- **Should the game be playable without sight?** Neither the room nor the arc is described to a screen reader.
+- Each room keeps its own unfinished game. Coming back by any way finds her, the shells, the bells, the gates and the count of tosses as they were, with no sounds or sparks. The aim isn't kept. The room's card says "Under way".
+- Undo then still goes back, toss by toss, to the room's start. It doesn't take back a Restart from before you left.
+- What's kept follows Undo and Restart. A toss that's still playing out when you leave is taken back, unless it has won. Nothing that Show me does is kept.
+- A won room starts afresh the next time, unless you undo the winning toss. Leaving and coming back never loses a best score, and never earns one.
+- With two tabs open, a room keeps the game that was played in it last, and neither tab touches what's kept for another room.
+- A kept game that can't be read, or that no play in that room could reach, is dropped, and that room alone starts afresh.
 
 ## What the brief left open
 
