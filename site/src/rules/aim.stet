@@ -1,5 +1,6 @@
 // What the player chooses for a toss. It's in whole numbers, so that a toss can be repeated
 // exactly.
+import json { Json }
 import ./geometry { Vector, vector }
 
 // Degrees from straight up, with the right positive.
@@ -9,6 +10,7 @@ pub type Lean = Int where -90 <= it <= 90
 pub type Strength = Int where 10 <= it <= 100
 
 pub data Aim { lean: Lean, strength: Strength }
+pub Aim is Json
 
 pub fn Aim.velocity(self, top_speed: F64) -> Vector {
   angle = F64(@lean).to_radians()

@@ -12,14 +12,17 @@ pub data Exit { door: Rect, wanted: Layers }
 
 pub data Layout { start: Vector, blocks: List<Block>, gates: List<Gate> = [], exit: Exit }
 
+// `aims` has each toss so far. They're all that it takes to reach this game again.
 pub type Game {
   pub readonly doll: Doll,
   pub readonly blocks: List<Block>,
   pub readonly gates: List<Gate>,
   pub readonly exit: Exit,
   pub readonly tosses: Size,
+  pub readonly aims: List<Aim>,
   pub readonly is_won: Bool,
 }
+  claim @aims.size == @tosses
   // A room is only ever won at its exit, with the number of layers that it asks for.
   claim if @is_won {
     @doll.nest.layers == @exit.wanted and @exit.door.has(@doll.body.position)
@@ -42,6 +45,7 @@ pub fn Game.new(layout: Layout) -> Game {
     gates: layout.gates,
     exit: layout.exit,
     tosses: 0,
+    aims: [],
     is_won: false,
   }
 }
@@ -75,6 +79,7 @@ spec fn Game.is_scenery_still(self) -> Bool {
 // Does nothing unless everything is at rest, so when she's tossed makes no difference.
 pub fn Game.toss(edit self, aim: Aim) {
   claim @tosses == old @tosses + if old @can_toss() { 1 } else { 0 }
+  claim if old @can_toss() { @aims == old @aims + [aim] }
   claim @doll.layers() == old @doll.layers() and @doll.knock_ticks == old @doll.knock_ticks
   claim if not old @can_toss() { identical(self, old self) }
   claim if old @can_toss() {
@@ -87,20 +92,21 @@ pub fn Game.toss(edit self, aim: Aim) {
   }
 
   // A toss moves nothing by itself.
-  claim identical(self, Game { ..old self, doll: @doll, tosses: @tosses })
+  claim identical(self, Game { ..old self, doll: @doll, tosses: @tosses, aims: @aims })
   claim identical(@doll.body.position, old @doll.body.position)
   claim every i, shell in old @doll.nest.loose { identical(@doll.nest.loose[i].body, shell.body) }
 
   if not @can_toss() { return }
   @doll.toss(aim)
   @tosses += 1
+  @aims.push(aim)
 }
 
 // Moves everything on by one tick, and returns what happened to her.
 pub fn Game.tick(edit self) -> Event? {
   claim @is_won == (@doll.layers() == @exit.wanted and @exit.door.has(@doll.body.position))
   claim identical(@exit, old @exit) and @tosses == old @tosses
-  claim identical(@blocks, old @blocks)
+  claim identical(@blocks, old @blocks) and identical(@aims, old @aims)
 
   // Once she's home, she stays there.
   claim if old @is_won { @is_won and identical(@doll.body, old @doll.body) }
