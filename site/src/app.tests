@@ -24,7 +24,7 @@ test "a hard landing leaves her shell where she came down" {
 
 test "a toss ends in the same place at any frame rate" {
   places = [12, 60, 144].map(rate => {
-    tab = open_tab("/")
+    tab = open_tab("/", browser: "at {rate}")
     tab.set_frame_rate(rate)
     toss(tab, 20, 100)
     place_of(tab, ".doll")

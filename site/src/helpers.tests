@@ -1,4 +1,12 @@
 import test_tabs { BrowserTab, css, wait }
+import ./speaker { Speaker, Tone }
+
+// With this for a speaker, a test can stay in the simulated browser, which is much quicker.
+pub data QuietSpeaker {}
+
+pub QuietSpeaker is Speaker {
+  fn play(self, _tone: Tone) {}
+}
 
 // Sets the sliders, presses Toss, and waits for everything to stop.
 pub fn toss(tab: BrowserTab, lean: Int, strength: Int) {

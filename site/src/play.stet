@@ -5,6 +5,7 @@ import ./rooms/all { rooms }
 import ./rules/aim { Aim }
 import ./rules/body { ticks_a_second }
 import ./rules/game { Game }
+import ./rules/kept { replay }
 import ./saved
 import ./sound
 
@@ -12,7 +13,7 @@ const tick_ms = 1000.0 / F64(ticks_a_second)
 const first_aim = Aim { lean: 35, strength: 80 }
 
 pub var room_index = saved.last_room_index()
-pub var game = Game(rooms[@room_index].layout)
+pub var game = saved.game_in(rooms[@room_index])
 pub var aim = first_aim
 
 var history = undo.History<Game>.new()
@@ -23,14 +24,14 @@ var set_aside: (Game, Aim)? = none
 pub live room = rooms[@room_index]
 pub live is_showing = @set_aside is not none
 pub live can_toss = @game.can_toss() and not @is_showing
-pub live can_undo = @history.can_undo() and not @is_showing
+pub live can_undo = (@history.can_undo() or @game.tosses > 0) and not @is_showing
 pub live can_restart = @game.tosses > 0 and not @is_showing
 pub live has_won = @game.is_won and not @is_showing
 
 pub fn enter(index: Int) {
   stop_showing()
   @room_index = index
-  @game = Game(rooms[index].layout)
+  @game = saved.game_in(rooms[index])
   @aim = first_aim
   @history.clear()
   effects.clear()
@@ -42,10 +43,25 @@ pub fn restart() {
   if not @can_restart { return }
   if @game.can_toss() { @history.record(@game) }
   @game = Game(@room.layout)
+  keep()
 }
 
 pub fn take_back() {
-  if @can_undo { @history.undo(edit @game) }
+  if not @can_undo { return }
+
+  // The history goes back only to when the player came in, and the game's own tosses go further.
+  if not @history.undo(edit @game) {
+    @game = replay(@room.layout, @game.aims[..@game.tosses - 1])
+      else panic("tosses that were played once couldn't be played again")
+  }
+
+  keep()
+}
+
+// Only play saves a game, and leaving doesn't. So a toss that's left in mid-air is taken back, and
+// a tab that's merely open never replaces another's game.
+fn keep() {
+  if not @is_showing { saved.record_game(@room, @game) }
 }
 
 pub fn set_aim(chosen: Aim) {
@@ -55,6 +71,7 @@ pub fn set_aim(chosen: Aim) {
 pub fn toss() {
   if not @can_toss { return }
   @history.record(@game)
+  keep()
   launch()
 }
 
@@ -103,6 +120,8 @@ fn tick() {
     effects.mark_win(@game)
     if @has_won { saved.record_win(@room, @game.tosses) }
   }
+
+  if @game.can_toss() or @game.is_won != was_won { keep() }
 }
 
 task run_clock {

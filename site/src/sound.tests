@@ -1,12 +1,6 @@
-import test_tabs { BrowserTab, becomes_true, open_tab, wait }
-import ./helpers { aim, go_to, win_first_room }
+import test_tabs { BrowserTab, becomes_true, css, open_tab, wait }
+import ./helpers { QuietSpeaker, aim, go_to, win_first_room }
 import ./rooms/all { rooms }
-
-data QuietSpeaker {}
-
-QuietSpeaker is Speaker {
-  fn play(self, _tone: Tone) {}
-}
 
 with test_tabs, Speaker = QuietSpeaker {}
 
@@ -79,4 +73,17 @@ test "muting during the fanfare stops the notes that are still to come" {
   tab.press("m")
   wait(2s)
   expect heard().has(523.3) and not heard().has(1046.5)
+}
+
+test "coming back to a game makes no sound and no sparks" {
+  tab = open_tab("/")
+  go_to(tab, "Dress Up Again")
+  for step in rooms[5].solution[..2] { helpers.toss(tab, step.lean, step.strength) }
+  tones = heard().size
+  go_to(tab, "Drum Roll")
+  go_to(tab, "Dress Up Again")
+  if each(false, true) { tab.reload() }
+  expect helpers.layers(tab) == "4" and tab.count(css(".burst")) == 0
+  wait(2s)
+  expect heard().size == tones
 }
