@@ -4,3 +4,4 @@
 .thumbnail { width: 100%; height: auto; border-radius: 5px; background: var(--wallpaper) }
 .thumbnail :global(*) { animation: none !important }
 .score { display: flex; align-items: center; gap: 0.5rem; color: var(--muted-foreground) }
+.under-way { color: var(--gold) }

@@ -30,12 +30,14 @@ pub view RoomList(on.close) {
 }
 
 view RoomCard(room: Room, index: Int, on.choose) {
+  live tosses = saved.game_in(room).tosses
+
   is_current = index == play.room_index
 
   <button
     class="plain room"
     aria-label={room.title}
-    aria-describedby="score-{index}"
+    aria-describedby={if @tosses > 0 { "score-{index} under-way-{index}" } else { "score-{index}" }}
     aria-current={is_current}
     autofocus={is_current}
     on.click={on.choose()}
@@ -52,5 +54,10 @@ view RoomCard(room: Room, index: Int, on.choose) {
         "Par {room.par}"
       }
     </span>
+    if @tosses > 0 {
+      <span class="under-way" id="under-way-{index}">
+        "Under way, {@tosses.with_noun("toss", "tosses")}"
+      </span>
+    }
   </button>
 }

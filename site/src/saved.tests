@@ -4,11 +4,12 @@ import ./speaker { Speaker }
 
 with test_tabs, Speaker = QuietSpeaker {}
 
-fn score_of(tab: BrowserTab, index: Int) -> Text {
+// What a room's card says below its title.
+fn card_of(tab: BrowserTab, index: Int) -> Text {
   tab.click("Rooms")
-  score = tab.texts(css("#score-{index}")).join(" ")
+  words = tab.texts(css("#score-{index}, #under-way-{index}")).join(". ")
   tab.click("Close")
-  score
+  words
 }
 
 fn start_toss(tab: BrowserTab, lean: Int, strength: Int) {
@@ -35,7 +36,7 @@ test "a reload finds the game as it was, and a won room starts afresh with its b
   toss(tab, 85, 95)
   expect tab.is_visible("2 tosses, and par is 3.") and tab.count(css(".victory .earned")) == 3
   tab.reload()
-  expect figures(tab) == "5 4 0 3" and score_of(tab, 0) == "Best 2, par 3"
+  expect figures(tab) == "5 4 0 3" and card_of(tab, 0) == "Best 2, par 3"
 }
 
 test "each room keeps its own game, which plays on to a win" {
@@ -43,6 +44,8 @@ test "each room keeps its own game, which plays on to a win" {
   ring_the_bell(tab)
   go_to(tab, "Hold the Door")
   toss(tab, 20, 100)
+  expect card_of(tab, 5) == "Par 7. Under way, 3 tosses"
+  expect card_of(tab, 4) == "Par 4. Under way, 1 toss"
 
   go_to(tab, "Dress Up Again")
   expect figures(tab) == "4 5 3 7" and tab.count(css(".on .bell")) == 1 and is_gate_up(tab)
@@ -97,11 +100,11 @@ test "a toss in mid-air and a showing aren't kept, and a restart is" {
   expect becomes_true(10s, () => figures(tab) == "3 2 2 5" and tab.count(css(".arc")) == 1)
   go_to(tab, "Drum Roll")
   go_to(tab, "Smaller Still")
-  expect figures(tab) == "4 2 1 5" and score_of(tab, 1) == "Par 5"
+  expect figures(tab) == "4 2 1 5" and card_of(tab, 1) == "Par 5. Under way, 1 toss"
 
   tab.click("Restart")
   tab.reload()
-  expect figures(tab) == "5 2 0 5"
+  expect figures(tab) == "5 2 0 5" and card_of(tab, 1) == "Par 5"
 }
 
 test "undoing the winning toss makes the game unfinished again, and keeps the score" {
@@ -109,7 +112,7 @@ test "undoing the winning toss makes the game unfinished again, and keeps the sc
   win_first_room(tab)
   tab.click("Undo")
   tab.reload()
-  expect figures(tab) == "4 4 1 3" and score_of(tab, 0) == "Best 2, par 3"
+  expect figures(tab) == "4 4 1 3" and card_of(tab, 0) == "Best 2, par 3. Under way, 1 toss"
 }
 
 test "leaving before a toss has won earns nothing" {
@@ -120,7 +123,7 @@ test "leaving before a toss has won earns nothing" {
   wait(5s)
   go_to(tab, "The Low Arch")
   wait(5s)
-  expect figures(tab) == "4 4 1 3" and score_of(tab, 0) == "Par 3"
+  expect figures(tab) == "4 4 1 3" and card_of(tab, 0) == "Par 3. Under way, 1 toss"
 }
 
 test "a kept game that can't be played is dropped, and nothing else is" {
@@ -141,16 +144,16 @@ test "a kept game that can't be played is dropped, and nothing else is" {
   )
   tab.store(:local, "game/Hold the Door", kept.replace(part, damaged))
   tab.reload()
-  expect figures(tab) == "5 4 0 4" and tab.is_disabled("Undo") and score_of(tab, 4) == "Par 4"
+  expect figures(tab) == "5 4 0 4" and tab.is_disabled("Undo") and card_of(tab, 4) == "Par 4"
   go_to(tab, "Smaller Still")
-  expect figures(tab) == "4 2 1 5" and score_of(tab, 0) == "Best 2, par 3"
+  expect figures(tab) == "4 2 1 5" and card_of(tab, 0) == "Best 2, par 3"
 }
 
 test "scores that were saved before games were kept still open" {
   tab = open_tab("/")
   tab.store(:local, "progress", `{"best":{"The Low Arch":2},"last_room":"Smaller Still"}`)
   tab.reload()
-  expect figures(tab) == "5 2 0 5" and score_of(tab, 0) == "Best 2, par 3"
+  expect figures(tab) == "5 2 0 5" and card_of(tab, 0) == "Best 2, par 3"
 }
 
 test "a browser with no room to save still keeps a game until the page is closed" {
