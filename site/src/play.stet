@@ -18,6 +18,9 @@ pub var aim = first_aim
 
 var history = undo.History<Game>.new()
 
+// What was kept for this room when this tab came into it, or last played in it.
+var own_kept = saved.kept_in(rooms[@room_index])
+
 // The player's own game and aim, while the page is showing them a solution.
 var set_aside: (Game, Aim)? = none
 
@@ -28,10 +31,17 @@ pub live can_undo = (@history.can_undo() or @game.tosses > 0) and not @is_showin
 pub live can_restart = @game.tosses > 0 and not @is_showing
 pub live has_won = @game.is_won and not @is_showing
 
+// Choosing the room that she's already in changes nothing, unless it's won, or another tab has
+// played in it since.
+pub fn choose(index: Int) {
+  if index != @room_index or @has_won or saved.kept_in(@room) != @own_kept { enter(index) }
+}
+
 pub fn enter(index: Int) {
   stop_showing()
   @room_index = index
   @game = saved.game_in(rooms[index])
+  @own_kept = saved.kept_in(rooms[index])
   @aim = first_aim
   @history.clear()
   effects.clear()
@@ -61,7 +71,9 @@ pub fn take_back() {
 // Only play saves a game, and leaving doesn't. So a toss that's left in mid-air is taken back, and
 // a tab that's merely open never replaces another's game.
 fn keep() {
-  if not @is_showing { saved.record_game(@room, @game) }
+  if @is_showing { return }
+  saved.record_game(@room, @game)
+  @own_kept = saved.kept_in(@room)
 }
 
 pub fn set_aim(chosen: Aim) {

@@ -19,8 +19,7 @@ pub view RoomList(on.close) {
           room={room}
           index={index}
           on.choose={
-            // Choosing the room that she's already in mustn't throw away a game that's under way.
-            if index != play.room_index or play.has_won { play.enter(index) }
+            play.choose(index)
             on.close()
           }
         />

@@ -164,3 +164,35 @@ test "a browser with no room to save still keeps a game until the page is closed
   go_to(tab, "The Low Arch")
   expect figures(tab) == "4 4 1 3"
 }
+
+test "tosses that two tabs make at once, in different rooms, are both kept" {
+  (first, second) = (open_tab("/"), open_tab("/"))
+  go_to(second, "Smaller Still")
+  for tab in [first, second] { aim(tab, 0, 100) }
+  for tab in [first, second] { tab.click("Toss") }
+  wait(5s)
+  for tab in [first, second, open_tab("/")] {
+    expect card_of(tab, 0) == "Par 3. Under way, 1 toss"
+    expect card_of(tab, 1) == "Par 5. Under way, 1 toss"
+  }
+}
+
+test "a room keeps the game that was played in it last, however the other tab comes back" {
+  (first, second) = (open_tab("/"), open_tab("/"))
+  toss(first, 20, 100)
+  for _ in 0..2 { toss(second, 0, 20) }
+  expect figures(first) == "4 4 1 3" and card_of(first, 0) == "Par 3. Under way, 2 tosses"
+  if each(false, true) { go_to(first, "Drum Roll") }
+  if each(false, true) { first.reload() }
+  go_to(first, "The Low Arch")
+  expect figures(first) == "5 4 2 3"
+}
+
+test "choosing the room that she's in doesn't take back a toss in mid-air" {
+  tab = open_tab("/")
+  toss(tab, 0, 20)
+  start_toss(tab, 20, 100)
+  go_to(tab, "The Low Arch")
+  wait(5s)
+  expect figures(tab) == "4 4 2 3"
+}
