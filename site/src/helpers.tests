@@ -46,5 +46,13 @@ pub fn go_to(tab: BrowserTab, room: Str) {
   tab.click(room)
 }
 
+// What a room's card says below its title.
+pub fn card_of(tab: BrowserTab, index: Int) -> Text {
+  tab.click("Rooms")
+  words = tab.texts(css("#score-{index}, #under-way-{index}")).join(". ")
+  tab.click("Close")
+  words
+}
+
 // A laptop, a phone either way up, and the laptop at 200% zoom.
 pub const windows = [(1366, 650), (390, 760), (844, 390), (667, 375), (683, 325)]

@@ -1,16 +1,8 @@
 import test_tabs { BrowserTab, becomes_true, css, open_tab, wait }
-import ./helpers { QuietSpeaker, aim, figures, go_to, place_of, toss, win_first_room }
+import ./helpers { QuietSpeaker, aim, card_of, figures, go_to, place_of, toss, win_first_room }
 import ./speaker { Speaker }
 
 with test_tabs, Speaker = QuietSpeaker {}
-
-// What a room's card says below its title.
-fn card_of(tab: BrowserTab, index: Int) -> Text {
-  tab.click("Rooms")
-  words = tab.texts(css("#score-{index}, #under-way-{index}")).join(". ")
-  tab.click("Close")
-  words
-}
 
 fn start_toss(tab: BrowserTab, lean: Int, strength: Int) {
   aim(tab, lean, strength)
