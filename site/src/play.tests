@@ -126,3 +126,19 @@ test "another room starts with the first aim, and none of the last room's words"
   helpers.go_to(tab, "Smaller Still")
   expect tab.count(css(".burst")) == 0 and tab.texts(css(".reading")) == ["35°", "80%"]
 }
+
+const first_tip =
+  "Five layers won't fit that gap. Toss her high, and the hard landing will knock a shell off."
+
+const second_tip = "Four layers fit. Now toss her low, through the arch and home."
+
+test "the first room's tip moves on once she fits the arch, and comes back with Undo" {
+  tab = open_tab("/")
+  helpers.toss(tab, 20, 100)
+  expect tip(tab) == second_tip
+  tab.click("Undo")
+  expect tip(tab) == first_tip
+  for _ in 0..2 { helpers.toss(tab, 0, 100) }
+  expect tip(tab)
+    == "She has 3 layers, and the exit wants 4. Drop her gently into shell 4 to put it back on, or undo."
+}
