@@ -1,4 +1,4 @@
-import test_tabs { becomes_true, css, open_tab, wait }
+import test_tabs { BrowserTab, becomes_true, css, open_tab, wait }
 import ./helpers { figures, layers, place_of, tip, win_first_room }
 
 with test_tabs
@@ -141,4 +141,35 @@ test "the first room's tip moves on once she fits the arch, and comes back with 
   for _ in 0..2 { helpers.toss(tab, 0, 100) }
   expect tip(tab)
     == "She has 3 layers, and the exit wants 4. Drop her gently into shell 4 to put it back on, or undo."
+}
+
+// The tip goes by what she's wearing now, however she came to wear it.
+fn expect_a_fitting_tip(tab: BrowserTab) {
+  worn = layers(tab).to_int() else panic("she has no number")
+  match worn {
+    4 if tab.count(css(".doll.home")) == 1 => expect tip(tab) == "Home, and dressed just right."
+    5 => expect tip(tab) == first_tip
+    4 => expect tip(tab) == second_tip
+    else => expect tip(tab).contains("into shell {worn + 1} to put it back on")
+  }
+}
+
+test "in the first room, the tip suits her size at every moment of any game" (aims: [Aim; 3]) {
+  set_time_limit(2m)
+  tab = open_tab("/")
+  tab.set_frame_rate(10)
+
+  // With no sound, the test can stay in the simulated browser, which is much quicker.
+  tab.click("Sound")
+  for step in rooms[0].solution[..1] + aims[..] {
+    helpers.aim(tab, step.lean, step.strength)
+    tab.press_in("Toss", "enter")
+    for _ in 0..6 {
+      wait(500ms)
+      expect_a_fitting_tip(tab)
+    }
+  }
+
+  tab.reload()
+  expect_a_fitting_tip(tab)
 }
