@@ -26,7 +26,7 @@ live tip = if play.is_showing {
 } else if play.has_won {
   "Home, and dressed just right."
 } else {
-  advice(play.game) else play.room.tip
+  advice(play.game) else play.room.tip_for(play.game.doll.layers())
 }
 
 view Page() {

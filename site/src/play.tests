@@ -50,7 +50,7 @@ test "a restart in mid-air stops the toss" {
 test "a doll that has lost too many shells is told which to put on" {
   tab = open_tab("/")
   helpers.toss(tab, 0, 100)
-  expect tip(tab) == rooms[0].tip
+  expect tip(tab) == second_tip
   helpers.toss(tab, 0, 100)
   expect tip(tab)
     == "She has 3 layers, and the exit wants 4. Drop her gently into shell 4 to put it back on, or undo."
@@ -172,4 +172,11 @@ test "in the first room, the tip suits her size at every moment of any game" (ai
 
   tab.reload()
   expect_a_fitting_tip(tab)
+}
+
+test "another room's tip stays as it is when she wears what its exit wants" {
+  tab = open_tab("/")
+  helpers.go_to(tab, "Hold the Door")
+  helpers.toss(tab, 20, 100)
+  expect figures(tab) == "4 4 1 4" and tip(tab).starts_with("The gate stays up only while")
 }

@@ -5,6 +5,7 @@ import ./kit { Room, arch, exit_at, shelf, start_at, tosses, toy }
 pub const low_arch = Room {
   title: "The Low Arch",
   tip: "Five layers won't fit that gap. Toss her high, and the hard landing will knock a shell off.",
+  dressed_tip: "Four layers fit. Now toss her low, through the arch and home.",
   layout: Layout {
     start: start_at(230.0),
     blocks: [toy(:cubes, 0.0, 64.0, 192.0), toy(:cubes, 64.0, 64.0, 64.0), arch(700.0, 4)],

@@ -7,15 +7,21 @@ import ../rules/gate { Gate, Switch }
 import ../rules/geometry { Rect, Vector, vector }
 import ../rules/sizes { Layers, clearance, most_layers, radius }
 
-// `par` is the most tosses that earn three stars, and `solution` is one way through. The window is
-// only scenery, and goes wherever the wall is bare.
+// `dressed_tip` takes the tip's place while she wears what the exit wants. `par` is the most tosses
+// that earn three stars, and `solution` is one way through. The window is only scenery, and goes
+// wherever the wall is bare.
 pub data Room {
   title: Text,
   tip: Text,
+  dressed_tip: Text? = none,
   layout: Layout,
   par: Int,
   solution: List<Aim>,
   window_x: F64 = 200.0,
+}
+
+pub fn Room.tip_for(self, layers: Layers) -> Text {
+  if layers == @layout.exit.wanted and @dressed_tip is some(tip) { tip } else { @tip }
 }
 
 fn standing(left: F64, width: F64, height: F64, base: F64) -> Rect {
