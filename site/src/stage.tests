@@ -1,6 +1,13 @@
 // What mustn't be covered in the picture. These need a real layout, so they run in Chromium.
+import json
+import random
 import test_tabs { BrowserTab, css, open_tab }
-import ./helpers { aim, layers, toss }
+import ./helpers { layers, toss }
+import ./rooms/all { rooms }
+import ./rooms/kit { Room }
+import ./rules/aim { Aim }
+import ./rules/game { Game }
+import ./rules/kept { Kept, replay }
 
 with test_tabs
 
@@ -25,4 +32,44 @@ test "the baby's face shows among four nested shells, and so does the next size'
   expect layers(tab) == "1" and tab.count(css(".shell")) == 4 and is_face_in_view(tab)
   toss(tab, 0, 30)
   expect layers(tab) == "2" and is_face_in_view(tab)
+}
+
+// Puts the page straight into a game, which is much quicker than playing up to it.
+fn show(tab: BrowserTab, room: Room, game: Game) {
+  tab.store(:local, "progress", json.fill(`{"last_room": ?}`, room.title))
+  tab.store(:local, "game/{room.title}", Kept.of(game).map(it => json.encode(it)))
+  tab.reload()
+  expect helpers.figures(tab) == "{game.doll.layers()} {game.exit.wanted} {game.tosses} {room.par}"
+}
+
+// Draws games until she rests at this size with a shell close by. They leave the solution at any
+// stage, and their tosses are steep, so that she comes down among her shells.
+fn draw_among_shells(room: Room, size: Int, edit rng: random.Rng) -> Game {
+  loop {
+    var aims: List<Aim> = room.solution[..rng.below(room.solution.size)]
+    for _ in 0..=rng.below(5) {
+      aims.push(Aim { lean: rng.below(9) - 4, strength: 70 + rng.below(31) })
+    }
+
+    game = replay(room.layout, aims) else continue
+    doll = game.doll
+    is_close = doll.nest.loose.any(it => (it.body.position - doll.body.position).length() < 60.0)
+    if doll.layers() == size and is_close { return game }
+  }
+}
+
+test "nothing is drawn over her face when she rests among shells, in any room and at any size" {
+  set_time_limit(2m)
+  index = each(0..rooms.size)
+  var rng = random.new(u64(index))
+  tab = open_still_tab()
+  for size in 1..=4 {
+    show(tab, rooms[index], draw_among_shells(rooms[index], size, edit rng))
+
+    // The first arc ends where she is, and the second goes through her face.
+    for (lean, strength) in [(0, 10), (rng.below(21) - 10, 40)] {
+      helpers.aim(tab, lean, strength)
+      expect is_face_in_view(tab)
+    }
+  }
 }
