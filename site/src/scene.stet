@@ -1,10 +1,12 @@
 // Everything in the room, from back to front.
+import ./art/arc { Arc }
 import ./art/cabinet { Frame }
 import ./art/cottage { Cottage }
 import ./art/machinery { GateBack, GateFront }
-import ./art/matryoshka { Figure, Mood, ShellBack, ShellFront }
+import ./art/matryoshka { Figure, Mood, ShellBack, ShellFront, face_area }
 import ./art/toys { ArchPosts, Toy }
 import ./rules/blocks { fits }
+import ./rules/forecast { Forecast }
 import ./rules/game { Game }
 import ./rules/geometry { Vector, vector }
 import ./rules/nest { Shell }
@@ -21,7 +23,8 @@ pub fn wallpaper(room_index: Int) -> Literal {
   }
 }
 
-pub view Scene(game: Game) {
+// The arc goes behind her, since it starts where she is.
+pub view Scene(game: Game, outlook: Forecast? = none) {
   for i, block in game.blocks key i { <ArchPosts block={block}/> }
   for i, gate in game.gates key i { <GateBack gate={gate} number={i}/> }
   <Cottage exit={game.exit} is_open={game.doll.layers() == game.exit.wanted}/>
@@ -30,13 +33,28 @@ pub view Scene(game: Game) {
       <ShellBack size={shell.size} lid_shift={lid_shift(shell, game)}/>
     </g>
   }
+  <Cups shells={game.doll.nest.loose.filter(shell => not is_in_front(shell, game))}/>
+  if outlook is some(forecast) { <Arc forecast={forecast} size={game.doll.layers()}/> }
   <Heroine game={game}/>
-  for shell in game.doll.nest.loose {
-    <g class="shell" transform={translate(shell.body.position)}><ShellFront size={shell.size}/></g>
-  }
+  <Cups shells={game.doll.nest.loose.filter(shell => is_in_front(shell, game))}/>
   for i, block in game.blocks key i { <Toy block={block}/> }
   <Frame/>
   for i, gate in game.gates key i { <GateFront gate={gate} number={i}/> }
+}
+
+view Cups(shells: [Shell]) {
+  for shell in shells {
+    <g class="shell" transform={translate(shell.body.position)}><ShellFront size={shell.size}/></g>
+  }
+}
+
+// She flies behind the cups, so that she's seen to drop into one. Once she has stopped, a cup stays
+// in front only if she's sitting in it with her whole face above its rim.
+fn is_in_front(shell: Shell, game: Game) -> Bool {
+  body = game.doll.body
+  chin = face_area(body.position, game.doll.layers()).bottom()
+  can_see_out = shell.is_in_line(body.position) and chin < shell.mouth().y
+  not game.is_won and (can_see_out or not body.is_resting())
 }
 
 // A lid goes on whichever side has a clear bit of floor, and otherwise right behind its cup.

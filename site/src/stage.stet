@@ -1,5 +1,5 @@
 // The picture of the room, which is also what the player pulls on.
-import ./art/arc { Arc }
+import ./art/arc { Verdict }
 import ./art/cabinet { BackWall, view_box }
 import ./art/coach { Coach }
 import ./effects { Bursts }
@@ -38,8 +38,10 @@ pub view Stage() {
     on.contextmenu={slingshot.cancel()}
   >
     <BackWall window_x={play.room.window_x}/>
-    <Scene key={play.room_index} game={play.game}/>
-    if @outlook is some(outlook) { <Arc forecast={outlook} size={play.game.doll.layers()}/> }
+    <Scene key={play.room_index} game={play.game} outlook={@outlook}/>
+    if @outlook is some(outlook) {
+      <Verdict forecast={outlook} size={play.game.doll.layers()}/>
+    }
     if @needs_coach { <Coach doll={play.game.doll.body.position}/> }
     <Bursts/>
     if slingshot.pull is some(pull) { <Band pull={pull}/> }

@@ -1,4 +1,4 @@
-.arc { animation: appear 0.3s }
+.arc, .verdict { animation: appear 0.3s }
 .soft { color: var(--cream) }
 .hard { color: #ff9a76 }
 .happy { color: #9cf0a8 }

@@ -14,14 +14,19 @@ pub view Arc(forecast: Forecast, size: Layers) {
     <g class="ghost-doll" transform="translate({end.x.to_fixed(1)} {end.y.to_fixed(1)})">
       <Silhouette size={size}/>
     </g>
-    <text
-      class="verdict lettering"
-      x={end.x.clamp(120.0, room_width - 120.0)}
-      y={max(end.y - radius(size) - 22.0, 34.0)}
-    >
-      {verdict(forecast.outcome)}
-    </text>
   </g>
+}
+
+pub view Verdict(forecast: Forecast, size: Layers) {
+  end = forecast.end
+
+  <text
+    class="verdict lettering {tone(forecast.outcome)}"
+    x={end.x.clamp(120.0, room_width - 120.0)}
+    y={max(end.y - radius(size) - 22.0, 34.0)}
+  >
+    {verdict(forecast.outcome)}
+  </text>
 }
 
 // Each dot is a line of no length with round ends.

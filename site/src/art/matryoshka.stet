@@ -1,4 +1,5 @@
 // The doll and her shells. Each is drawn 200 units tall round the origin, and then scaled.
+import ../rules/geometry { Rect, Vector }
 import ../rules/sizes { Layers, radius }
 
 pub type Mood = calm | thrilled | asleep
@@ -14,6 +15,17 @@ const scarf = "M -57 -27 C -64 -72 -36 -100 0 -100 C 36 -100 64 -72 57 -27 C 62 
 const scarf_dots = [(-45, -68), (-28, -87), (0, -93), (28, -87), (45, -68), (-50, -16), (50, -16)]
 
 fn scale(size: Layers) -> Text { "scale({radius(size) / 100.0})" }
+
+// The square round the face of a doll who stands upright at `center`.
+pub fn face_area(center: Vector, size: Layers) -> Rect {
+  unit = radius(size) / 100.0
+  Rect {
+    left: center.x - 39.0 * unit,
+    top: center.y - 88.0 * unit,
+    width: 78.0 * unit,
+    height: 78.0 * unit,
+  }
+}
 
 pub view Figure(size: Layers, mood: Mood = :calm) {
   <g class="painted size-{size}" transform={scale(size)}>
