@@ -73,3 +73,26 @@ test "nothing is drawn over her face when she rests among shells, in any room an
     }
   }
 }
+
+// A laptop, and a phone, where the words are drawn larger.
+const windows = [(1366, 768), (390, 760)]
+
+fn expect_words_in_the_clear(tab: BrowserTab) {
+  words = tab.bounding_box(css(".verdict"))
+  for box in tab.bounding_boxes(css(".fits-size, .weight-tag, .wanted, .doll .face")) {
+    expect not words.overlaps(box)
+  }
+}
+
+test "the arc's words are clear of the arch's number, and of her face" {
+  set_time_limit(2m)
+  tab = open_still_tab()
+  toss(tab, 25, 100)
+  helpers.aim(tab, 30, 100)
+  for (width, height) in windows {
+    tab.resize(width, height)
+    expect tab.texts(css(".verdict")) == ["Knocks off shell 4"]
+    expect_words_in_the_clear(tab)
+    expect not tab.bounding_box(css(".doll .face")).overlaps(tab.bounding_box(css(".fits-size")))
+  }
+}
