@@ -82,6 +82,16 @@ fn expect_words_in_the_clear(tab: BrowserTab) {
   for box in tab.bounding_boxes(css(".fits-size, .weight-tag, .wanted, .doll .face")) {
     expect not words.overlaps(box)
   }
+
+  stage = tab.bounding_box(css(".stage"))
+  expect stage.x <= words.x and words.x + words.width <= stage.x + stage.width
+  expect stage.y <= words.y and words.y + words.height <= stage.y + stage.height
+
+  // They're within an eighth of the picture's width of the doll that's drawn at the arc's end.
+  ghost = tab.bounding_box(css(".ghost-doll"))
+  across = max(words.x - ghost.x - ghost.width, ghost.x - words.x - words.width)
+  down = max(words.y - ghost.y - ghost.height, ghost.y - words.y - words.height)
+  expect max(across, down) < stage.width / 8.0
 }
 
 test "the arc's words are clear of the arch's number, and of her face" {
@@ -94,5 +104,27 @@ test "the arc's words are clear of the arch's number, and of her face" {
     expect tab.texts(css(".verdict")) == ["Knocks off shell 4"]
     expect_words_in_the_clear(tab)
     expect not tab.bounding_box(css(".doll .face")).overlaps(tab.bounding_box(css(".fits-size")))
+  }
+}
+
+test "in every room, the arc's words are inside the picture, near its end, and cover nothing" {
+  set_time_limit(2m)
+  index = each(0..rooms.size)
+  room = rooms[index]
+  var rng = random.new(u64(index))
+  tab = open_still_tab()
+  for (width, height) in windows {
+    tab.resize(width, height)
+
+    // The last toss of a solution ends at the cottage, and the others by the plates and the arches.
+    for stage in [rng.below(room.solution.size - 1), room.solution.size - 1] {
+      show(tab, room, replay(room.layout, room.solution[..stage]) else panic("it has won already"))
+      drawn =
+        List.filled_by(3, _ => Aim { lean: rng.below(181) - 90, strength: 10 + rng.below(91) })
+      for step in [room.solution[stage]] + drawn {
+        helpers.aim(tab, step.lean, step.strength)
+        expect_words_in_the_clear(tab)
+      }
+    }
   }
 }
