@@ -40,7 +40,7 @@ pub view Stage() {
     <BackWall window_x={play.room.window_x}/>
     <Scene key={play.room_index} game={play.game} outlook={@outlook}/>
     if @outlook is some(outlook) {
-      <Verdict forecast={outlook} size={play.game.doll.layers()}/>
+      <Verdict forecast={outlook} game={play.game}/>
     }
     if @needs_coach { <Coach doll={play.game.doll.body.position}/> }
     <Bursts/>

@@ -1,7 +1,7 @@
 // What mustn't be covered in the picture. These need a real layout, so they run in Chromium.
 import json
 import random
-import test_tabs { BrowserTab, css, open_tab }
+import test_tabs { BrowserTab, becomes_true, css, open_tab }
 import ./helpers { layers, toss }
 import ./rooms/all { rooms }
 import ./rooms/kit { Room }
@@ -126,5 +126,13 @@ test "in every room, the arc's words are inside the picture, near its end, and c
         expect_words_in_the_clear(tab)
       }
     }
+  }
+}
+
+test "the arc's words are drawn larger while the window is a phone's" {
+  tab = open_tab("/")
+  for (width, size) in [(1366, "23px"), (390, "34px"), (1366, "23px")] {
+    tab.resize(width, 760)
+    expect becomes_true(1s, () => (tab.attribute(css(".verdict"), "style") else "").contains(size))
   }
 }

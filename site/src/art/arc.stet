@@ -1,9 +1,13 @@
 // The dotted line that shows where a toss would go, and what would come of it.
-import ../rules/blocks { room_width }
 import ../rules/forecast { Forecast, Outcome }
-import ../rules/geometry { Vector }
+import ../rules/game { Game }
+import ../rules/geometry { Rect, Vector }
+import ../rules/placing { nearest_clear }
 import ../rules/sizes { Layers, radius }
-import ./matryoshka { Silhouette }
+import ./cottage
+import ./machinery
+import ./matryoshka { Silhouette, face_area }
+import ./toys
 
 pub view Arc(forecast: Forecast, size: Layers) {
   end = forecast.end
@@ -15,18 +19,6 @@ pub view Arc(forecast: Forecast, size: Layers) {
       <Silhouette size={size}/>
     </g>
   </g>
-}
-
-pub view Verdict(forecast: Forecast, size: Layers) {
-  end = forecast.end
-
-  <text
-    class="verdict lettering {tone(forecast.outcome)}"
-    x={end.x.clamp(120.0, room_width - 120.0)}
-    y={max(end.y - radius(size) - 22.0, 34.0)}
-  >
-    {verdict(forecast.outcome)}
-  </text>
 }
 
 // Each dot is a line of no length with round ends.
@@ -42,11 +34,61 @@ fn tone(outcome: Outcome) -> Literal {
   }
 }
 
-fn verdict(outcome: Outcome) -> Text {
-  match outcome {
-    :sheds(size) => "Knocks off shell {size}"
-    :puts_on(size) => "Puts on shell {size}"
-    :leaves => "Home!"
-    :stops => "Stops here"
+// The picture is small on a phone, so its words are drawn larger there, as in style.css.
+fn lettering_size() -> F64 {
+  if Window.matches_media("(max-width: 46rem)") { 34.0 } else { 23.0 }
+}
+
+// The room that's left on each side for the letters' dark outline.
+const outline = 5.0
+
+var font_size = lettering_size()
+
+task follow_window {
+  loop {
+    await Window.wait_for(["resize"])
+    @font_size = lettering_size()
   }
+}
+
+// The words are stretched to a set length, so that they fill the same box in any font.
+pub view Verdict(forecast: Forecast, game: Game) {
+  box = place(forecast, game, @font_size) else return
+
+  <text
+    class="verdict lettering {tone(forecast.outcome)}"
+    x={box.middle()}
+    y={box.top + 1.1 * @font_size}
+    textLength={box.width - 2.0 * outline}
+    lengthAdjust="spacingAndGlyphs"
+    style.font-size="{@font_size}px"
+  >
+    {wording(forecast.outcome).0}
+  </text>
+}
+
+// The words, and their length in ems.
+fn wording(outcome: Outcome) -> (Text, F64) {
+  match outcome {
+    :sheds(size) => ("Knocks off shell {size}", 8.6)
+    :puts_on(size) => ("Puts on shell {size}", 7.1)
+    :leaves => ("Home!", 3.1)
+    :stops => ("Stops here", 5.2)
+  }
+}
+
+// They go just above the doll that's drawn at the arc's end, or as near to there as is clear.
+fn place(forecast: Forecast, game: Game, font_size: F64) -> Rect? {
+  (end, reach) = (forecast.end, radius(game.doll.layers()))
+  ghost = Rect { left: end.x - reach, top: end.y - reach, width: 2.0 * reach, height: 2.0 * reach }
+  (width, height) = (wording(forecast.outcome).1 * font_size + 2.0 * outline, 1.5 * font_size)
+  wanted = Rect { left: end.x - width / 2.0, top: ghost.top - height - 10.0, width, height }
+  face = face_area(game.doll.body.position, game.doll.layers())
+  nearest_clear(wanted, numbers(game) + [face, ghost])
+}
+
+fn numbers(game: Game) -> List<Rect> {
+  game.blocks.filter_map(toys.sign_area)
+    + game.switches().filter_map(machinery.tag_area)
+    + [cottage.sign_area(game.exit)]
 }

@@ -3,6 +3,9 @@ import ../rules/gate { Gate, Switch, plate_width }
 import ../rules/geometry { Rect }
 import ../rules/sizes { Layers }
 
+// A heavy plate's tag, measured from the middle of the plate.
+const tag = Rect { left: -52.0, top: -136.0, width: 104.0, height: 34.0 }
+
 // A gate has a lamp for each switch, on the wall above it.
 fn lamp_y(doorway: Rect, index: Int) -> F64 { doorway.top - 30.0 - 40.0 * F64(index) }
 
@@ -55,10 +58,16 @@ view Plate(switch: Switch) {
 }
 
 view WeightTag(least: Layers) {
-  <g class="weight-tag size-{least}" transform="translate(0 -118)">
-    <rect x="-52" y="-18" width="104" height="34" rx="8"/>
-    <text y="6">"NEEDS {least}"</text>
+  <g class="weight-tag size-{least}">
+    <rect x={tag.left} y={tag.top} width={tag.width} height={tag.height} rx="8"/>
+    <text y={tag.top + 24.0}>"NEEDS {least}"</text>
   </g>
+}
+
+// Where a heavy plate shows its number. No other switch has one.
+pub fn tag_area(switch: Switch) -> Rect? {
+  if switch.trigger is :bell | :plate(1) { return none }
+  Rect { ..tag, left: switch.at.x + tag.left, top: switch.at.y + tag.top }
 }
 
 view Bell() {

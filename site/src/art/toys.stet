@@ -1,10 +1,12 @@
 // The solid things in a room. Each is drawn from its own top left corner, and fills its area.
 import ../rules/blocks { Block }
+import ../rules/geometry { Rect }
 import ../rules/sizes { Layers, clearance }
 import ./matryoshka { Silhouette }
 
 const cube_side = 64.0
 const book_thickness = 22.0
+const lintel_height = 80.0
 const letters = ["A", "B", "C", "D", "E", "F", "G"]
 
 pub view Toy(block: Block) {
@@ -72,10 +74,16 @@ view Arch(width: F64, height: F64, size: Layers) {
         d="M {width / 2.0} {height - 104.0 - F64(i) * 44.0} l 11 -14 l -11 -14 l -11 14 Z"
       />
     }
-    <rect class="lintel" y={height - 80.0} width={width} height="80" rx="3"/>
+    <rect class="lintel" y={height - lintel_height} width={width} height={lintel_height} rx="3"/>
     <text class="fits" x={width / 2.0} y={height - 55.0}>"FITS"</text>
     <text class="fits-size" x={width / 2.0} y={height - 14.0}>{size}</text>
   </g>
+}
+
+// Where an arch shows its number. No other toy has one.
+pub fn sign_area(block: Block) -> Rect? {
+  if block.toy is not :arch(_) { return none }
+  Rect { ..block.area, top: block.area.bottom() - lintel_height, height: lintel_height }
 }
 
 // The far side of an arch's gap, which is drawn behind her.

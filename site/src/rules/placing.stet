@@ -1,0 +1,65 @@
+// Finding a place in the room for words, where they cover nothing that has to be seen.
+import ./blocks { room_height, room_width }
+import ./geometry { Rect, vector }
+
+// The least that the words are moved past whatever they would have covered.
+const margin = 2.0
+
+// Moves `wanted` as little as will clear everything in `taken`. It's none if there's no room.
+pub fn nearest_clear(wanted: Rect, taken: [Rect]) -> Rect? {
+  claim if result is some(box) {
+    identical((box.width, box.height), (wanted.width, wanted.height))
+      and is_in_the_clear(box, taken)
+  }
+
+  // Words that are already in the clear are always given a place.
+  claim if is_in_the_clear(wanted, taken) { result is not none }
+
+  // On each axis, the best place is where it's wanted, or else against a wall or an area's edge.
+  lefts = [wanted.left, 0.0, room_width - wanted.width]
+    + taken.flat_map(area => [area.left - wanted.width - margin, area.right() + margin])
+  tops = [wanted.top, 0.0, room_height - wanted.height]
+    + taken.flat_map(area => [area.top - wanted.height - margin, area.bottom() + margin])
+
+  lefts
+    .flat_map(left => tops.map(top => Rect { ..wanted, left, top }))
+    .filter(box => is_inside_room(box) and taken.all(area => are_apart(box, area)))
+    .min_by(box => vector(box.left - wanted.left, box.top - wanted.top).length_squared())
+}
+
+fn is_inside_room(box: Rect) -> Bool {
+  box.left >= 0.0 and box.right() <= room_width and box.top >= 0.0 and box.bottom() <= room_height
+}
+
+fn are_apart(one: Rect, other: Rect) -> Bool {
+  one.right() < other.left
+    or other.right() < one.left
+    or one.bottom() < other.top
+    or other.bottom() < one.top
+}
+
+// It's kept apart from the code above, so that a slip can't change both.
+spec fn is_in_the_clear(box: Rect, taken: [Rect]) -> Bool {
+  (right, bottom) = (box.left + box.width, box.top + box.height)
+  0.0 <= box.left
+    and right <= 1200.0
+    and 0.0 <= box.top
+    and bottom <= 620.0
+    and every area in taken {
+      right < area.left
+        or area.left + area.width < box.left
+        or bottom < area.top
+        or area.top + area.height < box.top
+    }
+}
+
+test "words stay put, or go the shortest way out from over an area or from outside the room" {
+  words = Rect { left: 500.0, top: 300.0, width: 200.0, height: 40.0 }
+  sign = Rect { left: 560.0, top: 310.0, width: 70.0, height: 80.0 }
+  expect nearest_clear(words, []) == words
+  expect nearest_clear(words, [sign]) == Rect { ..words, top: 268.0 }
+  expect nearest_clear(words, [Rect { ..sign, left: 690.0 }]) == Rect { ..words, left: 488.0 }
+  expect nearest_clear(Rect { ..words, left: 1100.0, top: -9.0 }, [])
+    == Rect { ..words, left: 1000.0, top: 0.0 }
+  expect nearest_clear(words, [Rect { left: 0.0, top: 0.0, width: 1200.0, height: 620.0 }]) is none
+}
