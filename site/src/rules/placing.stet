@@ -1,6 +1,6 @@
 // Finding a place in the room for words, where they cover nothing that has to be seen.
 import ./blocks { room_height, room_width }
-import ./geometry { Rect, vector }
+import ./geometry { Rect, Vector, vector }
 
 // The least that the words are moved past whatever they would have covered.
 const margin = 2.0
@@ -12,19 +12,29 @@ pub fn nearest_clear(wanted: Rect, taken: [Rect]) -> Rect? {
       and is_in_the_clear(box, taken)
   }
 
-  // Words that are already in the clear are always given a place.
-  claim if is_in_the_clear(wanted, taken) { result is not none }
+  claim if is_in_the_clear(wanted, taken) { identical(result, some(wanted)) }
 
-  // On each axis, the best place is where it's wanted, or else against a wall or an area's edge.
+  if is_clear(wanted, taken) { return wanted }
+  corner = vector(wanted.left, wanted.top)
+  nearest = try corners_to_try(wanted, taken)
+    .filter(it => is_clear(Rect { ..wanted, left: it.x, top: it.y }, taken))
+    .min_by(it => (it - corner).length_squared())
+  Rect { ..wanted, left: nearest.x, top: nearest.y }
+}
+
+// On each axis, the best place is where it's wanted, or else against a wall or an area's edge.
+fn corners_to_try(wanted: Rect, taken: [Rect]) -> List<Vector> {
   lefts = [wanted.left, 0.0, room_width - wanted.width]
     + taken.flat_map(area => [area.left - wanted.width - margin, area.right() + margin])
   tops = [wanted.top, 0.0, room_height - wanted.height]
     + taken.flat_map(area => [area.top - wanted.height - margin, area.bottom() + margin])
+  lefts.flat_map(left => tops.map(top => vector(left, top)))
+}
 
-  lefts
-    .flat_map(left => tops.map(top => Rect { ..wanted, left, top }))
-    .filter(box => is_inside_room(box) and taken.all(area => are_apart(box, area)))
-    .min_by(box => vector(box.left - wanted.left, box.top - wanted.top).length_squared())
+fn is_clear(box: Rect, taken: [Rect]) -> Bool {
+  claim result == is_in_the_clear(box, taken)
+
+  is_inside_room(box) and taken.all(area => are_apart(box, area))
 }
 
 fn is_inside_room(box: Rect) -> Bool {
