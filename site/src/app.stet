@@ -6,6 +6,7 @@ import ./keys
 import ./play
 import ./room_list { RoomList }
 import ./rules/advice { advice }
+import ./saved
 import ./scoreboard { RoomTitle, Scoreboard }
 import ./sound
 import ./speaker { BrowserSpeaker, Speaker }
@@ -16,6 +17,9 @@ with Speaker = BrowserSpeaker {}
 
 // No handler or task goes round `sound.sound`, which is silent while the sound is off.
 claim never uses Speaker.play except [sound.sound]
+
+// A score comes only from a tick of the game on the screen, and never from leaving or coming back.
+claim never uses saved.record_win except [play.tick]
 
 type OpenPanel = rooms | help
 

@@ -38,6 +38,8 @@ pub fn choose(index: Int) {
 }
 
 pub fn enter(index: Int) {
+  claim never uses saved.record_game
+
   stop_showing()
   @room_index = index
   @game = saved.game_in(rooms[index])
