@@ -75,3 +75,21 @@ test "every shell is drawn, either on her or lying in the room" {
     expect helpers.layers(tab) == worn and tab.texts(css(".shell .numeral")).join(" ") == loose
   }
 }
+
+test "a cup is in front of her while she flies, or sits in it and can see out" {
+  tab = open_tab("/")
+  in_front = css(".doll ~ .shell .numeral")
+  for cups in ["5", "4", ""] {
+    toss(tab, 0, 100)
+    expect tab.texts(in_front).join(" ") == cups
+  }
+
+  tab.click("Toss")
+  expect tab.texts(in_front).join(" ") == "5 4 3"
+}
+
+test "once she's home, no cup is in front of her" {
+  tab = open_tab("/")
+  helpers.win_first_room(tab)
+  expect tab.count(css(".shell ~ .doll.home")) == 1 and tab.count(css(".doll ~ .shell")) == 0
+}
