@@ -21,14 +21,21 @@ It's written in Stet, whose pages are experimental, and it has only been tried i
 - Undo then still goes back, toss by toss, to the room's start. It doesn't take back a Restart from before you left.
 - What's kept follows Undo and Restart. A toss that's still playing out when you leave is taken back, unless it has won. Nothing that Show me does is kept.
 - A won room starts afresh the next time, unless you undo the winning toss. Leaving and coming back never loses a best score, and never earns one.
-- With two tabs open, a room keeps the game that was played in it last, and neither tab touches what's kept for another room.
-- A kept game that can't be read, or that no play in that room could reach, is dropped, and that room alone starts afresh.
+- With two tabs open, a room keeps the game that was played in it last, and neither tab touches what's kept for another room. A tab goes on with the game on its screen until you choose the room again or reload.
+- A kept game that can't be read, or that no play in that room could reach, is dropped, and that room alone starts afresh. What's kept is the tosses, which are played again, and where they left things. So a game is also dropped if a later version would end it differently, or if a toss runs for over a minute, where the longest seen takes 8 seconds.
+- If the browser refuses to save a game, it's kept only until the page is closed, and the page doesn't say so.
+
+## What's in view
+
+- Wherever she rests, no cup, toy or part of the arc covers her face. She's drawn in front of any cup that could. A passing "Pop!", your own pull and the card for a win still go on top.
+- The arc's words stay inside the picture and near the arc's end. They never cover her face, or the number on an arch, a plate or the cottage.
+- The first room has a second tip, for while she wears the four layers that it wants.
 
 ## What the brief left open
 
 - The five layers are four shells and a solid baby, who has nothing to lose. Every room starts her with all five.
 - An impact is *hard* if she goes into wood at 640 units a second or more, which is a fall of about one and a half times her starting height. Everything is wood but cushions and drums. Two surfaces that she meets in the same tick are one impact, which is hard if either is. She meets the second at whatever speed the first has left her.
-- A knock lasts a sixteenth of a second. Anything else that she hits in that time is part of it, so one bang in a corner or a gap never costs two shells.
+- A knock lasts a sixteenth of a second. Anything else that she hits in that time is part of it, even another surface, so one bang in a corner or a gap never costs two shells.
 - If she *jams* in a gap that's too small, that's an impact at her whole speed, on whichever side of the gap she ran into harder.
 - A drop is *gentle* if her feet come down through a shell's opening at 620 or less.
 - A shell can't catch her during the toss that knocked it off, or she'd often bounce straight back in.
@@ -49,8 +56,10 @@ These hold at every tick, for any room and any toss. The claims are in site/src/
 - A bell is on just when she has touched it. A plate is on just when she, or a shell, rests on it and is large enough. (gate, game)
 - A shut gate starts to lift just when all its switches are on. It never comes down while she or a shell is in its doorway, and does come down when the doorway is clear and a switch is off. (gate, game)
 - Recording a win never makes a best score worse, and changes no other room's. (progress)
+- Whatever was saved, the game that's brought back is never a won one. It's either the room's start, or has just the kept tosses and is at rest in that room, ready for another. That it's the very game you left is only tested. (kept, game)
+- A place that's found for the arc's words is inside the room, and clear of every area that it was asked to avoid. Which areas those are, and that a place is found near the arc's end, is only tested. (placing)
 
-One more is about the page. No tone starts while the sound is off, and the compiler checks that there's no other way to make a noise. A tone that has already started is left to die away. This rests on Stet's experimental model of a page's vars. (sound, app, package.stet)
+Three more are about the page. Only a tick of the game can record a win, and going to another room never saves a game. No tone starts while the sound is off, and the compiler checks that there's no other way to make a noise. A tone that has already started is left to die away. This rests on Stet's experimental model of a page's vars. (sound, play, app, package.stet)
 
 ### Where the proofs stop
 
@@ -62,6 +71,8 @@ One more is about the page. No tone starts while the sound is off, and the compi
 
 Neither she nor a shell is ever inside a wall, a floor or a toy, even when she changes size, and neither moves into a gate. That's proved too, but it rests on two checks. Each step of a flight is checked before it's taken, and becomes a jam if it wouldn't fit. And a room whose starting place doesn't fit her is refused.
 
+Each time that a kept game is brought back, it's checked to leave her and the shells within a unit of where they were, and the switches as they were.
+
 ## What's only tested
 
 - Bounces, slides, cushions and drums, against answers worked out by hand.
@@ -69,7 +80,9 @@ Neither she nor a shell is ever inside a wall, a floor or a toy, even when she c
 - Every room can be won within par. One test plays all twelve through the page.
 - In every room, each arch's gap is the one for its size, with no way over it, and each plate lies level with what it's set in.
 - Generated tosses all come to rest, with her and every shell lying on something. They leave nothing inside a moving gate at any tick, and do what their arc said.
-- The page: pulling by mouse and touch, interrupted pulls, a hidden tab, the keys in every layout, held keys, Undo, Show me, saving, the advice, the figures and drawings, and fitting windows from 320 pixels wide.
+- Generated games come back exactly as they were left. Random play in two tabs, with Undo, Restart, Show me and leaving in mid-air, keeps the games and scores that a plain model does.
+- In Chromium, in all twelve rooms, nothing is drawn over her face when she rests among shells, and the arc's words are where they should be on a laptop and on a phone.
+- The page: pulling by mouse and touch, interrupted pulls, a hidden tab, the keys in every layout, held keys, Undo, Show me, saving, damaged saves, the tips and advice, the figures and drawings, and fitting windows from 320 pixels wide.
 - Which tones a toss, a knock, a catch, a miss, a switch and a win ask for, and that the button and the M key mute them, even partway through a tune.
 
 The tests listen in place of the browser's speaker, so it's neither proved nor tested that a tone can really be heard.
