@@ -1,6 +1,7 @@
 // The player's progress, as the browser keeps it.
 import json
 import storage
+import tab as this_tab
 import ./rooms/all { rooms }
 import ./rooms/kit { Room }
 import ./rules/game { Game }
@@ -15,6 +16,16 @@ live slot = storage.slot("progress", Progress {})
 // damaged one nor another tab's save can harm the rest.
 var games = read_games()
 live other_tabs = storage.watch(games_prefix, on.outside_change: @games = read_games())
+
+// A tab that's frozen in the background doesn't hear of other tabs' saves.
+task catch_up {
+  run while this_tab.visible
+
+  @games = read_games()
+}
+
+// What the browser wouldn't save, which is kept until the page is closed.
+var refused = Map<Text, Kept?>()
 
 pub live all_stars = rooms.sum(room => stars_in(room))
 pub live is_all_won = rooms.all(room => best_in(room) is not none)
@@ -31,20 +42,28 @@ pub fn record_visit(room: Room) { @slot.change(it => it.last_room = room.title) 
 
 pub fn record_win(room: Room, tosses: Int) { @slot.change(it => it.record_win(room.title, tosses)) }
 
-pub fn kept_in(room: Room) -> Kept? { @games.get(room.title) else none }
+pub fn kept_in(room: Room) -> Kept? {
+  if @refused.get(room.title) is some(kept) { kept } else { @games.get(room.title) }
+}
 
 pub fn game_in(room: Room) -> Game { resume(room.layout, kept_in(room)) }
 
 pub fn record_game(room: Room, game: Game) {
   kept = Kept.of(game)
-  @games[room.title] = kept
-
-  // If the browser refuses, the game is still kept until the page is closed.
-  _ = Storage.set(:local, games_prefix + room.title, kept.map(it => json.encode(it)))
+  if Storage.set(:local, games_prefix + room.title, kept.map(it => json.encode(it))) {
+    _ = @refused.swap_remove(room.title)
+    @games = read_games()
+  } else {
+    @refused[room.title] = kept
+  }
 }
 
-fn read_games() -> Map<Text, Kept?> { Map.of(rooms, room => (room.title, read_game(room))) }
+fn read_games() -> Map<Text, Kept> {
+  var found = Map<Text, Kept>()
+  for room in rooms {
+    text = Storage.get(:local, games_prefix + room.title) else continue
+    found[room.title] = json.try_decode<Kept>(text) else continue
+  }
 
-fn read_game(room: Room) -> Kept? {
-  json.try_decode<Kept>(try Storage.get(:local, games_prefix + room.title))
+  found
 }

@@ -153,6 +153,8 @@ test "a browser with no room to save still keeps a game until the page is closed
   tab.set_storage_full(true)
   toss(tab, 20, 100)
   go_to(tab, "Drum Roll")
+  tab.hide()
+  tab.show()
   go_to(tab, "The Low Arch")
   expect figures(tab) == "4 4 1 3"
 }
@@ -187,4 +189,15 @@ test "choosing the room that she's in doesn't take back a toss in mid-air" {
   go_to(tab, "The Low Arch")
   wait(5s)
   expect figures(tab) == "4 4 2 3"
+}
+
+test "a tab that was frozen while another played finds the newer game" {
+  (tab, other) = (open_tab("/"), open_tab("/", browser: "other"))
+  go_to(tab, "Drum Roll")
+  toss(other, 20, 100)
+  tab.hide()
+  tab.store(:local, "game/The Low Arch", other.stored(:local, "game/The Low Arch"), is_heard: false)
+  tab.show()
+  go_to(tab, "The Low Arch")
+  expect figures(tab) == "4 4 1 3"
 }
