@@ -1,10 +1,11 @@
 # Dolls Within Dolls
 
-A puzzle game in twelve rooms. Toss a nesting doll across a toy shelf. Each hard knock pops off her outer shell, and a smaller, livelier doll flies on. The empty shells stay where they fall, where they can hold a plate down or catch her later. Get her to the cottage wearing just the number of layers on its sign.
+A puzzle game in twelve rooms, and a workshop for making more. Toss a nesting doll across a toy shelf. Each hard knock pops off her outer shell, and a smaller, livelier doll flies on. The empty shells stay where they fall, where they can hold a plate down or catch her later. Get her to the cottage wearing just the number of layers on its sign.
 
 - **To toss her,** press anywhere on the shelf, pull back and let go. Or use the sliders, or the arrow keys and Space. A short window has no sliders. A dotted arc shows what the toss will do, as far as its first knock.
 - **Undo** (Z) and **Restart** (R) are free. **Show me** (S) plays one way through, scores nothing, and then gives your game back.
 - Every room is open from the start. Par or better earns three stars, and up to three tosses over earns two. The browser keeps your best scores, the room that you're in, and every half-played room.
+- In any room, a toss that has neither won nor settled after 20 seconds is taken back, and the page says so.
 - **Muting** (M) stops new tones. One that's already sounding may die away.
 - The game isn't meant to be playable without sight, so neither the room nor the arc is described to a screen reader.
 
@@ -22,8 +23,35 @@ It's written in Stet, whose pages are experimental, and it has only been tried i
 - What's kept follows Undo and Restart. A toss that's still playing out when you leave is taken back, unless it has won. Nothing that Show me does is kept.
 - A won room starts afresh the next time, unless you undo the winning toss. Leaving and coming back never loses a best score, and never earns one.
 - With two tabs open, a room keeps the game that was played in it last, and neither tab touches what's kept for another room. A tab goes on with the game on its screen until you choose the room again or reload.
-- A kept game that can't be read, or that no play in that room could reach, is dropped, and that room alone starts afresh. What's kept is the tosses, which are played again, and where they left things. So a game is also dropped if a later version would end it differently, or if a toss runs for over a minute, where the longest seen takes 8 seconds.
+- A kept game that can't be read, or that no play in that room could reach, is dropped, and that room alone starts afresh. What's kept is the tosses, which are played again, and where they left things. So a game is also dropped if a later version would end it differently, or if one of its tosses doesn't settle in 20 seconds.
 - If the browser refuses to save a game, it's kept only until the page is closed, and the page doesn't say so.
+
+## Your rooms
+
+**Make a room,** under Rooms, opens the workshop on a bare floor, or on a copy of any room.
+
+### Building
+
+- A room has a title of 1 to 40 characters, a tip of up to 120, and at most 40 pieces besides her and the cottage. Up to three are gates, each with one to three switches.
+- Places are whole numbers, from the left wall and up from the floor, in a room 1,200 by 620. A toy, an arch or a gate goes by its left side, and she, the cottage, a plate or a bell by its middle. Arches and gates' walls reach the ceiling.
+- Pieces may touch, but not overlap or leave the room. She, the cottage, arches, gates and plates stand on the floor or on wood. She can't start on a plate. A piece that breaks a rule is marked, with the reason, and the room can't be played.
+- Every change is kept at once, even in a broken room, and can be undone until the page is closed or reloaded. Two tabs never lose each other's rooms. If the browser won't save a room, the page says so. Deleting a room asks first.
+
+### Playing
+
+- **Try it** plays the room by the usual rules, with a best score and a half-played game. **Build** goes back.
+- A room has no par, stars, Show me or link until its maker wins it in 50 tosses or fewer. Par is then the maker's fewest tosses, and Show me plays them. A copy has to be won afresh.
+- Changing a piece, her start or the cottage drops the par, the link, the best score and the half-played game, and Undo brings them back. A new title or tip drops nothing.
+- The 36 stars, the finale and Next room concern only the twelve.
+- Making, changing, opening or deleting a room never changes another room, its score or its half-played game, even if their titles match.
+
+### Sharing
+
+- **Copy link** copies the link and shows it. The link holds the whole room, as it was then, and the tosses that win it.
+- Opening one adds the room to Your rooms, marked "Shared", with the maker's par and no best score. Beating that par doesn't change it. A shared room can be passed on, copied or deleted, but not changed.
+- If Your rooms already has that title with those pieces, the link goes there, and keeps its score and game. The lower par stands, with its tosses.
+- A link that can't be read, breaks a rule or has tosses that don't win adds nothing. The page says so, and opens your last room. So any room that opens from a link can be won within its par, and Show me does it.
+- No link or damaged save may hang the page.
 
 ## What's in view
 
