@@ -29,6 +29,8 @@ live tip = if play.is_showing {
   "Here's one way through. Your own game is waiting just as you left it."
 } else if play.has_won {
   "Home, and dressed just right."
+} else if play.never_settled {
+  "She never settled, so that toss is taken back."
 } else {
   advice(play.game) else play.room.tip_for(play.game.doll.layers())
 }

@@ -4,7 +4,7 @@ import ./effects
 import ./rooms/all { rooms }
 import ./rules/aim { Aim }
 import ./rules/body { ticks_a_second }
-import ./rules/game { Game }
+import ./rules/game { Game, most_ticks }
 import ./rules/kept { replay }
 import ./saved
 import ./sound
@@ -15,6 +15,9 @@ const first_aim = Aim { lean: 35, strength: 80 }
 pub var room_index = saved.last_room_index()
 pub var game = saved.game_in(rooms[@room_index])
 pub var aim = first_aim
+
+// Whether the last thing to happen was that a toss ran out of time, and was taken back.
+pub var never_settled = false
 
 var history = undo.History<Game>.new()
 
@@ -45,6 +48,7 @@ pub fn enter(index: Int) {
   @game = saved.game_in(rooms[index])
   @own_kept = saved.kept_in(rooms[index])
   @aim = first_aim
+  @never_settled = false
   @history.clear()
   effects.clear()
   saved.record_visit(@room)
@@ -74,6 +78,7 @@ pub fn take_back() {
 // a tab that's merely open never replaces another's game.
 fn keep() {
   if @is_showing { return }
+  @never_settled = false
   saved.record_game(@room, @game)
   @own_kept = saved.kept_in(@room)
 }
@@ -116,7 +121,7 @@ task show_solution {
     @aim = step
     await sleep(1100ms)
     launch()
-    while @game.is_moving() { await sleep(100ms) }
+    while @game.is_moving() and @game.ticks < most_ticks { await sleep(100ms) }
   }
 
   await sleep(1500ms)
@@ -136,6 +141,10 @@ fn tick() {
   }
 
   if @game.can_toss() or @game.is_won != was_won { keep() }
+  if @game.has_timed_out() {
+    take_back()
+    @never_settled = true
+  }
 }
 
 task run_clock {

@@ -28,7 +28,7 @@ fn dots(points: [Vector]) -> Text {
 
 fn tone(outcome: Outcome) -> Literal {
   match outcome {
-    :sheds(_) => "hard"
+    :sheds(_) | :never_settles => "hard"
     :puts_on(_) | :leaves => "happy"
     :stops => "soft"
   }
@@ -74,6 +74,7 @@ fn wording(outcome: Outcome) -> (Text, F64) {
     :puts_on(size) => ("Puts on shell {size}", 7.1)
     :leaves => ("Home!", 3.1)
     :stops => ("Stops here", 5.2)
+    :never_settles => ("Never settles", 6.4)
   }
 }
 

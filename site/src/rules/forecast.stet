@@ -1,18 +1,17 @@
 // What a toss would do. It's found by playing the toss on a copy of the game, so it can't disagree
 // with the real thing.
 import ./aim { Aim }
-import ./body { ticks_a_second }
-import ./game { Game }
+import ./game { Game, most_ticks }
 import ./geometry { Vector }
 import ./sizes { Layers }
 
 const ticks_a_dot = 9
 const least_dot_spacing = 11.0
 const dots_onward = 9
-const most_ticks = 10 * ticks_a_second
 
-// The first thing that would change: her size, or her being in the room. Otherwise she just stops.
-pub type Outcome = sheds(Layers) | puts_on(Layers) | leaves | stops
+// The first thing that would change: her size, or her being in the room. Otherwise she just stops,
+// or is still going when the toss's time is up.
+pub type Outcome = sheds(Layers) | puts_on(Layers) | leaves | stops | never_settles
 
 // `path` leads to `end`, and `onward` is a glimpse of where she goes after a knock.
 pub data Forecast { outcome: Outcome, path: List<Vector>, end: Vector, onward: List<Vector> }
@@ -37,7 +36,8 @@ fn advance(edit trial: Game) -> Outcome {
   match trial.tick() {
     some(:knocked(_)) => :sheds(size)
     some(:dressed) => :puts_on(trial.doll.layers())
-    else => if trial.is_won { :leaves } else { :stops }
+    _ if trial.is_won => :leaves
+    else => if trial.has_timed_out() { :never_settles } else { :stops }
   }
 }
 

@@ -1,18 +1,22 @@
 // One attempt at one room.
 import ./aim { Aim }
 import ./blocks { Block, cabinet, fits }
-import ./body { Body }
+import ./body { Body, ticks_a_second }
 import ./doll { Doll, Event }
 import ./gate { Gate, Switch, ticks_to_lift }
 import ./geometry { Rect, Vector }
 import ./sizes { Layers, most_layers, radius, top_speed }
+
+// Drums can bounce her for ever, so a toss has only this long to win or settle.
+pub const most_ticks = 20 * ticks_a_second
 
 // She leaves when her middle is in `door` and she has just the `wanted` number of layers.
 pub data Exit { door: Rect, wanted: Layers }
 
 pub data Layout { start: Vector, blocks: List<Block>, gates: List<Gate> = [], exit: Exit }
 
-// `aims` has each toss so far. They're all that it takes to reach this game again.
+// `aims` has each toss so far. They're all that it takes to reach this game again. `ticks` is how
+// long the last of them has taken.
 pub type Game {
   pub readonly doll: Doll,
   pub readonly blocks: List<Block>,
@@ -20,6 +24,7 @@ pub type Game {
   pub readonly exit: Exit,
   pub readonly tosses: Size,
   pub readonly aims: List<Aim>,
+  pub readonly ticks: Size,
   pub readonly is_won: Bool,
 }
   claim @aims.size == @tosses
@@ -46,6 +51,7 @@ pub fn Game.new(layout: Layout) -> Game {
     exit: layout.exit,
     tosses: 0,
     aims: [],
+    ticks: 0,
     is_won: false,
   }
 }
@@ -70,6 +76,13 @@ pub fn Game.can_toss(self) -> Bool {
   not @is_won and not @is_moving()
 }
 
+// Whether the last toss has run out of time, and has to be taken back.
+pub fn Game.has_timed_out(self) -> Bool {
+  claim result == (@ticks >= 20 * 240 and not @is_won and not @can_toss())
+
+  @ticks >= most_ticks and not @is_won and @is_moving()
+}
+
 // Whether every shell is at rest, and every gate is right up or right down.
 spec fn Game.is_scenery_still(self) -> Bool {
   (every shell in @doll.nest.loose { shell.body.is_resting() })
@@ -79,7 +92,7 @@ spec fn Game.is_scenery_still(self) -> Bool {
 // Does nothing unless everything is at rest, so when she's tossed makes no difference.
 pub fn Game.toss(edit self, aim: Aim) {
   claim @tosses == old @tosses + if old @can_toss() { 1 } else { 0 }
-  claim if old @can_toss() { @aims == old @aims + [aim] }
+  claim if old @can_toss() { @aims == old @aims + [aim] and @ticks == 0 }
   claim @doll.layers() == old @doll.layers() and @doll.knock_ticks == old @doll.knock_ticks
   claim if not old @can_toss() { identical(self, old self) }
   claim if old @can_toss() {
@@ -92,7 +105,14 @@ pub fn Game.toss(edit self, aim: Aim) {
   }
 
   // A toss moves nothing by itself.
-  claim identical(self, Game { ..old self, doll: @doll, tosses: @tosses, aims: @aims })
+  claim identical(self, Game {
+    ..old self,
+    doll: @doll,
+    tosses: @tosses,
+    aims: @aims,
+    ticks: @ticks,
+  })
+
   claim identical(@doll.body.position, old @doll.body.position)
   claim every i, shell in old @doll.nest.loose { identical(@doll.nest.loose[i].body, shell.body) }
 
@@ -100,12 +120,22 @@ pub fn Game.toss(edit self, aim: Aim) {
   @doll.toss(aim)
   @tosses += 1
   @aims.push(aim)
+  @ticks = 0
+}
+
+// Plays a toss at once, until it has won, settled or run out of time.
+pub fn Game.play_out(edit self, aim: Aim) {
+  claim if old @can_toss() { @aims == old @aims + [aim] }
+  claim identical((@blocks, @exit), (old @blocks, old @exit))
+
+  @toss(aim)
+  while @is_moving() and not @is_won and not @has_timed_out() { _ = @tick() }
 }
 
 // Moves everything on by one tick, and returns what happened to her.
 pub fn Game.tick(edit self) -> Event? {
   claim @is_won == (@doll.layers() == @exit.wanted and @exit.door.has(@doll.body.position))
-  claim identical(@exit, old @exit) and @tosses == old @tosses
+  claim identical(@exit, old @exit) and @tosses == old @tosses and @ticks == old @ticks + 1
   claim identical(@blocks, old @blocks) and identical(@aims, old @aims)
 
   // Once she's home, she stays there.
@@ -177,5 +207,6 @@ pub fn Game.tick(edit self) -> Event? {
   event = if @is_won { none } else { @doll.advance(solids) }
   for edit gate in @gates { gate.advance(@doll) }
   @is_won = @doll.layers() == @exit.wanted and @is_at_exit()
+  @ticks += 1
   event
 }

@@ -2,12 +2,7 @@
 // from the room's start, so no saved text can put her anywhere that play couldn't.
 import json { Json }
 import ./aim { Aim }
-import ./body { ticks_a_second }
 import ./game { Game, Layout }
-
-// Nothing proves that a toss ends, and one that didn't would hang the page at every visit. The
-// longest that's been seen takes 8 seconds.
-const most_ticks = 60 * ticks_a_second
 
 // `places` and `switches` are how the tosses left her, the shells and the switches. If a later
 // version changes the room, the same tosses may lead to a game that the player never had.
@@ -60,12 +55,7 @@ pub fn replay(layout: Layout, aims: [Aim]) -> Game? {
   var game = Game(layout)
   if not game.can_toss() { return none }
   for aim in aims {
-    game.toss(aim)
-    for _ in 0..most_ticks {
-      if not game.is_moving() { break }
-      _ = game.tick()
-    }
-
+    game.play_out(aim)
     if not game.can_toss() { return none }
   }
 
