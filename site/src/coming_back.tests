@@ -92,13 +92,13 @@ fn Player.take_a_step(edit self, edit rng: random.Rng, edit browser: Browser) {
 }
 
 fn Player.expect_to_see(self, browser: Browser) {
-  (game, room) = (@game(), rooms[@room])
-  expect figures(@tab) == "{game.doll.layers()} 4 {game.tosses} {room.par}"
+  (game, par) = (@game(), rooms[@room].par else panic("it has no par"))
+  expect figures(@tab) == "{game.doll.layers()} 4 {game.tosses} {par}"
   (x, y) = place_of(@tab, ".doll")
   expect x.is_near(game.doll.body.position.x, 0.6) and y.is_near(game.doll.body.position.y, 0.6)
   expect @tab.is_disabled("Undo") == @undo_steps.is_empty()
 
-  score = browser.best.get(@room).map(best => "Best {best}, par {room.par}") else "Par {room.par}"
+  score = browser.best.get(@room).map(best => "Best {best}, par {par}") else "Par {par}"
   tosses = browser.kept.get(@room).map(line => line.size - 1) else 0
   under_way = if tosses == 0 { "" } else { ". Under way, {tosses.with_noun("toss", "tosses")}" }
   expect helpers.card_of(@tab, @room) == score + under_way

@@ -46,11 +46,12 @@ view RoomCard(room: Room, index: Int, on.choose) {
     </svg>
     <strong>"{index + 1}. {room.title}"</strong>
     <span class="score" id="score-{index}">
-      <Stars earned={saved.stars_in(room)}/>
-      if saved.best_in(room) is some(best) {
-        "Best {best}, par {room.par}"
-      } else {
-        "Par {room.par}"
+      if room.par is not none { <Stars earned={saved.stars_in(room)}/> }
+      match (saved.best_in(room), room.par) {
+        (some(best), some(par)) => "Best {best}, par {par}"
+        (some(best), none) => "Best {best}, no par yet"
+        (none, some(par)) => "Par {par}"
+        (none, none) => "No par yet"
       }
     </span>
     if @tosses > 0 {

@@ -6,7 +6,7 @@ import ./rooms/all { rooms }
 import ./rooms/kit { Room }
 import ./rules/game { Game }
 import ./rules/kept { Kept, resume }
-import ./rules/progress { Progress }
+import ./rules/progress { Progress, stars }
 
 const games_prefix = "game/"
 
@@ -32,7 +32,10 @@ pub live is_all_won = rooms.all(room => best_in(room) is not none)
 
 pub fn best_in(room: Room) -> Int? { @slot.value.best.get(room.title) }
 
-pub fn stars_in(room: Room) -> Int { @slot.value.stars_in(room.title, room.par) }
+// A room that hasn't been finished has none.
+pub fn stars_in(room: Room) -> Int {
+  if best_in(room) is some(best) and room.par is some(par) { stars(best, par) } else { 0 }
+}
 
 pub fn last_room_index() -> Int {
   rooms.find_where(it => it.title == @slot.value.last_room) else 0

@@ -32,7 +32,7 @@ pub view Scoreboard() {
       <div class.matched={layers == wanted}><dt>"Wearing"</dt><dd>{layers}</dd></div>
       <div class.matched={layers == wanted}><dt>"Exit wants"</dt><dd>{wanted}</dd></div>
       <div><dt>"Tosses"</dt><dd>{play.game.tosses}</dd></div>
-      <div><dt>"Par"</dt><dd>{play.room.par}</dd></div>
+      <div><dt>"Par"</dt><dd>{play.room.par.map(par => "{par}") else "–"}</dd></div>
     </dl>
   </div>
 }

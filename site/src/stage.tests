@@ -39,7 +39,8 @@ fn show(tab: BrowserTab, room: Room, game: Game) {
   tab.store(:local, "progress", json.fill(`{"last_room": ?}`, room.title))
   tab.store(:local, "game/{room.title}", Kept.of(game).map(it => json.encode(it)))
   tab.reload()
-  expect helpers.figures(tab) == "{game.doll.layers()} {game.exit.wanted} {game.tosses} {room.par}"
+  par = room.par else panic("it has no par")
+  expect helpers.figures(tab) == "{game.doll.layers()} {game.exit.wanted} {game.tosses} {par}"
 }
 
 // Draws games until she rests at this size with a shell close by. They leave the solution at any

@@ -1,4 +1,5 @@
 // The card that comes up when she's home.
+import ./making/design { highest_par }
 import ./play
 import ./rooms/all { rooms }
 import ./rules/progress { stars }
@@ -6,7 +7,7 @@ import ./saved
 import ./star_row { Stars }
 
 pub view Victory(on.browse) {
-  (tosses, par) = (play.game.tosses, play.room.par)
+  (tosses, taken) = (play.game.tosses, play.game.tosses.with_noun("toss", "tosses"))
   next = play.room_index + 1
   is_finale = next == rooms.size and saved.is_all_won
 
@@ -14,8 +15,12 @@ pub view Victory(on.browse) {
     <h2>
       if is_finale { "The whole family is home!" } else { "She's home!" }
     </h2>
-    <div class="prize"><Stars earned={stars(tosses, par)}/></div>
-    <p>"{tosses.with_noun("toss", "tosses")}, and par is {par}."</p>
+    if play.room.par is some(par) {
+      <div class="prize"><Stars earned={stars(tosses, par)}/></div>
+      <p>"{taken}, and par is {par}."</p>
+    } else {
+      <p>"{taken}. It takes {highest_par} or fewer to set a par."</p>
+    }
     if saved.best_in(play.room) is some(best) and best < tosses { <p>"Your best is {best}."</p> }
     if is_finale {
       <p>"That's every room, with {saved.all_stars} of {3 * rooms.size} stars."</p>

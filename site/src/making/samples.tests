@@ -1,4 +1,6 @@
 // The ticket's rooms, for the tests.
+import ../rooms/kit { tosses }
+import ./design { Design, Title }
 import ./piece { Kind, Piece }
 import ./plan { Plan }
 
@@ -22,3 +24,9 @@ pub fn well() -> Plan {
     ],
   }
 }
+
+pub fn titled(title: Title, plan: Plan) -> Design { Design { title, plan } }
+
+// These two win My Arch.
+pub const in_two = tosses([(20, 100), (85, 95)])
+pub const in_three = tosses([(0, 30), (20, 100), (85, 95)])

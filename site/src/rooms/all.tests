@@ -46,7 +46,10 @@ test "every room's solution wins at its last toss, within par" {
   room = rooms[each(0..rooms.size)]
   var game = Game(room.layout)
   for aim in room.solution { play(edit game, aim) }
-  expect game.is_won and game.tosses == room.solution.size and game.tosses <= room.par
+  expect game.is_won
+    and game.tosses == room.solution.size
+    and room.par is some(par)
+    and game.tosses <= par
 }
 
 test "every room has a gap that she starts too large for" {

@@ -9,15 +9,16 @@ import ../rules/sizes { Layers, clearance, most_layers, radius }
 
 // `dressed_tip` takes the tip's place while she wears what the exit wants. `par` is the most tosses
 // that earn three stars, and `solution` is one way through. The window is only scenery, and goes
-// wherever the wall is bare.
+// wherever the wall is bare. Only one of Your rooms has an `own_id`, or may have no par.
 pub data Room {
   title: Text,
   tip: Text,
   dressed_tip: Text? = none,
   layout: Layout,
-  par: Int,
+  par: Int?,
   solution: List<Aim>,
   window_x: F64 = 200.0,
+  own_id: Text? = none,
 }
 
 pub fn Room.tip_for(self, layers: Layers) -> Text {

@@ -61,3 +61,17 @@ pub fn replay(layout: Layout, aims: [Aim]) -> Game? {
 
   game
 }
+
+// The game that these tosses win. It's none unless it's the last of them that does.
+pub fn winning_game(layout: Layout, aims: [Aim]) -> Game? {
+  claim if result is some(game) {
+    game.is_won
+      and game.aims == aims
+      and identical((game.blocks, game.exit), (layout.blocks, layout.exit))
+  }
+
+  last = try aims.last()
+  var game = try replay(layout, aims[..aims.size - 1])
+  game.play_out(last)
+  if game.is_won { game } else { none }
+}

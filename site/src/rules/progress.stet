@@ -23,9 +23,4 @@ pub fn stars(tosses: Int, par: Int) -> Int {
   if tosses <= par { 3 } else if tosses - 3 <= par { 2 } else { 1 }
 }
 
-// A room that hasn't been finished has none.
-pub fn Progress.stars_in(self, room: Str, par: Int) -> Int {
-  @best.get(room).map(tosses => stars(tosses, par)) else 0
-}
-
 expect [4, 5, 6, 8, 9].map(tosses => stars(tosses, 5)) == [3, 3, 2, 2, 1]
