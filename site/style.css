@@ -25,6 +25,7 @@
 .blue-wall { --wallpaper: #1f3a4d }
 .green-wall { --wallpaper: #1d4038 }
 .plum-wall { --wallpaper: #3d2745 }
+.indigo-wall { --wallpaper: #2b2f55 }
 
 body { min-height: 100dvh; background: radial-gradient(ellipse at 50% 40%, #33201f, #170f13 80%) fixed }
 

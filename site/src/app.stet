@@ -1,5 +1,7 @@
 // A game of tossing a nesting doll across a toy shelf. README.md has a map of the files.
 import icons { Icon }
+import widgets/dialog
+import widgets/toasts
 import ./controls { AimControls, Retries }
 import ./help { Help }
 import ./keys
@@ -54,6 +56,8 @@ view Page() {
     </footer>
     if @open_panel == :rooms { <RoomList on.close={@open_panel = none}/> }
     if @open_panel == :help { <Help on.close={@open_panel = none}/> }
+    <dialog.ConfirmDialog/>
+    <toasts.ToastList/>
   </main>
 }
 

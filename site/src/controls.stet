@@ -11,13 +11,15 @@ pub view Retries() {
     <button disabled={not play.can_restart} on.click={play.restart()}>
       <Icon name={icons.rotate_ccw}/>"Restart"
     </button>
-    <button on.click={play.toggle_showing()}>
-      if play.is_showing {
-        <Icon name={icons.square}/>"Stop showing"
-      } else {
-        <Icon name={icons.lightbulb}/>"Show me"
-      }
-    </button>
+    if play.has_solution or play.is_showing {
+      <button on.click={play.toggle_showing()}>
+        if play.is_showing {
+          <Icon name={icons.square}/>"Stop showing"
+        } else {
+          <Icon name={icons.lightbulb}/>"Show me"
+        }
+      </button>
+    }
   </div>
 }
 

@@ -1,4 +1,8 @@
 import test_tabs { BrowserTab, css, wait }
+import ./making/design { Title }
+import ./making/own_room { OwnRoom }
+import ./making/plan { Plan }
+import ./making/samples { titled }
 import ./speaker { Speaker, Tone }
 
 // With this for a speaker, a test can stay in the simulated browser, which is much quicker.
@@ -52,6 +56,32 @@ pub fn card_of(tab: BrowserTab, index: Int) -> Text {
   words = tab.texts(css("#score-{index}, #under-way-{index}")).join(". ")
   tab.click("Close")
   words
+}
+
+// Puts a room straight into Your rooms, which is much quicker than building it.
+pub fn store_room(tab: BrowserTab, id: Str, title: Title, plan: Plan) {
+  added_at = tab.stored_keys(:local).count(key => key.starts_with("room/"))
+  tab.store(:local, "room/{id}", OwnRoom(titled(title, plan), added_at).saved_text())
+}
+
+// Your rooms' cards come after the twelve's, and may share their titles.
+pub fn go_to_card(tab: BrowserTab, index: Int) {
+  tab.click("Rooms")
+  tab.click(css(".room:has(#score-{index})"))
+}
+
+pub fn own_titles(tab: BrowserTab) -> List<Text> {
+  tab.click("Rooms")
+  titles = tab.texts(css("#your-rooms strong"))
+  tab.click("Close")
+  titles
+}
+
+pub fn delete_room(tab: BrowserTab, title: Str) {
+  tab.click("Rooms")
+  tab.click("Delete {title}")
+  tab.click("Delete")
+  tab.click("Close")
 }
 
 // A laptop, a phone either way up, and the laptop at 200% zoom.

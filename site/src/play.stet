@@ -1,7 +1,8 @@
 // The game that's being played, and the clock that runs it.
 import extra/undo
 import ./effects
-import ./rooms/all { rooms }
+import ./rooms/all { index_of }
+import ./rooms/kit { Room }
 import ./rules/aim { Aim }
 import ./rules/body { ticks_a_second }
 import ./rules/game { Game, most_ticks }
@@ -12,8 +13,10 @@ import ./sound
 const tick_ms = 1000.0 / F64(ticks_a_second)
 const first_aim = Aim { lean: 35, strength: 80 }
 
-pub var room_index = saved.last_room_index()
-pub var game = saved.game_in(rooms[@room_index])
+// The room as it was when this tab came into it.
+var entered = saved.last_room()
+
+pub var game = saved.game_in(@entered)
 pub var aim = first_aim
 
 // Whether the last thing to happen was that a toss ran out of time, and was taken back.
@@ -22,36 +25,40 @@ pub var never_settled = false
 var history = undo.History<Game>.new()
 
 // What was kept for this room when this tab came into it, or last played in it.
-var own_kept = saved.kept_in(rooms[@room_index])
+var own_kept = saved.kept_in(@entered)
 
 // The player's own game and aim, while the page is showing them a solution.
 var set_aside: (Game, Aim)? = none
 
-pub live room = rooms[@room_index]
+// One of Your rooms follows its par and its words. If another tab rebuilds it, this one goes on
+// with the room on its screen.
+live latest = saved.room_with(@entered.key())
+live is_rebuilt = @latest?.layout != @entered.layout
+pub live room = if @latest is some(latest) and not @is_rebuilt { latest } else { @entered }
+pub live room_index = index_of(@room)
+
 pub live is_showing = @set_aside is not none
 pub live can_toss = @game.can_toss() and not @is_showing
 pub live can_undo = (@history.can_undo() or @game.tosses > 0) and not @is_showing
 pub live can_restart = @game.tosses > 0 and not @is_showing
+pub live has_solution = not @room.solution.is_empty()
 pub live has_won = @game.is_won and not @is_showing
 
-// Choosing the room that she's already in changes nothing, unless it's won, or another tab has
-// played in it since.
-pub fn choose(index: Int) {
-  if index != @room_index or @has_won or saved.kept_in(@room) != @own_kept { enter(index) }
-}
+// Whether another tab has played in this room, or rebuilt it, since this one did.
+pub fn is_behind() -> Bool { @is_rebuilt or saved.kept_in(@room) != @own_kept }
 
-pub fn enter(index: Int) {
+pub fn enter(next: Room) {
   claim never uses saved.record_game
 
   stop_showing()
-  @room_index = index
-  @game = saved.game_in(rooms[index])
-  @own_kept = saved.kept_in(rooms[index])
+  @entered = next
+  @game = saved.game_in(next)
+  @own_kept = saved.kept_in(next)
   @aim = first_aim
   @never_settled = false
   @history.clear()
   effects.clear()
-  saved.record_visit(@room)
+  saved.record_visit(next)
 }
 
 // Undo takes this back too. It goes to the last time that she was ready for a toss.
@@ -101,6 +108,7 @@ fn launch() {
 
 pub fn toggle_showing() {
   if @is_showing { return stop_showing() }
+  if not @has_solution { return }
   @set_aside = (@game, @aim)
   @game = Game(@room.layout)
 }
@@ -137,7 +145,7 @@ fn tick() {
 
   if @game.is_won and not was_won {
     effects.mark_win(@game)
-    if @has_won { saved.record_win(@room, @game.tosses) }
+    if @has_won { saved.record_win(@room, @game) }
   }
 
   if @game.can_toss() or @game.is_won != was_won { keep() }

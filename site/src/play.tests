@@ -1,5 +1,6 @@
 import test_tabs { BrowserTab, becomes_true, css, open_tab, wait }
 import ./helpers { figures, layers, place_of, tip, win_first_room }
+import ./rooms/all { rooms }
 
 with test_tabs
 

@@ -1,7 +1,9 @@
 .rooms { display: grid; grid-template-columns: repeat(auto-fill, minmax(min(13rem, 42%), 1fr)); gap: 0.6rem }
-.room { display: grid; align-content: start; justify-content: stretch; gap: 0.25rem; padding: 0.4rem; border-radius: 10px; text-align: left }
-.room:hover, .room[aria-current="true"] { background: #fff2 }
-.thumbnail { width: 100%; height: auto; border-radius: 5px; background: var(--wallpaper) }
-.thumbnail :global(*) { animation: none !important }
-.score { display: flex; align-items: center; gap: 0.5rem; color: var(--muted-foreground) }
-.under-way { color: var(--gold) }
+
+section { display: grid; gap: 0.6rem; padding-top: 1rem; border-top: 1px solid #fff2; outline: none }
+header { display: flex; flex-wrap: wrap; align-items: center; gap: 0.5rem 1rem }
+h3 { margin: 0 auto 0 0; font: 700 1.3rem var(--font-heading) }
+
+.own { position: relative; display: grid; grid-template: 1fr auto / minmax(0, 1fr); gap: 0.1rem }
+.labels { position: absolute; top: 0.8rem; left: 0.8rem; display: flex; gap: 0.3rem; pointer-events: none }
+.tools { display: flex; flex-wrap: wrap; gap: 0.1rem }

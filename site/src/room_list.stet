@@ -1,13 +1,17 @@
 // The dialog for choosing a room. Every room is open from the start.
-import ./art/cabinet { view_box }
+import icons { Icon }
+import widgets/dialog
+import ./art/drawn_plan { DrawnPlan }
+import ./making/own_room { OwnRoom }
+import ./own_rooms
 import ./panel { Panel }
-import ./play
+import ./places
+import ./room_card { RoomCard }
 import ./rooms/all { rooms }
-import ./rooms/kit { Room }
+import ./rooms/kit { own_key }
 import ./rules/game { Game }
 import ./saved
-import ./scene { Scene, wallpaper }
-import ./star_row { Stars }
+import ./scene { Scene }
 
 pub view RoomList(on.close) {
   total = "{saved.all_stars} of {3 * rooms.size} stars"
@@ -16,48 +20,69 @@ pub view RoomList(on.close) {
     <div class="rooms">
       for index, room in rooms key index {
         <RoomCard
+          title={room.title}
           room={room}
           index={index}
+          is_current={room.key() == places.current_key}
           on.choose={
-            play.choose(index)
+            places.choose(room.key())
             on.close()
           }
-        />
+        >
+          <Scene game={Game(room.layout)}/>
+        </RoomCard>
       }
     </div>
+    <YourRooms on.close={on.close()}/>
   </Panel>
 }
 
-view RoomCard(room: Room, index: Int, on.choose) {
-  live tosses = saved.game_in(room).tosses
-
-  is_current = index == play.room_index
-
-  <button
-    class="plain room"
-    aria-label={room.title}
-    aria-describedby={if @tosses > 0 { "score-{index} under-way-{index}" } else { "score-{index}" }}
-    aria-current={is_current}
-    autofocus={is_current}
-    on.click={on.choose()}
-  >
-    <svg class="thumbnail {wallpaper(index)}" viewBox={view_box} aria-hidden="true">
-      <Scene game={Game(room.layout)}/>
-    </svg>
-    <strong>"{index + 1}. {room.title}"</strong>
-    <span class="score" id="score-{index}">
-      if room.par is not none { <Stars earned={saved.stars_in(room)}/> }
-      match (saved.best_in(room), room.par) {
-        (some(best), some(par)) => "Best {best}, par {par}"
-        (some(best), none) => "Best {best}, no par yet"
-        (none, some(par)) => "Par {par}"
-        (none, none) => "No par yet"
-      }
-    </span>
-    if @tosses > 0 {
-      <span class="under-way" id="under-way-{index}">
-        "Under way, {@tosses.with_noun("toss", "tosses")}"
-      </span>
+view YourRooms(on.close) {
+  <section id="your-rooms" aria-label="Your rooms" tabindex="-1">
+    <header><h3>"Your rooms"</h3></header>
+    if own_rooms.listed.is_empty() {
+      <p class="muted">"There are none yet. Rooms that you make, or open from a link, go here."</p>
     }
-  </button>
+    <div class="rooms">
+      for at, entry in own_rooms.listed {
+        <OwnCard id={entry.id} own={entry.room} index={rooms.size + at} on.close={on.close()}/>
+      }
+    </div>
+  </section>
+}
+
+view OwnCard(id: Str, own: OwnRoom, index: Int, on.close) {
+  title = own.design.title
+
+  <article class="own" id="own-{index}">
+    <RoomCard
+      title={title}
+      room={own.playable(id)}
+      index={index}
+      is_current={own_key(id) == places.current_key}
+      on.choose={
+        places.choose(own_key(id))
+        on.close()
+      }
+    >
+      <DrawnPlan plan={own.design.plan}/>
+    </RoomCard>
+    <div class="labels">
+      if own_rooms.is_unsaved(id) { <span class="badge danger">"Not saved"</span> }
+    </div>
+    <div class="tools">
+      <button class="small ghost icon" aria-label="Delete {title}" on.click={ask_to_delete(id, title)}>
+        <Icon name={icons.trash_2}/>
+      </button>
+    </div>
+  </article>
+}
+
+action ask_to_delete(id: Text, title: Text) {
+  skip if running
+
+  detail = "Its score and any game that's under way go with it. This can't be undone."
+  if await dialog.confirm("Delete {title}?", detail: detail, accept: "Delete", is_destructive: true) {
+    places.delete(id)
+  }
 }

@@ -2,8 +2,11 @@
 import json
 import storage
 import tab as this_tab
+import ./making/layouts { layout_of }
+import ./making/own_room { OwnRoom }
+import ./own_rooms
 import ./rooms/all { rooms }
-import ./rooms/kit { Room }
+import ./rooms/kit { Room, own_key, own_prefix }
 import ./rules/game { Game }
 import ./rules/kept { Kept, resume }
 import ./rules/progress { Progress, stars }
@@ -12,8 +15,8 @@ const games_prefix = "game/"
 
 live slot = storage.slot("progress", Progress {})
 
-// The unfinished games, by title. Each has a key of its own in the browser, so that neither a
-// damaged one nor another tab's save can harm the rest.
+// The unfinished games, by their rooms' keys. Each has a key of its own in the browser, so that
+// neither a damaged one nor another tab's save can harm the rest.
 var games = read_games()
 live other_tabs = storage.watch(games_prefix, on.outside_change: @games = read_games())
 
@@ -30,42 +33,77 @@ var refused = Map<Text, Kept?>()
 pub live all_stars = rooms.sum(room => stars_in(room))
 pub live is_all_won = rooms.all(room => best_in(room) is not none)
 
-pub fn best_in(room: Room) -> Int? { @slot.value.best.get(room.title) }
+// It's none for a room that has been deleted, or that breaks a rule.
+pub fn room_with(key: Str) -> Room? {
+  id = key.strip_prefix(own_prefix) else return rooms.first_where(it => it.title == key)
+  (try own_rooms.find(id)).playable(id)
+}
+
+// One of Your rooms, unless another tab has rebuilt or deleted it since `room` was taken from it.
+// A game in a room that's no longer there has no score, and isn't kept.
+pub fn own_room_of(room: Room) -> OwnRoom? {
+  found = try own_rooms.find(try room.own_id)
+  if layout_of(found.design.plan) == room.layout { found } else { none }
+}
+
+fn is_gone(room: Room) -> Bool { room.own_id is not none and own_room_of(room) is none }
+
+pub fn best_in(room: Room) -> Int? {
+  if room.own_id is none { @slot.value.best.get(room.title) } else { try own_room_of(room)?.best }
+}
 
 // A room that hasn't been finished has none.
 pub fn stars_in(room: Room) -> Int {
   if best_in(room) is some(best) and room.par is some(par) { stars(best, par) } else { 0 }
 }
 
-pub fn last_room_index() -> Int {
-  rooms.find_where(it => it.title == @slot.value.last_room) else 0
+pub fn last_room() -> Room { room_with(@slot.value.last_room) else rooms[0] }
+
+pub fn record_visit(room: Room) { @slot.change(it => it.last_room = room.key()) }
+
+pub fn record_win(room: Room, game: Game) {
+  id = room.own_id else return @slot.change(it => it.record_win(room.title, game.tosses))
+  own_rooms.read_again()
+  var own = own_room_of(room) else return
+  own.record_win(game.aims)
+  own_rooms.save(id, own)
 }
 
-pub fn record_visit(room: Room) { @slot.change(it => it.last_room = room.title) }
-
-pub fn record_win(room: Room, tosses: Int) { @slot.change(it => it.record_win(room.title, tosses)) }
-
 pub fn kept_in(room: Room) -> Kept? {
-  if @refused.get(room.title) is some(kept) { kept } else { @games.get(room.title) }
+  if is_gone(room) { none } else { kept_under(room.key()) }
+}
+
+pub fn kept_under(key: Str) -> Kept? {
+  if @refused.get(key) is some(kept) { kept } else { @games.get(key) }
 }
 
 pub fn game_in(room: Room) -> Game { resume(room.layout, kept_in(room)) }
 
 pub fn record_game(room: Room, game: Game) {
-  kept = Kept.of(game)
-  if Storage.set(:local, games_prefix + room.title, kept.map(it => json.encode(it))) {
-    _ = @refused.swap_remove(room.title)
+  if room.own_id is not none { own_rooms.read_again() }
+  if not is_gone(room) { keep_under(room.key(), Kept.of(game)) }
+}
+
+pub fn keep_under(key: Str, kept: Kept?) {
+  if Storage.set(:local, games_prefix + key, kept.map(it => json.encode(it))) {
+    _ = @refused.swap_remove(key)
     @games = read_games()
   } else {
-    @refused[room.title] = kept
+    @refused[key] = kept
   }
+}
+
+pub fn delete_room(id: Str) {
+  own_rooms.remove(id)
+  keep_under(own_key(id), none)
 }
 
 fn read_games() -> Map<Text, Kept> {
   var found = Map<Text, Kept>()
-  for room in rooms {
-    text = Storage.get(:local, games_prefix + room.title) else continue
-    found[room.title] = json.try_decode<Kept>(text) else continue
+  for stored in Storage.keys(:local) {
+    key = stored.strip_prefix(games_prefix) else continue
+    text = Storage.get(:local, stored) else continue
+    found[key] = json.try_decode<Kept>(text) else continue
   }
 
   found

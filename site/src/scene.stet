@@ -14,9 +14,10 @@ import ./rules/sizes { radius }
 
 pub fn translate(point: Vector) -> Text { "translate({point.x.to_fixed(1)} {point.y.to_fixed(1)})" }
 
-// The wallpaper changes every four rooms.
-pub fn wallpaper(room_index: Int) -> Literal {
-  match room_index / 4 {
+// The wallpaper changes every four rooms, and Your rooms have one of their own.
+pub fn wallpaper(room_index: Int?) -> Literal {
+  index = room_index else return "indigo-wall"
+  match index / 4 {
     0 => "blue-wall"
     1 => "green-wall"
     else => "plum-wall"

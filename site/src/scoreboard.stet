@@ -5,9 +5,12 @@ import ./rooms/all { rooms }
 import ./rules/sizes { most_layers, radius }
 
 pub view RoomTitle() {
-  <hgroup>
+  <hgroup class.own={play.room_index is none}>
     <h1>"Dolls Within Dolls"</h1>
-    <h2>{play.room.title} <small>" {play.room_index + 1} of {rooms.size}"</small></h2>
+    <h2>
+      {play.room.title}
+      if play.room_index is some(index) { <small>" {index + 1} of {rooms.size}"</small> }
+    </h2>
   </hgroup>
 }
 

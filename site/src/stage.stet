@@ -38,7 +38,7 @@ pub view Stage() {
     on.contextmenu={slingshot.cancel()}
   >
     <BackWall window_x={play.room.window_x}/>
-    <Scene key={play.room_index} game={play.game} outlook={@outlook}/>
+    <Scene key={play.room.key()} game={play.game} outlook={@outlook}/>
     if @outlook is some(outlook) {
       <Verdict forecast={outlook} game={play.game}/>
     }

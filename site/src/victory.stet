@@ -1,5 +1,6 @@
 // The card that comes up when she's home.
 import ./making/design { highest_par }
+import ./places
 import ./play
 import ./rooms/all { rooms }
 import ./rules/progress { stars }
@@ -8,7 +9,7 @@ import ./star_row { Stars }
 
 pub view Victory(on.browse) {
   (tosses, taken) = (play.game.tosses, play.game.tosses.with_noun("toss", "tosses"))
-  next = play.room_index + 1
+  next = play.room_index.map(index => index + 1)
   is_finale = next == rooms.size and saved.is_all_won
 
   <section class="victory" aria-label="Room finished">
@@ -26,9 +27,9 @@ pub view Victory(on.browse) {
       <p>"That's every room, with {saved.all_stars} of {3 * rooms.size} stars."</p>
     }
     <div class="choices">
-      <button on.click={play.enter(play.room_index)}>"Play again"</button>
-      if next < rooms.size {
-        <button class="primary" autofocus on.click={play.enter(next)}>"Next room"</button>
+      <button on.click={places.go_to(play.room.key())}>"Play again"</button>
+      if next is some(index) and index < rooms.size {
+        <button class="primary" autofocus on.click={play.enter(rooms[index])}>"Next room"</button>
       } else {
         <button class="primary" autofocus on.click={on.browse()}>"Choose a room"</button>
       }

@@ -1,5 +1,7 @@
 .circuit-0 { --circuit: #55dcd2 }
 .circuit-1 { --circuit: #ff8fc0 }
+.circuit-2 { --circuit: #c4e35a }
+.no-circuit { --circuit: #a89c98 }
 
 .cord { fill: none; stroke: var(--circuit); stroke-width: 2.5; stroke-linejoin: round; opacity: 0.3 }
 .on .cord { opacity: 0.8 }

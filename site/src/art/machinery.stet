@@ -1,5 +1,5 @@
 // Gates and their switches. A gate, its switches and the cords between them share a color.
-import ../rules/gate { Gate, Switch, plate_width }
+import ../rules/gate { Gate, Switch, Trigger, plate_width }
 import ../rules/geometry { Rect }
 import ../rules/sizes { Layers }
 
@@ -17,10 +17,7 @@ pub view GateBack(gate: Gate, number: Int) {
       <g class.on={switch.is_on}>
         <path class="cord" d="M {switch.at.x} {switch.at.y} V {rail} H {gate.doorway.middle()}"/>
         <g transform="translate({switch.at.x} {switch.at.y})">
-          match switch.trigger {
-            :bell => <Bell/>
-            :plate(least) => if least > 1 { <WeightTag least={least}/> }
-          }
+          <Hanging trigger={switch.trigger}/>
         </g>
       </g>
     }
@@ -38,6 +35,21 @@ pub view GateFront(gate: Gate, number: Int) {
       </g>
     }
   </g>
+}
+
+// A switch in the workshop that works no gate yet.
+pub view LooseSwitch(switch: Switch) {
+  <g class="no-circuit">
+    <g transform="translate({switch.at.x} {switch.at.y})"><Hanging trigger={switch.trigger}/></g>
+    if switch.trigger is :plate(_) { <Plate switch={switch}/> }
+  </g>
+}
+
+view Hanging(trigger: Trigger) {
+  match trigger {
+    :bell => <Bell/>
+    :plate(least) => if least > 1 { <WeightTag least={least}/> }
+  }
 }
 
 view Grille(area: Rect) {

@@ -39,7 +39,7 @@ pub fn fault_of(plan: Plan, index: Int) -> Fault? {
     return :stands_on_nothing
   }
 
-  if piece.is_switch() and not (piece.gate() is some(gate) and gate < plan.gate_count()) {
+  if piece.is_switch() and not plan.is_wired(piece) {
     return :works_no_gate
   }
 

@@ -32,3 +32,6 @@ pub fn Plan.gate_at(self, index: Int) -> GateIndex? {
 pub fn Plan.switches_of(self, gate: GateIndex) -> List<Piece> {
   @pieces.filter(piece => piece.gate() == gate)
 }
+
+// Whether the piece is a switch that works one of the plan's gates.
+pub fn Plan.is_wired(self, piece: Piece) -> Bool { piece.gate() is some(gate) and gate < @gate_count() }

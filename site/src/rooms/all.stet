@@ -18,3 +18,6 @@ pub const rooms: List<Room> = [
   puzzles.special_delivery,
   puzzles.staircase,
 ]
+
+// It's none for one of Your rooms.
+pub fn index_of(room: Room) -> Int? { rooms.find_where(it => it.key() == room.key()) }

@@ -21,6 +21,15 @@ pub data Room {
   own_id: Text? = none,
 }
 
+// No title of the twelve begins with this.
+pub const own_prefix = "own/"
+
+pub fn own_key(id: Str) -> Text { own_prefix + id }
+
+// What a room's game is kept under. Two of Your rooms may share a title, with each other or with
+// one of the twelve, so they go by their ids.
+pub fn Room.key(self) -> Text { @own_id.map(id => own_key(id)) else @title }
+
 pub fn Room.tip_for(self, layers: Layers) -> Text {
   if layers == @layout.exit.wanted and @dressed_tip is some(tip) { tip } else { @tip }
 }

@@ -1,7 +1,7 @@
 // What's remembered between visits. Rooms go by title, so that they can be put in another order.
 import json { Json }
 
-// `best` has the fewest tosses that each finished room has taken.
+// `best` has the fewest tosses that each finished room has taken. `last_room` is a room's key.
 pub data Progress { best: Map<Text, Int> = Map(), last_room: Text = "" }
 pub Progress is Json
 
