@@ -1,0 +1,66 @@
+// The changes that have been made to one room in this visit, so that they can be undone.
+import extra/undo
+import ../rules/kept { Kept }
+import ./design { Design }
+import ./own_room { OwnRoom }
+
+// All that's kept of a room.
+pub data Version { room: OwnRoom, game: Kept? }
+
+fn Version.redesign(edit self, design: Design) {
+  // A game is only ever kept with the plan that it was played in.
+  claim @game == if @room.design.plan == old @room.design.plan { old @game } else { none }
+
+  before = copy @room.design.plan
+  @room.redesign(design)
+  if @room.design.plan != before { @game = none }
+}
+
+// Undoing a title or a tip keeps whatever has been won or played since.
+fn Version.go_back_to(edit self, earlier: Version) {
+  claim if earlier.room.design.plan == old @room.design.plan {
+    (@room.solution, @room.best, @game) == (old @room.solution, old @room.best, old @game)
+  } else {
+    identical(self, earlier)
+  }
+
+  if earlier.room.design.plan == @room.design.plan {
+    @redesign(earlier.room.design)
+  } else {
+    self = earlier
+  }
+}
+
+// `latest` is the design that these changes led to. `typing` names the field that made the last
+// one, until it's left.
+pub type Changes { history: undo.History<Version>, latest: Design?, typing: Text? }
+
+pub fn Changes.new() -> Changes {
+  Changes { history: undo.History<Version>.new(max_steps: 1 << 30), latest: none, typing: none }
+}
+
+// Once another tab has changed the room, going back would lose its work.
+pub fn Changes.can_undo(self, design: Design) -> Bool { @latest == design and @history.can_undo() }
+
+// All that's typed in one field is one change, so "6", "60" and "600" in place of 600 are none.
+pub fn Changes.make(edit self, edit now: Version, design: Design, field: Text? = none) {
+  if not @can_undo(now.room.design) { self = Changes() }
+  if field is not none and field == @typing { @undo(edit now) }
+  @typing = none
+  if design == now.room.design { return }
+  @history.record(now)
+  now.redesign(design)
+  @latest = now.room.design
+  @typing = field
+}
+
+pub fn Changes.leave_field(edit self) { @typing = none }
+
+pub fn Changes.undo(edit self, edit now: Version) {
+  if not @can_undo(now.room.design) { return }
+  var earlier = copy now
+  @history.undo(edit earlier)
+  now.go_back_to(earlier)
+  @latest = now.room.design
+  @typing = none
+}

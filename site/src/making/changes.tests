@@ -1,0 +1,63 @@
+import ../rules/kept { replay }
+import ./layouts { layout_of }
+import ./samples { at, floor_with, in_two, my_arch, titled }
+
+fn arch_at(x: Int) -> Design { titled("My Arch", floor_with([at(:arch(4), x)])) }
+
+fn fresh() -> Version { Version { room: OwnRoom(arch_at(600), 0), game: none } }
+
+// It's won in two, and then played again for one toss.
+fn play(edit version: Version) {
+  version.room.record_win(in_two)
+  version.game = Kept.of(replay(layout_of(my_arch()), in_two[..1]) else panic("it's won too soon"))
+}
+
+test "moving a piece drops the par, the best and the game, and undoing that brings them back" {
+  var now = fresh(), changes = Changes()
+  play(edit now)
+  before = copy now
+  for x in [700, 600] { changes.make(edit now, arch_at(x)) }
+  expect now == fresh()
+  for _ in 0..2 { changes.undo(edit now) }
+  expect now == before and not changes.can_undo(now.room.design)
+}
+
+test "undoing a new title keeps what was won after it" {
+  var now = fresh(), changes = Changes()
+  changes.make(edit now, titled("Ours", my_arch()))
+  play(edit now)
+  changes.undo(edit now)
+  expect now.room.design.title == "My Arch" and now.room.par() == 2 and now.game is not none
+}
+
+test "what's typed in a field is one change, and none if it ends as it began" {
+  var now = fresh(), changes = Changes()
+  play(edit now)
+  before = copy now
+  for x in [6, 60, 600] { changes.make(edit now, arch_at(x), field: "x") }
+  expect now == before and not changes.can_undo(now.room.design)
+
+  for x in [7, 70, 700] { changes.make(edit now, arch_at(x), field: "x") }
+  changes.leave_field()
+  changes.make(edit now, arch_at(70), field: "x")
+  changes.undo(edit now)
+  expect now.room.design == arch_at(700)
+  changes.undo(edit now)
+  expect now == before
+}
+
+test "nothing from before another tab's change can be undone" {
+  var now = fresh(), changes = Changes()
+  changes.make(edit now, arch_at(700))
+  Changes().make(edit now, arch_at(750))
+  changes.make(edit now, arch_at(500))
+  for _ in 0..3 { changes.undo(edit now) }
+  expect now.room.design == arch_at(750)
+}
+
+test "more than a thousand changes can be undone" {
+  var now = fresh(), changes = Changes()
+  for x in 0..1100 { changes.make(edit now, arch_at(x)) }
+  for _ in 0..1100 { changes.undo(edit now) }
+  expect now == fresh()
+}
