@@ -45,3 +45,6 @@ nav { display: flex; gap: 0.4rem }
   header { grid-area: 1 / 2; align-content: start }
   footer { grid-area: 2 / 2 / 4; align-self: end; flex-direction: column; gap: 0.3rem }
 }
+
+/* The workshop has a grid of its own. */
+main.building { grid-template: none / minmax(0, 1fr); width: calc(100% - 1.5rem) }

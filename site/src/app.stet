@@ -2,9 +2,11 @@
 import icons { Icon }
 import widgets/dialog
 import widgets/toasts
+import ./building
 import ./controls { AimControls, Retries }
 import ./help { Help }
 import ./keys
+import ./places
 import ./play
 import ./room_list { RoomList }
 import ./rules/advice { advice }
@@ -14,6 +16,7 @@ import ./sound
 import ./speaker { BrowserSpeaker, Speaker }
 import ./stage { Stage }
 import ./victory { Victory }
+import ./workshop/screen { Workshop }
 
 with Speaker = BrowserSpeaker {}
 
@@ -38,22 +41,15 @@ live tip = if play.is_showing {
 }
 
 view Page() {
-  <main on.keydown={keys.press(event)}>
-    <header>
-      <RoomTitle/>
-      <Scoreboard/>
-      <Menu/>
-    </header>
-    <div class="theater">
-      <Stage/>
-      if play.has_won { <Victory on.browse={@open_panel = :rooms}/> }
-    </div>
-    <p class="tip" role="status">{@tip}</p>
-    <p class="turn-phone">"Turn your phone sideways for a bigger shelf."</p>
-    <footer>
-      <Retries/>
-      <AimControls/>
-    </footer>
+  <main
+    class.building={building.is_open}
+    on.keydown={if not building.is_open { keys.press(event) }}
+  >
+    if building.open_id is some(id) and building.room is some(room) {
+      <Workshop key={id} id={id} room={room}><Menu/></Workshop>
+    } else {
+      <Theater/>
+    }
     if @open_panel == :rooms { <RoomList on.close={@open_panel = none}/> }
     if @open_panel == :help { <Help on.close={@open_panel = none}/> }
     <dialog.ConfirmDialog/>
@@ -61,8 +57,29 @@ view Page() {
   </main>
 }
 
+view Theater() {
+  <header>
+    <RoomTitle/>
+    <Scoreboard/>
+    <Menu/>
+  </header>
+  <div class="theater">
+    <Stage/>
+    if play.has_won { <Victory on.browse={@open_panel = :rooms}/> }
+  </div>
+  <p class="tip" role="status">{@tip}</p>
+  <p class="turn-phone">"Turn your phone sideways for a bigger shelf."</p>
+  <footer>
+    <Retries/>
+    <AimControls/>
+  </footer>
+}
+
 view Menu() {
   <nav>
+    if not building.is_open and places.made_id is some(id) {
+      <button on.click={places.build(id)}><Icon name={icons.hammer}/>"Build"</button>
+    }
     <button on.click={@open_panel = :rooms}><Icon name={icons.layout_grid}/>"Rooms"</button>
     <button
       class="icon"

@@ -84,5 +84,44 @@ pub fn delete_room(tab: BrowserTab, title: Str) {
   tab.click("Close")
 }
 
+// `source` is an option of "Start from".
+pub fn make_room(tab: BrowserTab, title: Str, source: Str = "A bare floor") {
+  tab.click("Rooms")
+  tab.type("Start from", source)
+  tab.click("Make a room")
+  tab.type("Title", title)
+}
+
+// Types each field of the piece that's chosen in the workshop.
+pub fn set_fields(tab: BrowserTab, fields: [(Str, Int)]) {
+  for (label, amount) in fields { tab.type(label, "{amount}") }
+}
+
+pub fn move_piece(tab: BrowserTab, piece: Str, x: Int) {
+  tab.type("Piece", piece)
+  tab.type("From the left", "{x}")
+}
+
+pub fn add_piece(tab: BrowserTab, name: Str, x: Int, fields: [(Str, Int)] = []) {
+  tab.click("Add {name}")
+  tab.type("From the left", "{x}")
+  set_fields(tab, fields)
+}
+
+// Where the workshop says that a piece is.
+pub fn place_in_plan(tab: BrowserTab, piece: Str) -> Text {
+  tab.type("Piece", piece)
+  "{tab.value("From the left")} {tab.value("From the floor")}"
+}
+
+pub fn faults(tab: BrowserTab) -> List<Text> { tab.texts(css(".fault")) }
+
+// It's left open in the workshop.
+pub fn make_my_arch(tab: BrowserTab) {
+  make_room(tab, "My Arch")
+  move_piece(tab, "Cottage", 950)
+  add_piece(tab, "arch", 600)
+}
+
 // A laptop, a phone either way up, and the laptop at 200% zoom.
 pub const windows = [(1366, 650), (390, 760), (844, 390), (667, 375), (683, 325)]

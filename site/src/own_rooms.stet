@@ -38,6 +38,9 @@ pub fn find(id: Str) -> OwnRoom? {
   if @refused.get(id) is some(room) { room } else { try @readings.get(id)?.room }
 }
 
+// Whether it's one that the player made, and so may change.
+pub fn is_made(id: Str) -> Bool { find(id) is some(room) and not room.is_shared }
+
 pub fn is_unsaved(id: Str) -> Bool { @refused.has(id) }
 
 // Returns the new room's id.

@@ -61,6 +61,12 @@ pub fn enter(next: Room) {
   saved.record_visit(next)
 }
 
+// Nothing plays on, or is won, behind the workshop. What's kept is left as it is.
+pub fn put_away() {
+  stop_showing()
+  @game = Game(@room.layout)
+}
+
 // Undo takes this back too. It goes to the last time that she was ready for a toss.
 pub fn restart() {
   if not @can_restart { return }

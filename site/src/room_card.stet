@@ -28,8 +28,12 @@ pub view RoomCard(
     autofocus={is_current}
     on.click={on.choose()}
   >
-    <svg class="thumbnail {wallpaper(number)}" viewBox={view_box} aria-hidden="true">children()</svg>
-    <strong>if number is some(at) { "{at + 1}. {title}" } else { {title} }</strong>
+    <svg class="thumbnail {wallpaper(number)}" viewBox={view_box} aria-hidden="true">
+      children()
+    </svg>
+    <strong>
+      if number is some(at) { "{at + 1}. {title}" } else { {title} }
+    </strong>
     <span class="score" id="score-{index}">
       if room is some(playable) { <Score room={playable}/> } else { "Needs mending" }
     </span>

@@ -7,3 +7,5 @@ h3 { margin: 0 auto 0 0; font: 700 1.3rem var(--font-heading) }
 .own { position: relative; display: grid; grid-template: 1fr auto / minmax(0, 1fr); gap: 0.1rem }
 .labels { position: absolute; top: 0.8rem; left: 0.8rem; display: flex; gap: 0.3rem; pointer-events: none }
 .tools { display: flex; flex-wrap: wrap; gap: 0.1rem }
+label { display: flex; align-items: center; gap: 0.5rem; min-width: 0; color: var(--muted-foreground); white-space: nowrap }
+select { width: 12rem; min-width: 0; color: var(--foreground) }

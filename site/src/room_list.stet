@@ -38,8 +38,36 @@ pub view RoomList(on.close) {
 }
 
 view YourRooms(on.close) {
+  // The key of the room to copy, if there's one.
+  var source = ""
+
   <section id="your-rooms" aria-label="Your rooms" tabindex="-1">
-    <header><h3>"Your rooms"</h3></header>
+    <header>
+      <h3>"Your rooms"</h3>
+      <label>
+        "Start from"
+        <select aria-label="Start from" value={edit @source}>
+          <option value="">"A bare floor"</option>
+          <optgroup label="A copy of">
+            for index, room in rooms key index {
+              <option value={room.key()}>"{index + 1}. {room.title}"</option>
+            }
+            for entry in own_rooms.listed {
+              <option value={own_key(entry.id)}>{entry.room.design.title}</option>
+            }
+          </optgroup>
+        </select>
+      </label>
+      <button
+        class="primary"
+        on.click={
+          places.make(@source)
+          on.close()
+        }
+      >
+        <Icon name={icons.plus}/>"Make a room"
+      </button>
+    </header>
     if own_rooms.listed.is_empty() {
       <p class="muted">"There are none yet. Rooms that you make, or open from a link, go here."</p>
     }
@@ -71,7 +99,23 @@ view OwnCard(id: Str, own: OwnRoom, index: Int, on.close) {
       if own_rooms.is_unsaved(id) { <span class="badge danger">"Not saved"</span> }
     </div>
     <div class="tools">
-      <button class="small ghost icon" aria-label="Delete {title}" on.click={ask_to_delete(id, title)}>
+      if not own.is_shared {
+        <button
+          class="small ghost"
+          aria-label="Build {title}"
+          on.click={
+            places.build(id)
+            on.close()
+          }
+        >
+          <Icon name={icons.hammer}/>"Build"
+        </button>
+      }
+      <button
+        class="small ghost icon"
+        aria-label="Delete {title}"
+        on.click={ask_to_delete(id, title)}
+      >
         <Icon name={icons.trash_2}/>
       </button>
     </div>
@@ -82,7 +126,12 @@ action ask_to_delete(id: Text, title: Text) {
   skip if running
 
   detail = "Its score and any game that's under way go with it. This can't be undone."
-  if await dialog.confirm("Delete {title}?", detail: detail, accept: "Delete", is_destructive: true) {
+  if await dialog.confirm(
+    "Delete {title}?",
+    detail: detail,
+    accept: "Delete",
+    is_destructive: true,
+  ) {
     places.delete(id)
   }
 }

@@ -30,6 +30,8 @@ pub view Victory(on.browse) {
       <button on.click={places.go_to(play.room.key())}>"Play again"</button>
       if next is some(index) and index < rooms.size {
         <button class="primary" autofocus on.click={play.enter(rooms[index])}>"Next room"</button>
+      } else if places.made_id is some(id) {
+        <button class="primary" autofocus on.click={places.build(id)}>"Back to building"</button>
       } else {
         <button class="primary" autofocus on.click={on.browse()}>"Choose a room"</button>
       }

@@ -52,7 +52,7 @@ view Hanging(trigger: Trigger) {
   }
 }
 
-view Grille(area: Rect) {
+pub view Grille(area: Rect) {
   <g class="grille" transform="translate({area.left} {area.top})">
     <rect x="3" width={area.width - 6.0} height={area.height - 2.0} rx="3"/>
     <path d="M 20 0 V {area.height - 3.0} M 36 0 V {area.height - 3.0}"/>

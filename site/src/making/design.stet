@@ -4,7 +4,7 @@ import ../rules/aim { Aim }
 import ../rules/kept { winning_game }
 import ./faults { is_sound }
 import ./layouts { layout_of }
-import ./plan { Plan }
+import ./plan { Plan, bare_floor }
 
 pub const longest_title = 40
 pub const longest_tip = 120
@@ -15,6 +15,12 @@ pub type Tip = Text where it.char_count() <= longest_tip
 
 pub data Design { title: Title, tip: Tip = "", plan: Plan }
 pub Design is Json
+
+pub const bare_room = Design { title: "My Room", plan: bare_floor }
+
+pub fn copy_of(title: Str, tip: Str, plan: Plan) -> Design {
+  Design { title: Title("Copy of {title}".first_chars(longest_title)), tip: Tip(tip), plan }
+}
 
 // Whether the plan keeps the rules, and is won by the last of these tosses, of which there are at
 // most 50. It's found by playing them.

@@ -39,9 +39,7 @@ pub fn fault_of(plan: Plan, index: Int) -> Fault? {
     return :stands_on_nothing
   }
 
-  if piece.is_switch() and not plan.is_wired(piece) {
-    return :works_no_gate
-  }
+  if piece.is_switch() and not plan.is_wired(piece) { return :works_no_gate }
 
   switches = plan.switches_of(try plan.gate_at(index)).size
   if switches == 0 { return :has_no_switch }

@@ -6,9 +6,12 @@ import ../rules/sizes { Layers }
 pub const most_gates = 3
 
 // These reach far outside the room, since a piece that leaves it is marked and not refused.
-pub type Place = Int where -9999 <= it <= 9999
-pub type Length = Int where 1 <= it <= 9999
-pub type CubeCount = Int where 1 <= it <= 99
+pub const furthest = 9999
+pub const most_cubes = 99
+
+pub type Place = Int where -furthest <= it <= furthest
+pub type Length = Int where 1 <= it <= furthest
+pub type CubeCount = Int where 1 <= it <= most_cubes
 
 // Gates are numbered in the order that they're in the plan.
 pub type GateIndex = Int where 0 <= it < most_gates

@@ -34,4 +34,13 @@ pub fn Plan.switches_of(self, gate: GateIndex) -> List<Piece> {
 }
 
 // Whether the piece is a switch that works one of the plan's gates.
-pub fn Plan.is_wired(self, piece: Piece) -> Bool { piece.gate() is some(gate) and gate < @gate_count() }
+pub fn Plan.is_wired(self, piece: Piece) -> Bool {
+  piece.gate() is some(gate) and gate < @gate_count()
+}
+
+// A piece's name, with a number if there are others of that name.
+pub fn Plan.label(self, index: Int) -> Text {
+  name = @pieces[index].name()
+  if @pieces.count(it => it.name() == name) == 1 { return name }
+  "{name} {@pieces[..index].count(it => it.name() == name) + 1}"
+}

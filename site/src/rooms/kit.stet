@@ -7,6 +7,8 @@ import ../rules/gate { Gate, Switch }
 import ../rules/geometry { Rect, Vector, vector }
 import ../rules/sizes { Layers, clearance, most_layers, radius }
 
+pub const usual_window_x = 200.0
+
 // `dressed_tip` takes the tip's place while she wears what the exit wants. `par` is the most tosses
 // that earn three stars, and `solution` is one way through. The window is only scenery, and goes
 // wherever the wall is bare. Only one of Your rooms has an `own_id`, or may have no par.
@@ -17,7 +19,7 @@ pub data Room {
   layout: Layout,
   par: Int?,
   solution: List<Aim>,
-  window_x: F64 = 200.0,
+  window_x: F64 = usual_window_x,
   own_id: Text? = none,
 }
 

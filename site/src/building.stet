@@ -1,0 +1,102 @@
+// The room that's open in the workshop, and what changes it.
+import ./making/arranging { can_add, with_added, with_changed, without }
+import ./making/changes { Changes, Version }
+import ./making/design { Design }
+import ./making/piece { Piece }
+import ./making/plan { Plan, fixed_pieces }
+import ./own_rooms
+import ./rooms/kit { own_key }
+import ./saved
+
+// Each tab has its own, so that a reload comes back to the workshop.
+const open_key = "workshop"
+
+pub var open_id = Storage.get(:session, open_key)
+
+// Each room's, for as long as the page is open.
+var changes = Map<Text, Changes>()
+
+var picked = 0
+
+pub live room = if @open_id is some(id) and own_rooms.is_made(id) {
+  own_rooms.find(id)
+} else {
+  none
+}
+
+pub live is_open = @room is not none
+
+// The piece that's being worked on. It's her to begin with.
+pub live chosen = if @room is some(room) and @picked < room.design.plan.pieces.size {
+  @picked
+} else {
+  0
+}
+
+pub live can_undo = @open_id is some(id)
+  and @room is some(room)
+  and @changes.get(id) is some(made)
+  and made.can_undo(room.design)
+
+// With none, it closes the workshop.
+pub fn set_open(id: Text?) {
+  leave_field()
+  @picked = 0
+  @open_id = id
+  _ = Storage.set(:session, open_key, id)
+}
+
+pub fn choose(index: Int) { @picked = index }
+
+pub fn add(piece: Piece) {
+  plan = @room?.design.plan else return
+  if not can_add(plan, piece.kind) { return }
+  rearrange(with_added(plan, piece))
+  choose(plan.pieces.size)
+}
+
+pub fn change_chosen(piece: Piece, field: Text? = none) {
+  plan = @room?.design.plan else return
+  rearrange(with_changed(plan, @chosen, piece), field: field)
+}
+
+pub fn remove_chosen() {
+  plan = @room?.design.plan else return
+  if @chosen < fixed_pieces { return }
+  rearrange(without(plan, @chosen))
+  choose(0)
+}
+
+fn rearrange(plan: Plan, field: Text? = none) {
+  design = @room?.design else return
+  redesign(Design { ..design, plan }, field: field)
+}
+
+pub fn redesign(design: Design, field: Text? = none) {
+  (id, before) = open_version() else return
+  var after = copy before
+  @changes.get_or_insert(id, Changes()).make(edit after, design, field: field)
+  save(id, before, after)
+}
+
+pub fn undo() {
+  (id, before) = open_version() else return
+  var after = copy before
+  @changes.get_or_insert(id, Changes()).undo(edit after)
+  save(id, before, after)
+}
+
+pub fn leave_field() {
+  if @open_id is some(id) and edit @changes.get(id) is some(made) { made.leave_field() }
+}
+
+fn open_version() -> (Text, Version)? {
+  id = try @open_id
+  own_rooms.read_again()
+  (id, Version { room: try own_rooms.find(id), game: saved.kept_under(own_key(id)) })
+}
+
+fn save(id: Str, before: Version, after: Version) {
+  if after.room != before.room { own_rooms.save(id, after.room) }
+  if after.game != before.game { saved.keep_under(own_key(id), after.game) }
+}
