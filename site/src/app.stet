@@ -16,6 +16,7 @@ import ./sound
 import ./speaker { BrowserSpeaker, Speaker }
 import ./stage { Stage }
 import ./victory { Victory }
+import ./workshop/bench_keys
 import ./workshop/screen { Workshop }
 
 with Speaker = BrowserSpeaker {}
@@ -43,7 +44,7 @@ live tip = if play.is_showing {
 view Page() {
   <main
     class.building={building.is_open}
-    on.keydown={if not building.is_open { keys.press(event) }}
+    on.keydown={if building.is_open { bench_keys.press(event) } else { keys.press(event) }}
   >
     if building.open_id is some(id) and building.room is some(room) {
       <Workshop key={id} id={id} room={room}><Menu/></Workshop>

@@ -46,7 +46,10 @@ pub fn set_open(id: Text?) {
   _ = Storage.set(:session, open_key, id)
 }
 
-pub fn choose(index: Int) { @picked = index }
+pub fn choose(index: Int) {
+  leave_field()
+  @picked = index
+}
 
 pub fn add(piece: Piece) {
   plan = @room?.design.plan else return

@@ -1,8 +1,10 @@
 // The dialog that explains the game.
 import widgets/shortcuts
 import ./art/matryoshka { Figure, ShellBack, ShellFront }
+import ./building
 import ./keys
 import ./panel { Panel }
+import ./workshop/bench_keys
 
 pub view Help(on.close) {
   <Panel title="How to play" on.close={on.close()}>
@@ -26,9 +28,14 @@ pub view Help(on.close) {
       "Empty shells stay where they fall, and can hold a plate down. A bell stays rung. "
       "Cushions and drums never knock a shell off. Finish within par for three stars."
     </p>
+    <p>"To build a room of your own, and send it to a friend, see Your rooms, under Rooms."</p>
     <section class="keys">
       <h3>"Keys" <small>" Hold Shift with an arrow for finer steps."</small></h3>
-      <shortcuts.Sheet commands={keys.listed}/>
+      if building.is_open {
+        <shortcuts.Sheet commands={bench_keys.listed}/>
+      } else {
+        <shortcuts.Sheet commands={keys.listed}/>
+      }
     </section>
   </Panel>
 }

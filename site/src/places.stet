@@ -34,6 +34,10 @@ pub fn build(id: Str) {
   building.set_open(id)
 }
 
+pub fn try_it() {
+  if saved.room_with(@current_key) is not none { go_to(@current_key) }
+}
+
 // Opens the workshop on a copy of the room that has this key, or else on a bare floor.
 pub fn make(source: Str) {
   build(own_rooms.add(OwnRoom(copy_with(source) else bare_room, Clock.now().ms())))

@@ -5,7 +5,7 @@ import ../rules/geometry { Vector, vector }
 const side = 20.0
 const floor = 40.0
 
-const picture_width = room_width + 2.0 * side
+pub const picture_width = room_width + 2.0 * side
 pub const view_box = "{-side} {-side} {picture_width} {room_height + side + floor}"
 
 const flags_a_swag = 7

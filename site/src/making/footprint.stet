@@ -43,3 +43,10 @@ pub fn Footprint.overlaps(self, other: Footprint) -> Bool {
   max(@left, other.left) < min(@right, other.right)
     and max(@bottom, other.bottom) < min(@top, other.top)
 }
+
+pub fn Footprint.has(self, x: Int, y: Int) -> Bool { @left <= x <= @right and @bottom <= y <= @top }
+
+pub fn Footprint.thickened_to(self, least: Int) -> Footprint {
+  (across, up) = (max(least - @width(), 0) / 2, max(least - @height(), 0) / 2)
+  Footprint { left: @left - across, right: @right + across, bottom: @bottom - up, top: @top + up }
+}

@@ -37,6 +37,8 @@ aside {
   background: var(--popover);
 }
 aside > * { flex: none; margin: 0 }
+.hint { color: var(--muted-foreground); font-size: 0.85rem }
+@media (hover: none) { .hint { display: none } }
 .faults { display: grid; gap: 0.3rem }
 h3 { margin: 0; font: 700 1.05rem var(--font-heading) }
 .fault { display: flex; align-items: start; justify-content: start; gap: 0.4rem; height: auto; text-align: left; white-space: normal }

@@ -7,6 +7,7 @@ import ../making/own_room { OwnRoom }
 import ../making/plan { Plan }
 import ../own_rooms
 import ../places
+import ./hand
 import ./inspector { Inspector }
 import ./palette { Palette }
 import ./picture { Picture }
@@ -14,7 +15,7 @@ import ./words { Words }
 
 // The children are the page's menu.
 pub view Workshop(id: Str, room: OwnRoom, children: view()) {
-  plan = room.design.plan
+  live plan = hand.previewed(room.design.plan)
 
   <div class="workshop">
     <header>
@@ -22,8 +23,8 @@ pub view Workshop(id: Str, room: OwnRoom, children: view()) {
       children()
     </header>
     <div class="bench">
-      <Picture plan={plan}/>
-      <p class="verdict-line" class.broken={not is_sound(plan)} role="status">{status(room)}</p>
+      <Picture plan={@plan}/>
+      <p class="verdict-line" class.broken={not is_sound(@plan)} role="status">{status(@plan, room.par())}</p>
     </div>
     <div class="actions">
       <button disabled={not building.can_undo} on.click={building.undo()}>
@@ -31,17 +32,18 @@ pub view Workshop(id: Str, room: OwnRoom, children: view()) {
       </button>
       <button
         class="primary"
-        disabled={not is_sound(plan)}
-        on.click={places.go_to(places.current_key)}
+        disabled={not is_sound(@plan)}
+        on.click={places.try_it()}
       >
         <Icon name={icons.play}/>"Try it"
       </button>
     </div>
-    <div class="supplies"><Palette plan={plan}/></div>
+    <div class="supplies"><Palette plan={@plan}/></div>
     <aside>
       if own_rooms.is_unsaved(id) { <p class="alert danger">{own_rooms.refusal}</p> }
-      <Inspector plan={plan}/>
-      <Faults plan={plan}/>
+      <Inspector plan={@plan}/>
+      <p class="hint">"Drag a piece to move it, or use the arrow keys. N chooses the next one."</p>
+      <Faults plan={@plan}/>
       <Words design={room.design}/>
     </aside>
   </div>
@@ -52,16 +54,15 @@ fn complaint(plan: Plan, index: Int) -> Text? {
 }
 
 // What's wrong with the chosen piece comes before what's wrong with any other.
-fn status(room: OwnRoom) -> Text {
-  plan = room.design.plan
+fn status(plan: Plan, par: Int?) -> Text {
   if complaint(plan, building.chosen) is some(words) { return words }
   for index in 0..plan.pieces.size {
     if complaint(plan, index) is some(words) { return words }
   }
 
-  par = room.par()
+  tosses = par
     else return "Try it, and win in {highest_par} tosses or fewer for a par and a link."
-  "Par is {par}. Changing a piece drops the par and the link, unless you undo it."
+  "Par is {tosses}. Changing a piece drops the par and the link, unless you undo it."
 }
 
 view Faults(plan: Plan) {
