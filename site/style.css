@@ -49,3 +49,6 @@ body { min-height: 100dvh; background: radial-gradient(ellipse at 50% 40%, #3320
 @media (prefers-reduced-motion: reduce) {
   main * { animation: none !important; transition: none !important }
 }
+
+/* Messages come at the top, where they don't cover Toss. */
+.toasts { --toasts-inset: 1rem 1rem auto auto }

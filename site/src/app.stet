@@ -6,12 +6,14 @@ import ./building
 import ./controls { AimControls, Retries }
 import ./help { Help }
 import ./keys
+import ./link_button { LinkDialog }
 import ./places
 import ./play
 import ./room_list { RoomList }
 import ./rules/advice { advice }
 import ./saved
 import ./scoreboard { RoomTitle, Scoreboard }
+import ./sharing
 import ./sound
 import ./speaker { BrowserSpeaker, Speaker }
 import ./stage { Stage }
@@ -41,6 +43,14 @@ live tip = if play.is_showing {
   advice(play.game) else play.room.tip_for(play.game.doll.layers())
 }
 
+task follow_links {
+  restart on sharing.sent_text
+
+  text = sharing.sent_text else return
+  @open_panel = none
+  sharing.open_link(text)
+}
+
 view Page() {
   <main
     class.building={building.is_open}
@@ -53,6 +63,7 @@ view Page() {
     }
     if @open_panel == :rooms { <RoomList on.close={@open_panel = none}/> }
     if @open_panel == :help { <Help on.close={@open_panel = none}/> }
+    <LinkDialog/>
     <dialog.ConfirmDialog/>
     <toasts.ToastList/>
   </main>

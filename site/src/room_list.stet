@@ -2,6 +2,7 @@
 import icons { Icon }
 import widgets/dialog
 import ./art/drawn_plan { DrawnPlan }
+import ./link_button { LinkButton }
 import ./making/own_room { OwnRoom }
 import ./own_rooms
 import ./panel { Panel }
@@ -96,6 +97,7 @@ view OwnCard(id: Str, own: OwnRoom, index: Int, on.close) {
       <DrawnPlan plan={own.design.plan}/>
     </RoomCard>
     <div class="labels">
+      if own.is_shared { <span class="badge">"Shared"</span> }
       if own_rooms.is_unsaved(id) { <span class="badge danger">"Not saved"</span> }
     </div>
     <div class="tools">
@@ -111,6 +113,7 @@ view OwnCard(id: Str, own: OwnRoom, index: Int, on.close) {
           <Icon name={icons.hammer}/>"Build"
         </button>
       }
+      <LinkButton room={own} class="small ghost" aria-label="Copy link to {title}">"Copy link"</LinkButton>
       <button
         class="small ghost icon"
         aria-label="Delete {title}"

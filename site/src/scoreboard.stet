@@ -3,6 +3,7 @@ import ./art/matryoshka { Figure }
 import ./play
 import ./rooms/all { rooms }
 import ./rules/sizes { most_layers, radius }
+import ./saved
 
 pub view RoomTitle() {
   <hgroup class.own={play.room_index is none}>
@@ -10,6 +11,7 @@ pub view RoomTitle() {
     <h2>
       {play.room.title}
       if play.room_index is some(index) { <small>" {index + 1} of {rooms.size}"</small> }
+      if saved.own_room_of(play.room) is some(own) and own.is_shared { <small>" Shared"</small> }
     </h2>
   </hgroup>
 }

@@ -19,6 +19,6 @@
 .victory > * { margin: 0 }
 .prize { display: flex; font-size: clamp(1.4rem, 6vmin, 2.6rem) }
 h2 { font-family: var(--font-heading); font-size: clamp(1.3rem, 5vmin, 2.2rem) }
-.choices { display: flex; gap: 0.6rem }
+.choices { display: flex; flex-wrap: wrap; justify-content: center; gap: 0.6rem }
 
 @keyframes arrive { from { opacity: 0; scale: 0.8 } }

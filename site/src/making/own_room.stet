@@ -25,6 +25,17 @@ pub fn OwnRoom.new(design: Design, added_at: Int) -> OwnRoom {
   OwnRoom { design, is_shared: false, added_at, best: none, solution: [] }
 }
 
+// It's none unless the tosses win.
+pub fn OwnRoom.shared(design: Design, tosses: [Aim], added_at: Int) -> OwnRoom? {
+  claim (result is not none) == is_solution(design.plan, tosses)
+  claim if result is some(room) {
+    identical(room.design, design) and room.solution == tosses and room.is_shared and room.best is none
+  }
+
+  if not is_solution(design.plan, tosses) { return none }
+  OwnRoom { design, is_shared: true, added_at, best: none, solution: tosses }
+}
+
 pub fn OwnRoom.par(self) -> Int? {
   if @solution.is_empty() { none } else { @solution.size }
 }

@@ -20,7 +20,7 @@ h2 { overflow: hidden; font: 700 1.6rem/1.2 var(--font-heading); text-overflow: 
 .broken, .fault { color: #ff9a76 }
 
 .actions { grid-area: actions; display: flex; align-items: center; gap: 0.4rem }
-.actions > * { flex: 1 1 auto; padding-inline: 0.5rem }
+.actions > :global(*) { flex: 1 1 auto; padding-inline: 0.5rem }
 .supplies { grid-area: supplies }
 
 /* It scrolls, so that a long list of faults never moves the picture. */

@@ -1,6 +1,7 @@
 // The workshop, which takes the game's place on the page.
 import icons { Icon }
 import ../building
+import ../link_button { LinkButton }
 import ../making/design { highest_par }
 import ../making/faults { fault_of, is_sound, reason }
 import ../making/own_room { OwnRoom }
@@ -30,6 +31,7 @@ pub view Workshop(id: Str, room: OwnRoom, children: view()) {
       <button disabled={not building.can_undo} on.click={building.undo()}>
         <Icon name={icons.undo_2}/>"Undo"
       </button>
+      <LinkButton room={room}>"Copy link"</LinkButton>
       <button
         class="primary"
         disabled={not is_sound(@plan)}
