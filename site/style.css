@@ -50,5 +50,5 @@ body { min-height: 100dvh; background: radial-gradient(ellipse at 50% 40%, #3320
   main * { animation: none !important; transition: none !important }
 }
 
-/* Messages come at the top, where they don't cover Toss. */
-.toasts { --toasts-inset: 1rem 1rem auto auto }
+/* In a wide window, Toss is in the corner where a message would go. */
+@media (orientation: landscape) { .toasts { --toasts-inset: 1rem auto auto 1rem } }

@@ -17,7 +17,8 @@ header, footer {
 }
 .theater { position: relative }
 .tip { margin: 0; color: var(--cream); font: italic 1.1rem/1.3 var(--font-heading); text-align: center }
-nav { display: flex; gap: 0.4rem }
+nav { display: flex; flex-wrap: wrap; gap: 0.4rem }
+.tip { overflow-wrap: anywhere }
 .turn-phone { display: none; color: var(--muted-foreground); text-align: center }
 
 /* A phone that's upright. The title and the menu share a row, with the scores below them. */

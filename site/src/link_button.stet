@@ -4,7 +4,7 @@ import ./making/own_room { OwnRoom }
 import ./panel { Panel }
 import ./sharing
 
-data Shown { title: Text, link: Text, is_copied: Bool? = none }
+data Shown { link: Text, is_copied: Bool? = none }
 
 var shown: Shown? = none
 
@@ -12,7 +12,7 @@ action copy_link(room: OwnRoom) {
   restart if running
 
   link = sharing.link_to(room) else return
-  @shown = Shown { title: room.design.title, link }
+  @shown = Shown { link }
   is_copied = await Clipboard.write(link)
   if edit @shown is some(open) { open.is_copied = is_copied }
 }
@@ -27,7 +27,7 @@ pub view LinkButton(room: OwnRoom, children: view(), ...button) {
 pub view LinkDialog() {
   open = @shown else return
 
-  <Panel title="Link to {open.title}" on.close={@shown = none}>
+  <Panel title="Send this room" on.close={@shown = none}>
     <p role="status">
       match open.is_copied {
         some(true) => "Copied. Whoever opens it gets the room as it is now, with its par."

@@ -18,6 +18,15 @@ pub view RoomList(on.close) {
   total = "{saved.all_stars} of {3 * rooms.size} stars"
 
   <Panel title="Rooms" note={total} is_wide={true} on.close={on.close()}>
+    <button
+      class="link jump"
+      on.click={
+        Window.focus("make-room")
+        Window.scroll_to("your-rooms")
+      }
+    >
+      "Make your own, in Your rooms"<Icon name={icons.arrow_down}/>
+    </button>
     <div class="rooms">
       for index, room in rooms key index {
         <RoomCard
@@ -60,6 +69,7 @@ view YourRooms(on.close) {
         </select>
       </label>
       <button
+        id="make-room"
         class="primary"
         on.click={
           places.make(@source)
@@ -113,7 +123,9 @@ view OwnCard(id: Str, own: OwnRoom, index: Int, on.close) {
           <Icon name={icons.hammer}/>"Build"
         </button>
       }
-      <LinkButton room={own} class="small ghost" aria-label="Copy link to {title}">"Copy link"</LinkButton>
+      <LinkButton room={own} class="small ghost" aria-label="Copy link to {title}">
+        "Copy link"
+      </LinkButton>
       <button
         class="small ghost icon"
         aria-label="Delete {title}"

@@ -34,3 +34,9 @@ dd { margin: 0; font-size: 1.35rem; font-weight: 700; line-height: 1.15 }
   dl { display: grid; grid-template-columns: 1fr 1fr; gap: 0.1rem 1rem; text-align: left }
   dd { font-size: 1.1rem }
 }
+
+/* A maker's title may be long, and is cut short so that the bar keeps to its rows. */
+.own { flex: 1 1 9rem; grid-template-columns: minmax(0, 1fr); min-width: 0 }
+.own h2 { display: flex; align-items: baseline }
+.own .title { overflow: hidden; text-overflow: ellipsis; white-space: nowrap }
+@media (min-width: 46.01rem) and (min-height: 32.01rem) { .own h2 { font-size: 1.3rem } }

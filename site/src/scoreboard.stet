@@ -9,7 +9,7 @@ pub view RoomTitle() {
   <hgroup class.own={play.room_index is none}>
     <h1>"Dolls Within Dolls"</h1>
     <h2>
-      {play.room.title}
+      <span class="title">{play.room.title}</span>
       if play.room_index is some(index) { <small>" {index + 1} of {rooms.size}"</small> }
       if saved.own_room_of(play.room) is some(own) and own.is_shared { <small>" Shared"</small> }
     </h2>

@@ -29,7 +29,9 @@ pub view Victory(on.browse) {
     }
     <div class="choices">
       <button on.click={places.go_to(play.room.key())}>"Play again"</button>
-      if saved.own_room_of(play.room) is some(own) { <LinkButton room={own}>"Copy link"</LinkButton> }
+      if saved.own_room_of(play.room) is some(own) {
+        <LinkButton room={own}>"Copy link"</LinkButton>
+      }
       if next is some(index) and index < rooms.size {
         <button class="primary" autofocus on.click={play.enter(rooms[index])}>"Next room"</button>
       } else if places.made_id is some(id) {

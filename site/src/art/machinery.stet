@@ -1,10 +1,12 @@
 // Gates and their switches. A gate, its switches and the cords between them share a color.
-import ../rules/gate { Gate, Switch, Trigger, plate_width }
+import ../rules/gate { Gate, Switch, plate_width }
 import ../rules/geometry { Rect }
 import ../rules/sizes { Layers }
 
-// A heavy plate's tag, measured from the middle of the plate.
-const tag = Rect { left: -52.0, top: -136.0, width: 104.0, height: 34.0 }
+// A heavy plate's tag, measured from the middle of the plate. It hangs no higher than the ceiling.
+fn tag_of(plate: Switch) -> Rect {
+  Rect { left: -52.0, top: -min(plate.at.y, 136.0), width: 104.0, height: 34.0 }
+}
 
 // A gate has a lamp for each switch, on the wall above it.
 fn lamp_y(doorway: Rect, index: Int) -> F64 { doorway.top - 30.0 - 40.0 * F64(index) }
@@ -17,7 +19,7 @@ pub view GateBack(gate: Gate, number: Int) {
       <g class.on={switch.is_on}>
         <path class="cord" d="M {switch.at.x} {switch.at.y} V {rail} H {gate.doorway.middle()}"/>
         <g transform="translate({switch.at.x} {switch.at.y})">
-          <Hanging trigger={switch.trigger}/>
+          <Hanging switch={switch}/>
         </g>
       </g>
     }
@@ -40,15 +42,15 @@ pub view GateFront(gate: Gate, number: Int) {
 // A switch in the workshop that works no gate yet.
 pub view LooseSwitch(switch: Switch) {
   <g class="no-circuit">
-    <g transform="translate({switch.at.x} {switch.at.y})"><Hanging trigger={switch.trigger}/></g>
+    <g transform="translate({switch.at.x} {switch.at.y})"><Hanging switch={switch}/></g>
     if switch.trigger is :plate(_) { <Plate switch={switch}/> }
   </g>
 }
 
-view Hanging(trigger: Trigger) {
-  match trigger {
+view Hanging(switch: Switch) {
+  match switch.trigger {
     :bell => <Bell/>
-    :plate(least) => if least > 1 { <WeightTag least={least}/> }
+    :plate(least) => if least > 1 { <WeightTag least={least} tag={tag_of(switch)}/> }
   }
 }
 
@@ -69,7 +71,7 @@ view Plate(switch: Switch) {
   </g>
 }
 
-view WeightTag(least: Layers) {
+view WeightTag(least: Layers, tag: Rect) {
   <g class="weight-tag size-{least}">
     <rect x={tag.left} y={tag.top} width={tag.width} height={tag.height} rx="8"/>
     <text y={tag.top + 24.0}>"NEEDS {least}"</text>
@@ -79,6 +81,7 @@ view WeightTag(least: Layers) {
 // Where a heavy plate shows its number. No other switch has one.
 pub fn tag_area(switch: Switch) -> Rect? {
   if switch.trigger is :bell | :plate(1) { return none }
+  tag = tag_of(switch)
   Rect { ..tag, left: switch.at.x + tag.left, top: switch.at.y + tag.top }
 }
 

@@ -7,15 +7,23 @@ import ./matryoshka { Silhouette }
 const cube_side = 64.0
 const book_thickness = 22.0
 const lintel_height = 80.0
+const least_width = 40.0
 const letters = ["A", "B", "C", "D", "E", "F", "G"]
 
 pub view Toy(block: Block) {
-  (width, height) = (block.area.width, block.area.height)
+  // A maker's toy may be too small for its trimmings, so it's drawn larger and then squeezed.
+  area = block.area
+  (width, height) = (max(area.width, least_width), max(area.height, least_height(block)))
+  squeeze = "scale({area.width / width} {max(area.height, 0.0) / height})"
+  is_squeezed = (width, height) != (area.width, area.height)
 
   // Toys in different places get different colors and letters.
   seed = (block.area.left / 8.0).to_int_clamped(0, 1000)
 
-  <g class="toy" transform="translate({block.area.left} {block.area.top})">
+  <g
+    class="toy"
+    transform="translate({area.left} {area.top}){if is_squeezed { squeeze } else { "" }}"
+  >
     match block.toy {
       :plank => <Plank width={width} height={height}/>
       :cubes => <Cubes height={height} seed={seed}/>
@@ -25,6 +33,10 @@ pub view Toy(block: Block) {
       :drum => <Drum width={width} height={height}/>
     }
   </g>
+}
+
+fn least_height(block: Block) -> F64 {
+  if block.toy is :arch(_) { lintel_height } else { book_thickness }
 }
 
 // How many pieces of about `length` make up `whole`.
@@ -67,8 +79,15 @@ view Books(width: F64, height: F64, seed: Int) {
 view Arch(width: F64, height: F64, size: Layers) {
   <g class="arch size-{size}">
     <rect class="wood" width={width} height={height} rx="3"/>
-    <rect class="carving" x="10" y="10" width={width - 20.0} height={height - 100.0} rx="6"/>
-    for i in 0..pieces(height - 130.0, 44.0) {
+    <rect
+      class="carving"
+      x="10"
+      y="10"
+      width={width - 20.0}
+      height={max(height - 100.0, 0.0)}
+      rx="6"
+    />
+    for i in 0..pieces(height - 130.0, 44.0) if height >= 132.0 {
       <path
         class="diamond"
         d="M {width / 2.0} {height - 104.0 - F64(i) * 44.0} l 11 -14 l -11 -14 l -11 14 Z"

@@ -29,7 +29,10 @@ pub fn OwnRoom.new(design: Design, added_at: Int) -> OwnRoom {
 pub fn OwnRoom.shared(design: Design, tosses: [Aim], added_at: Int) -> OwnRoom? {
   claim (result is not none) == is_solution(design.plan, tosses)
   claim if result is some(room) {
-    identical(room.design, design) and room.solution == tosses and room.is_shared and room.best is none
+    identical(room.design, design)
+      and room.solution == tosses
+      and room.is_shared
+      and room.best is none
   }
 
   if not is_solution(design.plan, tosses) { return none }

@@ -41,8 +41,16 @@ view Fields(plan: Plan, piece: Piece) {
     />
     match piece.kind {
       :toy(stuff, width, height) => {
-        <NumberField label="Width" amount={width} on.enter={set_kind(:toy(stuff, value, height), field: "width")}/>
-        <NumberField label="Height" amount={height} on.enter={set_kind(:toy(stuff, width, value), field: "height")}/>
+        <NumberField
+          label="Width"
+          amount={width}
+          on.enter={set_kind(:toy(stuff, value, height), field: "width")}
+        />
+        <NumberField
+          label="Height"
+          amount={height}
+          on.enter={set_kind(:toy(stuff, width, value), field: "height")}
+        />
       }
       :cubes(count) => <NumberField
         label="Cubes high"
@@ -52,7 +60,11 @@ view Fields(plan: Plan, piece: Piece) {
       />
       :cottage(wants) => <SizeField label="Wants" size={wants} on.pick={set_kind(:cottage(value))}/>
       :arch(fits) => <SizeField label="Fits" size={fits} on.pick={set_kind(:arch(value))}/>
-      :plate(needs, gate) => <SizeField label="Needs" size={needs} on.pick={set_kind(:plate(value, gate))}/>
+      :plate(needs, gate) => <SizeField
+        label="Needs"
+        size={needs}
+        on.pick={set_kind(:plate(value, gate))}
+      />
       :doll | :gate | :bell(_) => {}
     }
     if piece.is_switch() { <GateField plan={plan} piece={piece}/> }

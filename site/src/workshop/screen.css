@@ -11,7 +11,7 @@
   padding-block: 0.6rem;
 }
 header { grid-area: head; display: flex; align-items: center; justify-content: space-between; gap: 1rem }
-hgroup { display: grid; grid-template-columns: minmax(0, 1fr); gap: 0 }
+hgroup { flex: 1 1 0; display: grid; grid-template-columns: minmax(0, 1fr); gap: 0 }
 h1 { color: var(--gold); font: 700 0.75rem var(--font-sans); letter-spacing: 0.16em; text-transform: uppercase }
 h2 { overflow: hidden; font: 700 1.6rem/1.2 var(--font-heading); text-overflow: ellipsis; white-space: nowrap }
 
@@ -72,6 +72,7 @@ h3 { margin: 0; font: 700 1.05rem var(--font-heading) }
   .bench { position: sticky; top: 0.4rem; align-self: start; gap: 0.3rem }
   .verdict-line { min-height: 0; font-size: 0.85rem; line-height: 1.1 }
   header { gap: 0.3rem }
+  .actions :global(svg) { display: none }
   h1 { font-size: 0.6rem; letter-spacing: 0.05em }
   h2 { font-size: 0.9rem }
   aside { contain: none; padding: 0.5rem }

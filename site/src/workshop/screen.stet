@@ -25,18 +25,16 @@ pub view Workshop(id: Str, room: OwnRoom, children: view()) {
     </header>
     <div class="bench">
       <Picture plan={@plan}/>
-      <p class="verdict-line" class.broken={not is_sound(@plan)} role="status">{status(@plan, room.par())}</p>
+      <p class="verdict-line" class.broken={not is_sound(@plan)} role="status">
+        {status(@plan, room.par())}
+      </p>
     </div>
     <div class="actions">
       <button disabled={not building.can_undo} on.click={building.undo()}>
         <Icon name={icons.undo_2}/>"Undo"
       </button>
       <LinkButton room={room}>"Copy link"</LinkButton>
-      <button
-        class="primary"
-        disabled={not is_sound(@plan)}
-        on.click={places.try_it()}
-      >
+      <button class="primary" disabled={not is_sound(@plan)} on.click={places.try_it()}>
         <Icon name={icons.play}/>"Try it"
       </button>
     </div>
@@ -62,8 +60,7 @@ fn status(plan: Plan, par: Int?) -> Text {
     if complaint(plan, index) is some(words) { return words }
   }
 
-  tosses = par
-    else return "Try it, and win in {highest_par} tosses or fewer for a par and a link."
+  tosses = par else return "Try it, and win in {highest_par} tosses or fewer for a par and a link."
   "Par is {tosses}. Changing a piece drops the par and the link, unless you undo it."
 }
 
