@@ -2,7 +2,12 @@
 // from the room's start, so no saved text can put her anywhere that play couldn't.
 import json { Json }
 import ./aim { Aim }
+import ./body { ticks_a_second }
 import ./game { Game, Layout }
+
+// A damaged save could hold enough tosses to hang the page at every visit. Two hours of flight is
+// some 5,000 ordinary tosses, and takes about three seconds to play in the fullest room.
+const longest_game = 2 * 60 * 60 * ticks_a_second
 
 // `places` and `switches` are how the tosses left her, the shells and the switches. If a later
 // version changes the room, the same tosses may lead to a game that the player never had.
@@ -37,26 +42,30 @@ pub fn resume(layout: Layout, kept: Kept?) -> Game {
     result.can_toss() and Kept.of(result) == kept
   }
 
-  if kept is some(found) and replay(layout, found.aims) is some(game) and Kept.of(game) == kept {
+  if kept is some(found)
+      and replay(layout, found.aims, most_ticks: longest_game) is some(game)
+      and Kept.of(game) == kept {
     return game
   }
 
   Game(layout)
 }
 
-// Plays each toss to its end. It's none unless they all leave her ready for another.
-pub fn replay(layout: Layout, aims: [Aim]) -> Game? {
+// Plays each toss to its end. It's none unless they all leave her ready for another, within
+// `most_ticks` in all.
+pub fn replay(layout: Layout, aims: [Aim], most_ticks: Int? = none) -> Game? {
   claim if result is some(game) {
     game.aims == aims
       and game.can_toss()
       and identical((game.blocks, game.exit), (layout.blocks, layout.exit))
   }
 
-  var game = Game(layout)
+  var game = Game(layout), ticks = 0
   if not game.can_toss() { return none }
   for aim in aims {
     game.play_out(aim)
-    if not game.can_toss() { return none }
+    ticks += game.ticks
+    if not game.can_toss() or (most_ticks is some(most) and ticks > most) { return none }
   }
 
   game

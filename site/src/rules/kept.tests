@@ -65,3 +65,13 @@ test "a toss that never ends is given up" {
   layout.exit.wanted = 1
   expect replay(layout, tosses([(0, 50)])) is none
 }
+
+test "a kept game of thousands of tosses comes back, and one too long to play in time is dropped" {
+  set_time_limit(2m)
+  layout = rooms[0].layout
+  kept = Kept.of(after(layout, [(0, 80)])) else panic("it wasn't kept")
+  for (count, kept_count) in [(2000, 2000), (200_000, 0)] {
+    expect resume(layout, Kept { ..kept, aims: List.filled(count, kept.aims[0]) }).tosses
+      == kept_count
+  }
+}
