@@ -11,7 +11,11 @@ import ./saved
 // Each tab has its own, so that a reload comes back to the workshop.
 const open_key = "workshop"
 
-pub var open_id = Storage.get(:session, open_key)
+pub var open_id = if Storage.get(:session, open_key) is some(id) {
+  some(id)
+} else {
+  saved.broken_last_room()
+}
 
 // Each room's, for as long as the page is open.
 var changes = Map<Text, Changes>()

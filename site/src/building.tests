@@ -235,3 +235,12 @@ test "the workshop says when the browser won't save, until it does" {
   tab.reload()
   expect own_titles(tab) == ["My Arch"]
 }
+
+test "a later visit opens the workshop if the last room was left broken" {
+  tab = open_tab("/")
+  make_my_arch(tab)
+  for button in ["Try it", "Build"] { tab.click(button) }
+  add_piece(tab, "cubes", 130)
+  tab.close()
+  expect faults(open_tab("/")) == ["Doll: Overlaps the cubes.", "Cubes: Overlaps her."]
+}

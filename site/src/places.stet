@@ -8,6 +8,8 @@ import ./play
 import ./rooms/all { rooms }
 import ./rooms/kit { own_key, own_prefix }
 import ./saved
+import ./slingshot
+import ./workshop/hand
 
 pub live current_key = if building.open_id is some(id) { own_key(id) } else { play.room.key() }
 
@@ -30,6 +32,9 @@ pub fn choose(key: Str) {
 }
 
 pub fn build(id: Str) {
+  // A pointer that's down as its picture goes is never heard to lift.
+  slingshot.cancel()
+  hand.cancel()
   play.put_away()
   building.set_open(id)
 }

@@ -59,6 +59,12 @@ pub fn stars_in(room: Room) -> Int {
 
 pub fn last_room() -> Room { room_with(@slot.value.last_room) else rooms[0] }
 
+// The id of the last room that was played, if it has since been left breaking a rule.
+pub fn broken_last_room() -> Text? {
+  id = try @slot.value.last_room.strip_prefix(own_prefix)
+  if own_rooms.is_made(id) and room_with(own_key(id)) is none { id } else { none }
+}
+
 pub fn record_visit(room: Room) { @slot.change(it => it.last_room = room.key()) }
 
 pub fn record_win(room: Room, game: Game) {

@@ -85,3 +85,13 @@ test "on a phone, a finger drags a thin shelf, and a second finger has no say" {
   expect tab.value("From the left") == "0" and (number_in(tab, "From the floor") - 276).abs() <= 4
   expect place_in_plan(tab, "Cottage") == "950 0"
 }
+
+test "a drag that's under way when the workshop is left is forgotten" {
+  set_time_limit(2m)
+  tab = open_workshop()
+  pull(tab, (630.0, 300.0), (430.0, 300.0))
+  tab.press("t")
+  tab.pointer_up()
+  tab.click("Build")
+  expect place_in_plan(tab, "Arch") == "600 0"
+}
