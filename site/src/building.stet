@@ -80,17 +80,17 @@ fn rearrange(plan: Plan, field: Text? = none) {
 }
 
 pub fn redesign(design: Design, field: Text? = none) {
-  (id, before) = open_version() else return
-  var after = copy before
-  @changes.get_or_insert(id, Changes()).make(edit after, design, field: field)
-  save(id, before, after)
+  (id, earlier) = open_version() else return
+  var later = copy earlier
+  @changes.get_or_insert(id, Changes()).make(edit later, design, field: field)
+  save(id, earlier, later)
 }
 
 pub fn undo() {
-  (id, before) = open_version() else return
-  var after = copy before
-  @changes.get_or_insert(id, Changes()).undo(edit after)
-  save(id, before, after)
+  (id, earlier) = open_version() else return
+  var later = copy earlier
+  @changes.get_or_insert(id, Changes()).undo(edit later)
+  save(id, earlier, later)
 }
 
 pub fn leave_field() {
@@ -103,7 +103,10 @@ fn open_version() -> (Text, Version)? {
   (id, Version { room: try own_rooms.find(id), game: saved.kept_under(own_key(id)) })
 }
 
-fn save(id: Str, before: Version, after: Version) {
-  if after.room != before.room { own_rooms.save(id, after.room) }
-  if after.game != before.game { saved.keep_under(own_key(id), after.game) }
+fn save(id: Str, earlier: Version, later: Version) {
+  // A change touches only that room and its game.
+  claim before Storage.set(_, key, _) { key == "room/" + id or key == "game/" + ("own/" + id) }
+
+  if later.room != earlier.room { own_rooms.save(id, later.room) }
+  if later.game != earlier.game { saved.keep_under(own_key(id), later.game) }
 }

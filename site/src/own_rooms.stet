@@ -51,6 +51,8 @@ pub fn add(room: OwnRoom) -> Text {
 }
 
 pub fn save(id: Str, room: OwnRoom) {
+  claim before Storage.set(_, key, _) { key == "room/" + id }
+
   text = room.saved_text()
   if Storage.set(:local, prefix + id, text) {
     _ = @refused.swap_remove(id)
@@ -62,6 +64,8 @@ pub fn save(id: Str, room: OwnRoom) {
 }
 
 pub fn remove(id: Str) {
+  claim before Storage.set(_, key, _) { key == "room/" + id }
+
   _ = Storage.set(:local, prefix + id, none)
   _ = @refused.swap_remove(id)
   read_again()

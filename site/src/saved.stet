@@ -91,6 +91,8 @@ pub fn record_game(room: Room, game: Game) {
 }
 
 pub fn keep_under(key: Str, kept: Kept?) {
+  claim before Storage.set(_, stored, _) { stored == "game/" + key }
+
   if Storage.set(:local, games_prefix + key, kept.map(it => json.encode(it))) {
     _ = @refused.swap_remove(key)
     @games = read_games()
@@ -100,6 +102,8 @@ pub fn keep_under(key: Str, kept: Kept?) {
 }
 
 pub fn delete_room(id: Str) {
+  claim before Storage.set(_, key, _) { key == "room/" + id or key == "game/" + ("own/" + id) }
+
   own_rooms.remove(id)
   keep_under(own_key(id), none)
 }

@@ -25,6 +25,8 @@ pub fn open_link(text: Str) {
 
 // Returns the room's id. If several match, it's the one that came by a link, or else the oldest.
 fn receive(sent: OwnRoom) -> Text {
+  claim Storage.set.calls.size <= 1
+
   own_rooms.read_again()
   found = own_rooms.listed
       .filter(it => is_same_room(it.room, sent))

@@ -9,7 +9,11 @@ pub data Version { room: OwnRoom, game: Kept? }
 
 fn Version.redesign(edit self, design: Design) {
   // A game is only ever kept with the plan that it was played in.
-  claim @game == if @room.design.plan == old @room.design.plan { old @game } else { none }
+  claim if @room.design.plan == old @room.design.plan {
+    identical(@game, old @game)
+  } else {
+    @game is none
+  }
 
   before = copy @room.design.plan
   @room.redesign(design)
@@ -19,7 +23,7 @@ fn Version.redesign(edit self, design: Design) {
 // Undoing a title or a tip keeps whatever has been won or played since.
 fn Version.go_back_to(edit self, earlier: Version) {
   claim if earlier.room.design.plan == old @room.design.plan {
-    (@room.solution, @room.best, @game) == (old @room.solution, old @room.best, old @game)
+    identical((@room.solution, @room.best, @game), (old @room.solution, old @room.best, old @game))
   } else {
     identical(self, earlier)
   }

@@ -32,6 +32,18 @@ pub fn read_link(text: Str, added_at: Int) -> OwnRoom? {
   OwnRoom.shared(letter.design, letter.tosses, added_at)
 }
 
+// No link is made that wouldn't open, and it opens the room as it was.
+pub proof fn links_open(room: OwnRoom, added_at: Int) {
+  claim if link_text(room) returns some(text) and read_link(text, added_at) returns found {
+    found is some(opened) and opened.design == room.design and opened.solution == room.solution
+  }
+
+  letter = Letter { design: room.design, tosses: room.solution }
+  written = json.encode(letter)
+  proof codec.base64_round_trip(written, codec.base64_url_safe)
+  prove codec.from_base64(codec.base64_url(written)) == written.bytes
+}
+
 // Whether a link's room is one that the player has already. The order of pieces can settle a tie in
 // the physics, so the link's tosses have to win this one too.
 pub fn is_same_room(own: OwnRoom, sent: OwnRoom) -> Bool {
