@@ -16,9 +16,8 @@ header, footer {
   gap: 0.5rem 1rem;
 }
 .theater { position: relative }
-.tip { margin: 0; color: var(--cream); font: italic 1.1rem/1.3 var(--font-heading); text-align: center }
+.tip { min-height: 1.3em; margin: 0; overflow-wrap: anywhere; color: var(--cream); font: italic 1.1rem/1.3 var(--font-heading); text-align: center }
 nav { display: flex; flex-wrap: wrap; gap: 0.4rem }
-.tip { overflow-wrap: anywhere }
 .turn-phone { display: none; color: var(--muted-foreground); text-align: center }
 
 /* A phone that's upright. The title and the menu share a row, with the scores below them. */
@@ -47,5 +46,5 @@ nav { display: flex; flex-wrap: wrap; gap: 0.4rem }
   footer { grid-area: 2 / 2 / 4; align-self: end; flex-direction: column; gap: 0.3rem }
 }
 
-/* The workshop has a grid of its own. */
-main.building { grid-template: none / minmax(0, 1fr); width: calc(100% - 1.5rem) }
+/* The workshop has a grid of its own. It starts at the top, so that the picture stays still during a drag. */
+main.building { grid-template: none / minmax(0, 1fr); align-content: start; width: calc(100% - 1.5rem) }

@@ -48,6 +48,7 @@ task follow_links {
 
   text = sharing.sent_text else return
   @open_panel = none
+  link_button.close()
   sharing.open_link(text)
 }
 

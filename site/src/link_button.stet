@@ -17,6 +17,8 @@ action copy_link(room: OwnRoom) {
   if edit @shown is some(open) { open.is_copied = is_copied }
 }
 
+pub fn close() { @shown = none }
+
 // A room that has no par has no link, and so no button.
 pub view LinkButton(room: OwnRoom, children: view(), ...button) {
   if room.par() is none { return }
@@ -27,7 +29,7 @@ pub view LinkButton(room: OwnRoom, children: view(), ...button) {
 pub view LinkDialog() {
   open = @shown else return
 
-  <Panel title="Send this room" on.close={@shown = none}>
+  <Panel title="Send this room" on.close={close()}>
     <p role="status">
       match open.is_copied {
         some(true) => "Copied. Whoever opens it gets the room as it is now, with its par."

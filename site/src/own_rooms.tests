@@ -1,11 +1,13 @@
+import json
 import test_tabs { css, open_tab, wait }
 import ./helpers {
   QuietSpeaker, aim, card_of, delete_room, figures, go_to, go_to_card, own_titles, place_of,
   store_room, tip, toss, win_first_room,
 }
-import ./making/layouts { plan_of }
+import ./making/layouts { layout_of, plan_of }
 import ./making/samples { at, floor_with, my_arch, well }
 import ./rooms/all { rooms }
+import ./rules/kept { Kept, replay }
 import ./speaker { Speaker }
 
 with test_tabs, Speaker = QuietSpeaker {}
@@ -95,7 +97,8 @@ test "a win in a room that another tab has rebuilt or deleted changes nothing th
   toss(tab, 20, 100)
   expect tab.stored(:local, "game/own/a") is none
   toss(tab, 85, 95)
-  expect tab.is_visible("She's home!") and tab.stored(:local, "room/a") == kept
+  expect tab.is_visible("2 tosses, in a room that has since been changed.")
+  expect tab.stored(:local, "room/a") == kept
 }
 
 test "a damaged room is left out, and the rest open" {
@@ -117,4 +120,18 @@ test "if the browser won't save a room's par, the page says so, and keeps it unt
   expect tab.is_visible(refusal) and card_of(tab, 12) == "Best 2, par 2"
   tab.click("Rooms")
   expect tab.is_visible("Not saved")
+}
+
+test "a win in 51 tosses is a best score, with no par, stars, Show me or link" {
+  tab = open_tab("/")
+  store_room(tab, "a", "My Arch", my_arch())
+  game = replay(layout_of(my_arch()), List.filled(49, samples.in_three[0])) else panic("it has won")
+  tab.store(:local, "game/own/a", Kept.of(game).map(it => json.encode(it)))
+  go_to(tab, "My Arch")
+  win_first_room(tab)
+  expect tab.is_visible("51 tosses. It takes 50 or fewer to set a par.")
+  expect tab.count(css(".victory .stars")) == 0
+    and not tab.is_visible("Show me")
+    and not tab.is_visible("Copy link")
+  expect card_of(tab, 12) == "Best 51, no par yet"
 }

@@ -139,3 +139,11 @@ test "a link still opens in a browser that won't save it, which the page says" {
   tab.visit(link_won_by(in_two))
   expect figures(tab) == "5 4 0 2" and tab.is_visible(own_rooms.refusal)
 }
+
+test "a link that's pasted into the same tab closes the dialog that showed it" {
+  tab = open_tab(link_won_by(in_two))
+  for button in ["Rooms", "Copy link to My Arch"] { tab.click(button) }
+  expect tab.count(css("dialog")) == 2
+  tab.visit(link_won_by(in_two))
+  expect tab.count(css("dialog")) == 0
+}

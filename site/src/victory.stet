@@ -20,8 +20,10 @@ pub view Victory(on.browse) {
     if play.room.par is some(par) {
       <div class="prize"><Stars earned={stars(tosses, par)}/></div>
       <p>"{taken}, and par is {par}."</p>
-    } else {
+    } else if tosses > highest_par {
       <p>"{taken}. It takes {highest_par} or fewer to set a par."</p>
+    } else {
+      <p>"{taken}, in a room that has since been changed."</p>
     }
     if saved.best_in(play.room) is some(best) and best < tosses { <p>"Your best is {best}."</p> }
     if is_finale {
