@@ -5,7 +5,7 @@ A puzzle game in twelve rooms, and a workshop for making more. Toss a nesting do
 - **To toss her,** press anywhere on the shelf, pull back and let go. Or use the sliders, or the arrow keys and Space. A short window has no sliders. A dotted arc shows what the toss will do, as far as its first knock.
 - **Undo** (Z) and **Restart** (R) are free. **Show me** (S) plays one way through, scores nothing, and then gives your game back.
 - Every room is open from the start. Par or better earns three stars, and up to three tosses over earns two. The browser keeps your best scores, the room that you're in, and every half-played room.
-- In any room, a toss that has neither won nor settled after 20 seconds is taken back, and the page says so.
+- In any room, a toss that has neither won nor settled after 20 seconds is taken back, and the page says so. The arc warns of it with "Never settles".
 - **Muting** (M) stops new tones. One that's already sounding may die away.
 - The game isn't meant to be playable without sight, so neither the room nor the arc is described to a screen reader.
 
@@ -23,15 +23,16 @@ It's written in Stet, whose pages are experimental, and it has only been tried i
 - What's kept follows Undo and Restart. A toss that's still playing out when you leave is taken back, unless it has won. Nothing that Show me does is kept.
 - A won room starts afresh the next time, unless you undo the winning toss. Leaving and coming back never loses a best score, and never earns one.
 - With two tabs open, a room keeps the game that was played in it last, and neither tab touches what's kept for another room. A tab goes on with the game on its screen until you choose the room again or reload.
-- A kept game that can't be read, or that no play in that room could reach, is dropped, and that room alone starts afresh. What's kept is the tosses, which are played again, and where they left things. So a game is also dropped if a later version would end it differently, or if one of its tosses doesn't settle in 20 seconds.
+- A kept game that can't be read, or that no play in that room could reach, is dropped, and that room alone starts afresh. What's kept is the tosses, which are played again, and where they left things. So a game is also dropped if a later version would end it differently, if one of its tosses doesn't settle in 20 seconds, or if they add up to over two hours of flight, which would hang the page.
 - If the browser refuses to save a game, it's kept only until the page is closed, and the page doesn't say so.
 
 ## Your rooms
 
-**Make a room,** under Rooms, opens the workshop on a bare floor, or on a copy of any room.
+**Make a room,** under Rooms, opens the workshop on a bare floor, or on a copy of the room that's chosen in **Start from**.
 
 ### Building
 
+- Drag a piece to move it, and a toy's gold corner to size it. An edge that comes near another is drawn to it. Places and sizes can be typed too. The arrow keys move the chosen piece, N and P choose another, Delete removes it, Z undoes, and T tries the room.
 - A room has a title of 1 to 40 characters, a tip of up to 120, and at most 40 pieces besides her and the cottage. Up to three are gates, each with one to three switches.
 - Places are whole numbers, from the left wall and up from the floor, in a room 1,200 by 620. A toy, an arch or a gate goes by its left side, and she, the cottage, a plate or a bell by its middle. Arches and gates' walls reach the ceiling.
 - Pieces may touch, but not overlap or leave the room. She, the cottage, arches, gates and plates stand on the floor or on wood. She can't start on a plate. A piece that breaks a rule is marked, with the reason, and the room can't be played.
@@ -51,7 +52,20 @@ It's written in Stet, whose pages are experimental, and it has only been tried i
 - Opening one adds the room to Your rooms, marked "Shared", with the maker's par and no best score. Beating that par doesn't change it. A shared room can be passed on, copied or deleted, but not changed.
 - If Your rooms already has that title with those pieces, the link goes there, and keeps its score and game. The lower par stands, with its tosses.
 - A link that can't be read, breaks a rule or has tosses that don't win adds nothing. The page says so, and opens your last room. So any room that opens from a link can be won within its par, and Show me does it.
-- No link or damaged save may hang the page.
+- No link or damaged save may hang the page. A saved room that can't be read is left out of the list, and one whose tosses no longer win loses only its par.
+
+### What the ticket left open
+
+- Each piece takes up a box, which the workshop outlines. Hers is 96 square, the cottage's goes out to its eaves, and an arch's or a gate's takes in its opening. A piece *stands* if the floor, a shelf, cubes or books are right under its middle. Toys and bells may hang in the air.
+- A stack of cubes is one piece. Shelves, books, cushions and drums come in any size from 1. A number can be typed up to 9,999 either way, and a stack up to 99 cubes, which is far outside the room.
+- A switch that works no gate is marked too. A new switch works the gate that has fewest, and a new gate takes the switches that work none.
+- Characters are Unicode code points. Words past a limit are cut off, and a title that's left blank stays as it was.
+- A drag, a held arrow key, or all that's typed in one field, is one change. If it ends where it began, it drops nothing. Once another tab has changed a room, this one can't undo its own earlier changes to it. Deleting can't be undone.
+- A reload stays in the workshop. Choosing a broken room opens it there.
+- If another tab rebuilds or deletes the room that you're playing, you play on in the room on your screen, and that game and its score aren't kept.
+- A copy is titled "Copy of" its original. It has the first room's first tip only, and the wallpaper and window of Your rooms.
+- Rooms match if their titles are exactly equal, and their pieces are the same in any order. Their tips may differ, and yours stays. A link can match a room that you made and haven't won, which then gets the link's par. If several match, it goes to the shared one, or else the oldest.
+- It has to be a link's last toss that wins.
 
 ## What's in view
 
@@ -87,12 +101,22 @@ These hold at every tick, for any room and any toss. The claims are in site/src/
 - Whatever was saved, the game that's brought back is never a won one. It's either the room's start, or has just the kept tosses and is at rest in that room, ready for another. That it's the very game you left is only tested. (kept, game)
 - A place that's found for the arc's words is inside the room, and clear of every area that it was asked to avoid. Which areas those are, and that a place is found near the arc's end, is only tested. (placing)
 
-Three more are about the page. Only a tick of the game can record a win, and going to another room never saves a game. No tone starts while the sound is off, and the compiler checks that there's no other way to make a noise. A tone that has already started is left to die away. This rests on Stet's experimental model of a page's vars. (sound, play, app, package.stet)
+These hold for any room that's made or sent. The claims are in site/src/making.
+
+- A room can be played just when every piece keeps the rules of building, and a piece is marked just when it breaks one. The rules go by each piece's box. That the boxes fit the room that's played, and which reason is given, is only tested. (faults, own_room)
+- Whatever a link or a save holds, a room that has a par keeps those rules, and has just that many tosses, 50 or fewer, that win it. That's checked by playing them, each time that they're read or won. That Show me plays them the same way on the page is only tested. (design, own_room, link)
+- A room has a link just when it has a par. That link's text reads back as the same title, tip, pieces and tosses, in a shared room with no best score. (link)
+- A maker's win becomes the par just when it's a solution with fewer tosses. A win never changes a shared room's par, and its design can't be changed. Tosses that a link brings never raise a par, or change anything else. (own_room)
+- A changed plan drops the par, the best score and the game, and a new title or tip drops none of them. Going back over a changed plan restores all that was saved with it, and going back over words keeps what has been won since. That Undo goes back to the right step is only tested. (own_room, changes)
+
+A few more are about the page. Saving a change to a room, or deleting it, writes only that room's own two keys in the browser, and opening a link writes at most one key for the room that it brings. That it's the right room, and that a new room's id is new, is only tested. (own_rooms, saved, building, sharing)
+
+Only a tick of the game can record a win, and going to another room never saves a game. No tone starts while the sound is off, and the compiler checks that there's no other way to make a noise. A tone that has already started is left to die away. This rests on Stet's experimental model of a page's vars. (sound, play, app, package.stet)
 
 ### Where the proofs stop
 
 - The claims follow a flight a tick at a time, in the same floating-point sums as the code, and look at the first two surfaces that she meets in a tick. They take some things from the code: gravity, each size's radius, how an aim becomes a speed and a direction, how a body bounces, when it counts as resting, and where a gate stands for a given lift. Those are only tested.
-- Nothing proves that a shell falls, or that anything comes to rest.
+- Nothing proves that a shell falls, or that anything comes to rest. A toss has run out of time just when 20 seconds of ticks have left it neither won nor settled, but that the page then takes it back is only tested.
 - The rules are proved of a game. That the page draws that game, and passes it the player's tosses and wins, is only tested.
 
 ### What's checked as it runs
@@ -109,6 +133,9 @@ Each time that a kept game is brought back, it's checked to leave her and the sh
 - In every room, each arch's gap is the one for its size, with no way over it, and each plate lies level with what it's set in.
 - Generated tosses all come to rest, with her and every shell lying on something. They leave nothing inside a moving gate at any tick, and do what their arc said.
 - Generated games come back exactly as they were left. Random play in two tabs, with Undo, Restart, Show me and leaving in mid-air, keeps the games and scores that a plain model does.
+- A copy of each of the twelve has exactly the original's layout. In generated crowded rooms that keep the rules, no blocks overlap, and she starts standing, with no plate on.
+- Random making, changing, playing, opening and deleting in two tabs leaves every room, score and game as a plain model says. The ticket's eight cases are tests too.
+- The workshop: dragging by mouse and touch, the keys, typing, a browser that won't save, and fitting a phone. Links that are cut short, out of range or can't be won.
 - In Chromium, in all twelve rooms, nothing is drawn over her face when she rests among shells, and the arc's words are where they should be on a laptop and on a phone.
 - The page: pulling by mouse and touch, interrupted pulls, a hidden tab, the keys in every layout, held keys, Undo, Show me, saving, damaged saves, the tips and advice, the figures and drawings, and fitting windows from 320 pixels wide.
 - Which tones a toss, a knock, a catch, a miss, a switch and a win ask for, and that the button and the M key mute them, even partway through a tune.
@@ -123,9 +150,17 @@ All are in site/src.
 |-|-|
 | rules/ | The physics and the rules, with no vars or views. Time moves in fixed ticks, so a toss ends the same way at any frame rate |
 | rooms/ | The twelve rooms, each with a solution. A change to the physics may need new solutions, and a test will say so |
-| play, slingshot, keys, saved, sound, effects | The page's state, and what changes it |
+| making/ | A maker's plan, the rules of building, par, Undo and links, with no vars or views |
+| play, slingshot, keys, saved, sound, effects, own_rooms, building, places, sharing | The page's state, and what changes it |
 | speaker | The only code that uses the browser's audio. It's behind a port, so that tests can listen |
+| workshop/ | The workshop's views, pointer and keys |
 | art/ | The SVG drawings |
 | app, and the rest | The views |
 
-The page uses Stet's look, icons, dialog, shortcuts, storage and extra/undo. It leaves out toasts, because a message here belongs at the spot where the thing happened, and tooltips, because they don't show under a finger and only three familiar icons have no words.
+The page uses Stet's look, icons, dialog, shortcuts, storage, router and extra/undo. It uses toasts only for a link that won't open and a room that won't save, since any other message belongs at the spot where the thing happened. It leaves out these:
+
+- Tooltips, because they don't show under a finger and only four familiar icons have no words.
+- Tabs and menus, because Your rooms go in the same list as the twelve, and a plain select does for each choice.
+- extra/sortable, which puts rows in order, and extra/zoomable and extra/gestures, which move a whole picture, where the workshop drags one piece to any place.
+- extra/panes, because the picture's shape sets the workshop's columns.
+- `storage.records`, which loads after the page has opened, when the last room is needed at once.
