@@ -111,7 +111,7 @@ These hold for any room that's made or sent. The claims are in site/src/making.
 
 A few more are about the page. Saving a change to a room, or deleting it, writes only that room's own two keys in the browser, and opening a link writes at most one key for the room that it brings. That it's the right room, and that a new room's id is new, is only tested. (own_rooms, saved, building, sharing)
 
-Only a tick of the game can record a win, and going to another room never saves a game. No tone starts while the sound is off, and the compiler checks that there's no other way to make a noise. A tone that has already started is left to die away. This rests on Stet's experimental model of a page's vars. (sound, play, app, package.stet)
+Three more are about play. Only a tick of the game can record a win, and going to another room never saves a game. No tone starts while the sound is off, and the compiler checks that there's no other way to make a noise. A tone that has already started is left to die away. This rests on Stet's experimental model of a page's vars. (sound, play, app, package.stet)
 
 ### Where the proofs stop
 
