@@ -3,7 +3,7 @@
 A puzzle game in twelve rooms, and a workshop for making more. Toss a nesting doll across a toy shelf. Each hard knock pops off her outer shell, and a smaller, livelier doll flies on. The empty shells stay where they fall, where they can hold a plate down or catch her later. Get her to the cottage wearing just the number of layers on its sign.
 
 - **To toss her,** press anywhere on the shelf, pull back and let go. Or use the sliders, or the arrow keys and Space. A short window has no sliders. A dotted arc shows what the toss will do, as far as its first knock.
-- **Undo** (Z) and **Restart** (R) are free. **Show me** (S) plays one way through, scores nothing, and then gives your game back.
+- **Undo** (Z) and **Restart** (R) are free. **Show me** (S) plays one way through, scores nothing, and then gives your game back. **Take over** (T) carries on from where it has got to.
 - Every room is open from the start. Par or better earns three stars, and up to three tosses over earns two. The browser keeps your best scores, the room that you're in, and every half-played room.
 - In any room, a toss that has neither won nor settled after 20 seconds is taken back, and the page says so. The arc warns of it with "Never settles".
 - **Muting** (M) stops new tones. One that's already sounding may die away.
@@ -20,11 +20,21 @@ It's written in Stet, whose pages are experimental, and it has only been tried i
 
 - Each room keeps its own unfinished game. Coming back by any way finds her, the shells, the bells, the gates and the count of tosses as they were, with no sounds or sparks. The aim isn't kept. The room's card says "Under way".
 - Undo then still goes back, toss by toss, to the room's start. It doesn't take back a Restart from before you left.
-- What's kept follows Undo and Restart. A toss that's still playing out when you leave is taken back, unless it has won. Nothing that Show me does is kept.
+- What's kept follows Undo and Restart. A toss that's still playing out when you leave is taken back, unless it has won. Nothing that Show me does is kept, unless you take over.
 - A won room starts afresh the next time, unless you undo the winning toss. Leaving and coming back never loses a best score, and never earns one.
 - With two tabs open, a room keeps the game that was played in it last, and neither tab touches what's kept for another room. A tab goes on with the game on its screen until you choose the room again or reload.
 - A kept game that can't be read, or that no play in that room could reach, is dropped, and that room alone starts afresh. What's kept is the tosses, which are played again, and where they left things. So a game is also dropped if a later version would end it differently, if one of its tosses doesn't settle in 20 seconds, or if they add up to over two hours of flight, which would hang the page.
 - If the browser refuses to save a game, it's kept only until the page is closed, and the page doesn't say so.
+
+## Taking over from Show me
+
+- **Take over** is there while Show me plays, until it has won. It gives you that game as its last finished toss left it, aimed for the toss that Show me was making or would have made next. A toss that's still playing out is taken back.
+- It's as if you had pressed Restart and made those tosses. Undo goes back through them, and then to the game that you had. As after Restart, if that game was won or in mid-air, you get it as it was before its last toss.
+- A game says "Helped", by its count of tosses, while it has any of Show me's tosses in it. It still does after a reload, or in another tab. The room's card says only that it's under way.
+- Taking over before the first toss has finished gives you the room's start and the aim, and isn't helped. Undo brings back the game that you had.
+- A helped win's card has its count of tosses, and no stars, par or best. That win sets no best score or par, and never brings the finale. What you earned before stays.
+- Taking over moves the focus to Toss, so that Space makes the next toss.
+- Unless you take over, Show me gives your own game back as it was.
 
 ## Your rooms
 
@@ -41,7 +51,7 @@ It's written in Stet, whose pages are experimental, and it has only been tried i
 ### Playing
 
 - **Try it** plays the room by the usual rules, with a best score and a half-played game. **Build** goes back.
-- A room has no par, stars, Show me or link until its maker wins it in 50 tosses or fewer. Par is then the maker's fewest tosses, and Show me plays them. A copy has to be won afresh.
+- A room has no par, stars, Show me or link until its maker wins it in 50 tosses or fewer. Par is then the maker's fewest tosses without help, and Show me plays them. A copy has to be won afresh.
 - Changing a piece, her start or the cottage drops the par, the link, the best score and the half-played game, and Undo brings them back. A new title or tip drops nothing.
 - The 36 stars, the finale and Next room concern only the twelve.
 - Making, changing, opening or deleting a room never changes another room, its score or its half-played game, even if their titles match.
