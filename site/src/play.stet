@@ -80,7 +80,7 @@ pub fn take_back() {
 
   // The history goes back only to when the player came in, and the game's own tosses go further.
   if not @history.undo(edit @game) {
-    @game = replay(@room.layout, @game.aims[..@game.tosses - 1])
+    @game = replay(@room.layout, @game.aims[..@game.tosses - 1], shown: @game.shown)
       else panic("tosses that were played once couldn't be played again")
   }
 

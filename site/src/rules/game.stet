@@ -16,7 +16,7 @@ pub data Exit { door: Rect, wanted: Layers }
 pub data Layout { start: Vector, blocks: List<Block>, gates: List<Gate> = [], exit: Exit }
 
 // `aims` has each toss so far. They're all that it takes to reach this game again. `ticks` is how
-// long the last of them has taken.
+// long the last of them has taken. The first `shown` of them were Show me's.
 pub type Game {
   pub readonly doll: Doll,
   pub readonly blocks: List<Block>,
@@ -24,10 +24,11 @@ pub type Game {
   pub readonly exit: Exit,
   pub readonly tosses: Size,
   pub readonly aims: List<Aim>,
+  pub readonly shown: Size,
   pub readonly ticks: Size,
   pub readonly is_won: Bool,
 }
-  claim @aims.size == @tosses
+  claim @aims.size == @tosses and @shown <= @tosses
   // A room is only ever won at its exit, with the number of layers that it asks for.
   claim if @is_won {
     @doll.nest.layers == @exit.wanted and @exit.door.has(@doll.body.position)
@@ -38,6 +39,7 @@ pub type Game {
 pub fn Game.new(layout: Layout) -> Game {
   require fits(layout.start, radius(most_layers), cabinet + layout.blocks)
   claim result.doll.layers() == 5 and result.doll.knock_ticks == 0 and not result.is_won
+  claim not result.is_helped()
   claim result.tosses == 0 and identical(result.doll.body.position, layout.start)
   claim identical(
     (result.blocks, result.gates, result.exit),
@@ -51,12 +53,22 @@ pub fn Game.new(layout: Layout) -> Game {
     exit: layout.exit,
     tosses: 0,
     aims: [],
+    shown: 0,
     ticks: 0,
     is_won: false,
   }
 }
 
 pub fn Game.switches(self) -> List<Switch> { @gates.flat_map(gate => gate.switches) }
+
+pub fn Game.is_helped(self) -> Bool { @shown > 0 }
+
+// Counts the first `count` tosses as Show me's, or all of them if there are fewer.
+pub fn Game.mark_shown(edit self, count: Size) {
+  claim identical(self, Game { ..old self, shown: min(count, old @tosses) })
+
+  @shown = min(count, @tosses)
+}
 
 pub fn Game.is_at_exit(self) -> Bool { @exit.door.has(@doll.body.position) }
 
@@ -136,7 +148,7 @@ pub fn Game.play_out(edit self, aim: Aim) {
 pub fn Game.tick(edit self) -> Event? {
   claim @is_won == (@doll.layers() == @exit.wanted and @exit.door.has(@doll.body.position))
   claim identical(@exit, old @exit) and @tosses == old @tosses and @ticks == old @ticks + 1
-  claim identical(@blocks, old @blocks) and identical(@aims, old @aims)
+  claim identical(@blocks, old @blocks) and identical(@aims, old @aims) and @shown == old @shown
 
   // Once she's home, she stays there.
   claim if old @is_won { @is_won and identical(@doll.body, old @doll.body) }

@@ -10,15 +10,16 @@ import ./game { Game, Layout }
 const longest_game = 2 * 60 * 60 * ticks_a_second
 
 // `places` and `switches` are how the tosses left her, the shells and the switches. If a later
-// version changes the room, the same tosses may lead to a game that the player never had.
-pub data Kept { aims: List<Aim>, places: List<(F64, F64)>, switches: List<Bool> }
+// version changes the room, the same tosses may lead to a game that the player never had. The
+// first `shown` tosses were Show me's.
+pub data Kept { aims: List<Aim>, places: List<(F64, F64)>, switches: List<Bool>, shown: Size = 0 }
 pub Kept is Json { is_saved = true }
 
 // It's none for a game that's won, or not yet begun.
 pub fn Kept.of(game: Game) -> Kept? {
   require game.is_won or game.can_toss()
   claim (result is none) == (game.is_won or game.tosses == 0)
-  claim if result is some(kept) { kept.aims == game.aims }
+  claim if result is some(kept) { kept.aims == game.aims and kept.shown == game.shown }
 
   if game.is_won or game.tosses == 0 { return none }
   bodies = [game.doll.body] + game.doll.nest.loose.map(shell => shell.body)
@@ -26,6 +27,7 @@ pub fn Kept.of(game: Game) -> Kept? {
     aims: game.aims,
     places: bodies.map(body => (body.position.x.round(), body.position.y.round())),
     switches: game.switches().map(switch => switch.is_on),
+    shown: game.shown,
   }
 }
 
@@ -43,7 +45,7 @@ pub fn resume(layout: Layout, kept: Kept?) -> Game {
   }
 
   if kept is some(found)
-      and replay(layout, found.aims, most_ticks: longest_game) is some(game)
+      and replay(layout, found.aims, shown: found.shown, most_ticks: longest_game) is some(game)
       and Kept.of(game) == kept {
     return game
   }
@@ -52,10 +54,11 @@ pub fn resume(layout: Layout, kept: Kept?) -> Game {
 }
 
 // Plays each toss to its end. It's none unless they all leave her ready for another, within
-// `most_ticks` in all.
-pub fn replay(layout: Layout, aims: [Aim], most_ticks: Int? = none) -> Game? {
+// `most_ticks` in all. Any that are among the first `shown` count as Show me's.
+pub fn replay(layout: Layout, aims: [Aim], shown: Size = 0, most_ticks: Int? = none) -> Game? {
   claim if result is some(game) {
     game.aims == aims
+      and game.shown == min(shown, aims.size)
       and game.can_toss()
       and identical((game.blocks, game.exit), (layout.blocks, layout.exit))
   }
@@ -68,6 +71,7 @@ pub fn replay(layout: Layout, aims: [Aim], most_ticks: Int? = none) -> Game? {
     if not game.can_toss() or (most_ticks is some(most) and ticks > most) { return none }
   }
 
+  game.mark_shown(shown)
   game
 }
 

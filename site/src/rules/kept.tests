@@ -58,6 +58,27 @@ test "a game is dropped if it's from another room, or its bell has since been mo
   expect resume(rooms[0].layout, kept) == Game(rooms[0].layout)
 }
 
+test "a game comes back with just as many of Show me's tosses" {
+  layout = rooms[1].layout
+  var game = after(layout, [(-75, 95), (-75, 90), (55, 80)])
+  game.mark_shown(each(0..4))
+  expect come_back(layout, game) == game
+}
+
+test "a game that was kept before anyone could take over is the player's own" {
+  layout = rooms[0].layout
+  game = after(layout, [(0, 30)])
+  text = `{"aims":[{"lean":0,"strength":30}],"places":[[230.0,572.0]],"switches":[]}`
+  expect resume(layout, json.decode<Kept>(text)) == game and not game.is_helped()
+}
+
+test "a game is dropped if it has more of Show me's tosses than it has tosses" {
+  layout = rooms[0].layout
+  kept = Kept.of(after(layout, [(20, 100)])) else panic("it wasn't kept")
+  expect resume(layout, Kept { ..kept, shown: 1 }).is_helped()
+  expect resume(layout, Kept { ..kept, shown: 2 }) == Game(layout)
+}
+
 test "a toss that never ends is given up" {
   floor = Rect { left: 0.0, top: 600.0, width: 1200.0, height: 20.0 }
   var layout = Layout { ..rooms[0].layout, blocks: [Block { toy: :drum, area: floor }] }
