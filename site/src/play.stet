@@ -43,6 +43,7 @@ pub live can_undo = (@history.can_undo() or @game.tosses > 0) and not @is_showin
 pub live can_restart = @game.tosses > 0 and not @is_showing
 pub live has_solution = not @room.solution.is_empty()
 pub live has_won = @game.is_won and not @is_showing
+pub live is_helped = @game.is_helped() and not @is_showing
 
 // Whether another tab has played in this room, or rebuilt it, since this one did.
 pub fn is_behind() -> Bool { @is_rebuilt or saved.kept_in(@room) != @own_kept }
@@ -151,7 +152,7 @@ fn tick() {
 
   if @game.is_won and not was_won {
     effects.mark_win(@game)
-    if @has_won { saved.record_win(@room, @game) }
+    if @has_won and not @is_helped { saved.record_win(@room, @game) }
   }
 
   if @game.can_toss() or @game.is_won != was_won { keep() }

@@ -20,6 +20,10 @@ dt { color: var(--muted-foreground); font-size: 0.75rem; white-space: nowrap }
 dd { margin: 0; font-size: 1.35rem; font-weight: 700; line-height: 1.15 }
 .matched dd { color: #9cf0a8 }
 
+/* It hangs below the count, so that nothing moves as it comes and goes. */
+.tosses { position: relative }
+dd.helped { position: absolute; top: 100%; left: 50%; translate: -50% -0.15rem; color: var(--gold); font-size: 0.7rem; line-height: 1 }
+
 @media (max-width: 46rem) {
   h1 { font-size: 0.65rem }
   h2 { font-size: 1.2rem }
@@ -33,6 +37,8 @@ dd { margin: 0; font-size: 1.35rem; font-weight: 700; line-height: 1.15 }
   .family { display: none }
   dl { display: grid; grid-template-columns: 1fr 1fr; gap: 0.1rem 1rem; text-align: left }
   dd { font-size: 1.1rem }
+  .tosses dd { display: inline-block }
+  dd.helped { position: static; margin-left: 0.3rem; translate: none }
 }
 
 /* A maker's title may be long, and is cut short so that the bar keeps to its rows. */

@@ -36,7 +36,11 @@ pub view Scoreboard() {
     <dl>
       <div class.matched={layers == wanted}><dt>"Wearing"</dt><dd>{layers}</dd></div>
       <div class.matched={layers == wanted}><dt>"Exit wants"</dt><dd>{wanted}</dd></div>
-      <div><dt>"Tosses"</dt><dd>{play.game.tosses}</dd></div>
+      <div class="tosses">
+        <dt>"Tosses"</dt>
+        <dd>{play.game.tosses}</dd>
+        if play.is_helped { <dd class="helped">"Helped"</dd> }
+      </div>
       <div><dt>"Par"</dt><dd>{play.room.par.map(par => "{par}") else "–"}</dd></div>
     </dl>
   </div>

@@ -11,13 +11,21 @@ import ./star_row { Stars }
 pub view Victory(on.browse) {
   (tosses, taken) = (play.game.tosses, play.game.tosses.with_noun("toss", "tosses"))
   next = play.room_index.map(index => index + 1)
-  is_finale = next == rooms.size and saved.is_all_won
+  is_finale = next == rooms.size and saved.is_all_won and not play.is_helped
 
   <section class="victory" aria-label="Room finished">
     <h2>
-      if is_finale { "The whole family is home!" } else { "She's home!" }
+      if play.is_helped {
+        "She's home, with help!"
+      } else if is_finale {
+        "The whole family is home!"
+      } else {
+        "She's home!"
+      }
     </h2>
-    if play.room.par is some(par) {
+    if play.is_helped {
+      <p>"{taken}."</p>
+    } else if play.room.par is some(par) {
       <div class="prize"><Stars earned={stars(tosses, par)}/></div>
       <p>"{taken}, and par is {par}."</p>
     } else if tosses > highest_par {
@@ -25,7 +33,7 @@ pub view Victory(on.browse) {
     } else {
       <p>"{taken}, in a room that has since been changed."</p>
     }
-    if saved.best_in(play.room) is some(best) and best < tosses { <p>"Your best is {best}."</p> }
+    if not play.is_helped and saved.best_in(play.room) is some(best) and best < tosses { <p>"Your best is {best}."</p> }
     if is_finale {
       <p>"That's every room, with {saved.all_stars} of {3 * rooms.size} stars."</p>
     }

@@ -1,0 +1,81 @@
+// A game that has some of Show me's tosses in it. Each is put straight into the browser.
+import json
+import test_tabs { BrowserTab, css, open_tab }
+import ./helpers { QuietSpeaker, card_of, figures, go_to, toss }
+import ./rooms/all { rooms }
+import ./rooms/kit { Room }
+import ./rules/kept { Kept, replay }
+import ./rules/progress { Progress }
+import ./speaker { Speaker }
+
+with test_tabs, Speaker = QuietSpeaker {}
+
+// It needs only the last toss of the room's solution, and its first `shown` were Show me's.
+fn come_to_last_toss(tab: BrowserTab, room: Room, shown: Size) {
+  game = replay(room.layout, room.solution[..room.solution.size - 1], shown: shown)
+    else panic("it's won too soon")
+  tab.store(:local, "game/{room.title}", Kept.of(game).map(it => json.encode(it)))
+  go_to(tab, room.title)
+}
+
+fn make_last_toss(tab: BrowserTab, room: Room) {
+  aim = room.solution[room.solution.size - 1]
+  toss(tab, aim.lean, aim.strength)
+}
+
+fn card(tab: BrowserTab) -> List<Text> { tab.texts(css(".victory :is(h2, p, button)")) }
+
+test "a game is helped until the last of Show me's tosses is undone, however often it's reloaded" {
+  tab = open_tab("/")
+  come_to_last_toss(tab, rooms[1], 2)
+  reloads = each(false, true)
+  for expected in ["2 2 4 Helped 5", "3 2 3 Helped 5", "3 2 2 Helped 5", "4 2 1 Helped 5"] {
+    if reloads { tab.reload() }
+    expect figures(tab) == expected
+    tab.click("Undo")
+  }
+
+  expect figures(tab) == "5 2 0 5"
+  toss(tab, -75, 95)
+  if reloads { tab.reload() }
+  expect figures(tab) == "4 2 1 5"
+}
+
+test "Show me's own game doesn't say Helped, and the player's does again afterward" {
+  tab = open_tab("/")
+  come_to_last_toss(tab, rooms[0], 1)
+  tab.click("Show me")
+  expect figures(tab) == "5 4 0 3"
+  tab.click("Stop showing")
+  expect figures(tab) == "4 4 1 Helped 3"
+}
+
+test "a helped win isn't the finale, and leaves every score as it was" {
+  // The last room has either no score, or one that this win would or wouldn't have beaten.
+  var best = Map.of(rooms[..11], room => (room.title, 1))
+  if each(none, some(1), some(40)) is some(tosses) { best[rooms[11].title] = tosses }
+  tab = open_tab("/")
+  tab.store(:local, "progress", json.encode(Progress { best }))
+  come_to_last_toss(tab, rooms[11], 1)
+  earned = tab.stored(:local, "progress")
+  make_last_toss(tab, rooms[11])
+  expect card(tab) == [
+    "She's home, with help!",
+    "{rooms[11].solution.size} tosses.",
+    "Play again",
+    "Choose a room",
+  ]
+  expect tab.count(css(".victory .stars")) == 0 and tab.stored(:local, "progress") == earned
+}
+
+test "undoing a helped win leaves the game helped, and playing again doesn't" {
+  tab = open_tab("/")
+  come_to_last_toss(tab, rooms[0], 1)
+  make_last_toss(tab, rooms[0])
+  tab.click("Undo")
+  expect figures(tab) == "4 4 1 Helped 3" and card_of(tab, 0) == "Par 3. Under way, 1 toss"
+  make_last_toss(tab, rooms[0])
+  tab.click("Play again")
+  helpers.win_first_room(tab)
+  expect tab.count(css(".victory .stars")) == 1 and card_of(tab, 0) == "Best 2, par 3"
+}
