@@ -3,7 +3,7 @@ import icons { Icon }
 import widgets/dialog
 import widgets/toasts
 import ./building
-import ./controls { AimControls, Retries }
+import ./controls { AimControls, Retries, TakeOver }
 import ./help { Help }
 import ./keys
 import ./link_button { LinkDialog }
@@ -79,11 +79,16 @@ view Theater() {
     <Scoreboard/>
     <Menu/>
   </header>
-  <div class="theater">
-    <Stage/>
-    if play.has_won { <Victory on.browse={@open_panel = :rooms}/> }
+  <div class="captioned">
+    <div class="theater">
+      <Stage/>
+      if play.has_won { <Victory on.browse={@open_panel = :rooms}/> }
+    </div>
+    <div class="caption">
+      <p class="tip" role="status">{@tip}</p>
+      <TakeOver/>
+    </div>
   </div>
-  <p class="tip" role="status">{@tip}</p>
   <p class="turn-phone">"Turn your phone sideways for a bigger shelf."</p>
   <footer>
     <Retries/>

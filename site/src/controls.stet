@@ -23,6 +23,14 @@ pub view Retries() {
   </div>
 }
 
+pub view TakeOver() {
+  if not play.can_take_over { return }
+
+  <button class="take-over" on.click={play.take_over()}>
+    <Icon name={icons.hand}/>"Take over"
+  </button>
+}
+
 pub view AimControls() {
   <div class="aiming">
     <Slider

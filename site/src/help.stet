@@ -28,6 +28,10 @@ pub view Help(on.close) {
       "Empty shells stay where they fall, and can hold a plate down. A bell stays rung. "
       "Cushions and drums never knock a shell off. Finish within par for three stars."
     </p>
+    <p>
+      "Stuck? Show me plays one way through. Watch as much as you need, and press Take over to "
+      "carry on from there. A win with any of its tosses earns no stars."
+    </p>
     <p>"To build a room of your own, and send it to a friend, see Your rooms, under Rooms."</p>
     <section class="keys">
       <h3>"Keys" <small>" Hold Shift with an arrow for finer steps."</small></h3>

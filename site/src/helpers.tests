@@ -1,4 +1,4 @@
-import test_tabs { BrowserTab, css, wait }
+import test_tabs { BrowserTab, becomes_true, css, wait }
 import ./making/design { Title }
 import ./making/own_room { OwnRoom }
 import ./making/plan { Plan }
@@ -34,7 +34,7 @@ pub fn place_of(tab: BrowserTab, selector: Str) -> (F64, F64) {
   (x.round(), y.round())
 }
 
-// What she's wearing, what the exit wants, the tosses so far, and par.
+// What she's wearing, what the exit wants, the tosses so far, "Helped" if they were, and par.
 pub fn figures(tab: BrowserTab) -> Text { tab.texts(css(".scoreboard dd")).join(" ") }
 
 pub fn tip(tab: BrowserTab) -> Text { tab.texts(css(".tip")).join(" ") }
@@ -43,6 +43,18 @@ pub fn tip(tab: BrowserTab) -> Text { tab.texts(css(".tip")).join(" ") }
 pub fn win_first_room(tab: BrowserTab) {
   toss(tab, 20, 100)
   toss(tab, 85, 95)
+}
+
+// Waits until Show me's game has this many tosses, and the last has finished or is in the air.
+pub fn watch(tab: BrowserTab, tosses: Int, in_air: Bool = false) {
+  expect becomes_true(1m, () =>
+    tab.texts(css(".tosses dd")) == ["{tosses}"] and (tab.count(css(".verdict")) == 0) == in_air)
+}
+
+pub fn take_over_after(tab: BrowserTab, tosses: Int) {
+  tab.click("Show me")
+  watch(tab, tosses)
+  tab.click("Take over")
 }
 
 pub fn go_to(tab: BrowserTab, room: Str) {

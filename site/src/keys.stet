@@ -4,7 +4,15 @@ import ./play
 import ./slingshot
 import ./sound
 
-pub type Order = nudge(lean: Int, strength: Int) | toss | cancel | undo | restart | show | mute
+pub type Order =
+  | nudge(lean: Int, strength: Int)
+  | toss
+  | cancel
+  | undo
+  | restart
+  | show
+  | take_over
+  | mute
 
 pub const listed: List<Command<Order>> = [
   Command { id: :nudge(-5, 0), label: "Lean left", keys: "left" },
@@ -16,6 +24,7 @@ pub const listed: List<Command<Order>> = [
   Command { id: :undo, label: "Undo", keys: "z" },
   Command { id: :restart, label: "Restart", keys: "r" },
   Command { id: :show, label: "Show me", keys: "s" },
+  Command { id: :take_over, label: "Take over from Show me", keys: "t" },
   Command { id: :mute, label: "Sound on or off", keys: "m" },
 ]
 
@@ -45,6 +54,7 @@ pub fn press(event: KeyEvent) {
     :undo => play.take_back()
     :restart => play.restart()
     :show => play.toggle_showing()
+    :take_over => play.take_over()
     :mute => sound.toggle()
   }
 }

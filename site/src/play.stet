@@ -7,6 +7,7 @@ import ./rules/aim { Aim }
 import ./rules/body { ticks_a_second }
 import ./rules/game { Game, most_ticks }
 import ./rules/kept { replay }
+import ./rules/showing { Showing }
 import ./saved
 import ./sound
 
@@ -27,8 +28,8 @@ var history = undo.History<Game>.new()
 // What was kept for this room when this tab came into it, or last played in it.
 var own_kept = saved.kept_in(@entered)
 
-// The player's own game and aim, while the page is showing them a solution.
-var set_aside: (Game, Aim)? = none
+// While there's one, `game` and `aim` are Show me's, and it holds the player's own.
+var current_showing: Showing? = none
 
 // One of Your rooms follows its par and its words. If another tab rebuilds it, this one goes on
 // with the room on its screen.
@@ -37,7 +38,8 @@ live is_rebuilt = @latest?.layout != @entered.layout
 pub live room = if @latest is some(latest) and not @is_rebuilt { latest } else { @entered }
 pub live room_index = index_of(@room)
 
-pub live is_showing = @set_aside is not none
+pub live is_showing = @current_showing is not none
+pub live can_take_over = @is_showing and not @game.is_won
 pub live can_toss = @game.can_toss() and not @is_showing
 pub live can_undo = (@history.can_undo() or @game.tosses > 0) and not @is_showing
 pub live can_restart = @game.tosses > 0 and not @is_showing
@@ -109,30 +111,54 @@ pub fn toss() {
 }
 
 fn launch() {
-  @game.toss(@aim)
+  if edit @current_showing is some(showing) {
+    showing.toss(edit @game, @aim)
+  } else {
+    @game.toss(@aim)
+  }
+
   sound.toss(@game.doll.layers())
 }
 
 pub fn toggle_showing() {
   if @is_showing { return stop_showing() }
   if not @has_solution { return }
-  @set_aside = (@game, @aim)
+  @current_showing = Showing { own_game: @game, own_aim: @aim, solution: @room.solution }
   @game = Game(@room.layout)
 }
 
 fn stop_showing() {
-  (own_game, own_aim) = @set_aside else return
-  @game = own_game
-  @aim = own_aim
-  @set_aside = none
+  showing = @current_showing else return
+  @game = showing.own_game
+  @aim = showing.own_aim
+  @current_showing = none
   effects.clear()
+}
+
+// It's as if the player had pressed Restart, and made the tosses that Show me has finished.
+pub fn take_over() {
+  if not @can_take_over { return }
+  handover = (@current_showing else return).hand_over(@game)
+  stop_showing()
+  restart()
+  for earlier in handover.earlier { @history.record(earlier) }
+  @game = handover.game
+  @aim = handover.aim
+  @never_settled = false
+
+  // An aim alone isn't play, so it mustn't replace a game that another tab has kept.
+  if @game.tosses > 0 { keep() }
+
+  // Or the next Space would press Show me again.
+  Window.focus("toss")
 }
 
 // Each toss's arc is left up for a moment first, so that the player can see how it was aimed.
 task show_solution {
   run while @is_showing
 
-  for step in @room.solution {
+  solution = @current_showing?.solution else return
+  for step in solution {
     @aim = step
     await sleep(1100ms)
     launch()

@@ -22,7 +22,7 @@ dd { margin: 0; font-size: 1.35rem; font-weight: 700; line-height: 1.15 }
 
 /* It hangs below the count, so that nothing moves as it comes and goes. */
 .tosses { position: relative }
-dd.helped { position: absolute; top: 100%; left: 50%; translate: -50% -0.15rem; color: var(--gold); font-size: 0.7rem; line-height: 1 }
+dd.helped { position: absolute; top: 100%; left: 50%; translate: -50%; color: var(--gold); font-size: 0.7rem; line-height: 1 }
 
 @media (max-width: 46rem) {
   h1 { font-size: 0.65rem }

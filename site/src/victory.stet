@@ -33,7 +33,9 @@ pub view Victory(on.browse) {
     } else {
       <p>"{taken}, in a room that has since been changed."</p>
     }
-    if not play.is_helped and saved.best_in(play.room) is some(best) and best < tosses { <p>"Your best is {best}."</p> }
+    if not play.is_helped and saved.best_in(play.room) is some(best) and best < tosses {
+      <p>"Your best is {best}."</p>
+    }
     if is_finale {
       <p>"That's every room, with {saved.all_stars} of {3 * rooms.size} stars."</p>
     }
