@@ -10,8 +10,11 @@ import ./speaker { Speaker }
 
 with test_tabs, Speaker = QuietSpeaker {}
 
+// A game, and whether Show me made the toss that led to it.
+data Stop { game: Game, was_shown: Bool = false }
+
 // A game, and the ones before each of its tosses.
-type Line = List<Game>
+type Line = List<Stop>
 
 data Player { tab: BrowserTab, room: Int, line: Line, undo_steps: List<Line> = [] }
 
@@ -20,9 +23,11 @@ data Browser { kept: Map<Int, Line> = Map(), best: Map<Int, Int> = Map(), last_r
 // Both take two tosses, so random play often wins them.
 const short_rooms = [0, 4]
 
-fn start_of(room: Int) -> Line { [Game(rooms[room].layout)] }
+fn start_of(room: Int) -> Line { [Stop { game: Game(rooms[room].layout) }] }
 
-fn Player.game(self) -> Game { @line[@line.size - 1] }
+fn Player.game(self) -> Game { @line[@line.size - 1].game }
+
+fn Player.is_helped(self) -> Bool { @line.any(stop => stop.was_shown) }
 
 fn Player.come_to(edit self, room: Int, browser: Browser) {
   @room = room
@@ -36,17 +41,39 @@ fn Player.keep(self, edit browser: Browser) {
 }
 
 fn Player.toss(edit self, chosen: Aim, edit browser: Browser) {
-  var game = @game()
-  if game.is_won { return }
+  if @game().is_won { return }
   helpers.toss(@tab, chosen.lean, chosen.strength)
+  @note_toss(chosen, false, edit browser)
+}
+
+fn Player.note_toss(edit self, chosen: Aim, was_shown: Bool, edit browser: Browser) {
+  var game = @game()
   game.toss(chosen)
   while game.is_moving() { _ = game.tick() }
   @undo_steps.push(@line)
-  @line.push(game)
+  @line.push(Stop { game, was_shown })
   @keep(edit browser)
-  if game.is_won {
+  if game.is_won and not @is_helped() {
     browser.best[@room] = min(game.tosses, browser.best.get(@room) else game.tosses)
   }
+}
+
+fn Player.note_restart(edit self, edit browser: Browser) {
+  if @game().tosses == 0 { return }
+  if not @game().is_won { @undo_steps.push(@line) }
+  @line = start_of(@room)
+  @keep(edit browser)
+}
+
+// It's as if the player had pressed Restart, and made the tosses that had finished.
+fn Player.take_over(edit self, finished: Int, in_air: Bool, edit browser: Browser) {
+  @tab.click("Show me")
+  helpers.watch(@tab, if in_air { finished + 1 } else { finished }, in_air: in_air)
+  @tab.click("Take over")
+  solution = rooms[@room].solution
+  expect @tab.value("Lean") == "{solution[finished].lean}"
+  @note_restart(edit browser)
+  for aim in solution[..finished] { @note_toss(aim, true, edit browser) }
 }
 
 fn Player.leave(edit self, by_reload: Bool, edit browser: Browser) {
@@ -61,7 +88,7 @@ fn Player.leave(edit self, by_reload: Bool, edit browser: Browser) {
 }
 
 fn Player.take_a_step(edit self, edit rng: random.Rng, edit browser: Browser) {
-  match rng.below(10) {
+  match rng.below(13) {
     0..=2 => @toss(rooms[@room].solution[min(@game().tosses, 1)], edit browser)
     3 => @toss(Aim { lean: rng.below(61) - 30, strength: 30 + rng.below(71) }, edit browser)
     4 => if @undo_steps.pop() is some(earlier) {
@@ -71,9 +98,7 @@ fn Player.take_a_step(edit self, edit rng: random.Rng, edit browser: Browser) {
     }
     5 => if @game().tosses > 0 {
       @tab.click("Restart")
-      if not @game().is_won { @undo_steps.push(@line) }
-      @line = start_of(@room)
-      @keep(edit browser)
+      @note_restart(edit browser)
     }
     6 => if not @game().is_won {
       helpers.aim(@tab, 0, 100)
@@ -87,13 +112,20 @@ fn Player.take_a_step(edit self, edit rng: random.Rng, edit browser: Browser) {
       wait(1s * rng.below(7))
       @leave(rng.below(2) == 0, edit browser)
     }
+    8 | 9 => @take_over(min(rng.below(4), 1), rng.below(2) == 0, edit browser)
+    10 => {
+      @tab.press("s")
+      wait(500ms * rng.below(8))
+      @tab.click("Stop showing")
+    }
     else => @leave(rng.below(2) == 0, edit browser)
   }
 }
 
 fn Player.expect_to_see(self, browser: Browser) {
   (game, par) = (@game(), rooms[@room].par else panic("it has no par"))
-  expect figures(@tab) == "{game.doll.layers()} 4 {game.tosses} {par}"
+  helped = if @is_helped() { " Helped" } else { "" }
+  expect figures(@tab) == "{game.doll.layers()} 4 {game.tosses}{helped} {par}"
   (x, y) = place_of(@tab, ".doll")
   expect x.is_near(game.doll.body.position.x, 0.6) and y.is_near(game.doll.body.position.y, 0.6)
   expect @tab.is_disabled("Undo") == @undo_steps.is_empty()
@@ -109,7 +141,7 @@ test "two tabs always come back to the game that was played last, with just the 
   var rng = random.new(each(1, 2, 3)), browser = Browser {}
   var players = List.filled_by(2, _ => Player { tab: open_tab("/"), room: 0, line: start_of(0) })
   for player in players { player.tab.set_frame_rate(10) }
-  for _ in 0..50 {
+  for _ in 0..65 {
     edit player = players[rng.below(2)]
     player.take_a_step(edit rng, edit browser)
     player.expect_to_see(browser)

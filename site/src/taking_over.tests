@@ -3,6 +3,10 @@ import test_tabs { BrowserTab, becomes_true, css, open_blank_tab, open_tab, wait
 import ./helpers {
   QuietSpeaker, card_of, figures, go_to, make_my_arch, place_of, take_over_after, toss, watch,
 }
+import ./making/link { link_text }
+import ./making/own_room { OwnRoom }
+import ./making/samples { in_three, in_two, my_arch, titled }
+import ./rules/aim { Aim }
 import ./speaker { Speaker }
 
 with test_tabs, Speaker = QuietSpeaker {}
@@ -125,6 +129,80 @@ test "there's no taking over before Show me plays, or once it has won" {
   expect not tab.is_visible("Take over") and figures(tab) == "4 4 2 3"
   wait(3s)
   expect figures(tab) == "5 4 1 3" and aim_of(tab) == "0° 30%"
+}
+
+test "as after Restart, Undo finds a game that was won or in mid-air as it was before that toss" {
+  tab = open_tab("/")
+  toss_all(tab, [(0, 30), (20, 100)])
+  helpers.aim(tab, 85, 95)
+  tab.click("Toss")
+  wait(each(100ms, 5s))
+  take_over_after(tab, 1)
+  for _ in 0..2 { tab.click("Undo") }
+  expect figures(tab) == "4 4 2 3"
+}
+
+test "a showing that isn't taken over gives back a toss in mid-air, which plays on" {
+  tab = open_tab("/")
+  take_over_after(tab, 1)
+  tab.click("Toss")
+  wait(100ms)
+  tab.click("Show me")
+  watch(tab, 1)
+  if each(true, false) { tab.click("Stop showing") }
+  wait(10s)
+  expect card(tab)[..2] == ["She's home, with help!", "2 tosses."] and card_of(tab, 0) == "Par 3"
+}
+
+test "the aim is the next toss's, from the very frame in which a toss has finished" {
+  tab = open_tab("/")
+  tab.click("Show me")
+  watch(tab, 1, in_air: true)
+  while tab.count(css(".verdict")) == 0 { wait(5ms) }
+  expect aim_of(tab) == "20° 100%"
+  tab.press("t")
+  expect figures(tab) == "4 4 1 Helped 3" and aim_of(tab) == "85° 95%"
+  wait(10s)
+  expect figures(tab) == "4 4 1 Helped 3"
+}
+
+fn my_arch_won_by(aims: [Aim]) -> OwnRoom {
+  var room = OwnRoom(titled("My Arch", my_arch()), 0)
+  room.record_win(aims)
+  room
+}
+
+test "in a shared room too, a helped game is kept, and its win sets no best score" {
+  tab = open_tab("/#room={link_text(my_arch_won_by(in_three)) else ""}")
+  take_over_after(tab, 2)
+  tab.reload()
+  expect figures(tab) == "4 4 2 Helped 3"
+  toss(tab, 85, 95)
+  expect card(tab)[..2] == ["She's home, with help!", "3 tosses."] and card_of(tab, 12) == "Par 3"
+}
+
+test "if another tab lowers the par meanwhile, the aim still follows the tosses being shown" {
+  tab = open_tab("/")
+  tab.store(:local, "room/a", my_arch_won_by(in_three).saved_text())
+  go_to(tab, "My Arch")
+  tab.click("Show me")
+  watch(tab, 1)
+  tab.store(:local, "room/a", my_arch_won_by(in_two).saved_text())
+  watch(tab, 2)
+  tab.click("Take over")
+  expect figures(tab) == "4 4 2 Helped 2" and aim_of(tab) == "85° 95%"
+}
+
+test "a game that the workshop's Undo brings back is still helped" {
+  tab = open_tab("/")
+  tab.store(:local, "room/a", my_arch_won_by(in_two).saved_text())
+  go_to(tab, "My Arch")
+  take_over_after(tab, 1)
+  tab.click("Build")
+  helpers.move_piece(tab, "Cottage", 1000)
+  tab.click("Undo")
+  tab.click("Try it")
+  expect figures(tab) == "4 4 1 Helped 2"
 }
 
 test "Space makes the next toss after T, and a key that's held on the button doesn't" {
