@@ -29,9 +29,6 @@ claim never uses Speaker.play except [sound.sound]
 // A score comes only from a tick of the game on the screen, and never from leaving or coming back.
 claim never uses saved.record_win except [play.tick]
 
-// Stars and par are for the player's own work.
-claim before saved.record_win(_, game) { game.is_won and game.shown == 0 }
-
 type OpenPanel = rooms | help
 
 var open_panel: OpenPanel? = none

@@ -47,8 +47,11 @@ pub fn win_first_room(tab: BrowserTab) {
 
 // Waits until Show me's game has this many tosses, and the last has finished or is in the air.
 pub fn watch(tab: BrowserTab, tosses: Int, in_air: Bool = false) {
-  expect becomes_true(1m, () =>
-    tab.texts(css(".tosses dd")) == ["{tosses}"] and (tab.count(css(".verdict")) == 0) == in_air)
+  expect becomes_true(
+    1m,
+    () => tab.texts(css(".tosses dd")) == ["{tosses}"]
+      and (tab.count(css(".verdict")) == 0) == in_air,
+  )
 }
 
 pub fn take_over_after(tab: BrowserTab, tosses: Int) {

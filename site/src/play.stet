@@ -93,6 +93,8 @@ pub fn take_back() {
 // Only play saves a game, and leaving doesn't. So a toss that's left in mid-air is taken back, and
 // a tab that's merely open never replaces another's game.
 fn keep() {
+  claim if old @is_showing { saved.record_game never called }
+
   if @is_showing { return }
   @never_settled = false
   saved.record_game(@room, @game)
@@ -121,6 +123,10 @@ fn launch() {
 }
 
 pub fn toggle_showing() {
+  claim if old @current_showing is none and @current_showing is some(showing) {
+    identical((showing.own_game, showing.own_aim), (old @game, old @aim))
+  }
+
   if @is_showing { return stop_showing() }
   if not @has_solution { return }
   @current_showing = Showing { own_game: @game, own_aim: @aim, solution: @room.solution }
@@ -128,6 +134,10 @@ pub fn toggle_showing() {
 }
 
 fn stop_showing() {
+  claim if old @current_showing is some(showing) {
+    identical((@game, @aim), (showing.own_game, showing.own_aim))
+  }
+
   showing = @current_showing else return
   @game = showing.own_game
   @aim = showing.own_aim
@@ -137,8 +147,9 @@ fn stop_showing() {
 
 // It's as if the player had pressed Restart, and made the tosses that Show me has finished.
 pub fn take_over() {
+  showing = @current_showing else return
   if not @can_take_over { return }
-  handover = (@current_showing else return).hand_over(@game)
+  handover = showing.hand_over(@game)
   stop_showing()
   restart()
   for earlier in handover.earlier { @history.record(earlier) }

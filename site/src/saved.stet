@@ -68,6 +68,9 @@ pub fn broken_last_room() -> Text? {
 pub fn record_visit(room: Room) { @slot.change(it => it.last_room = room.key()) }
 
 pub fn record_win(room: Room, game: Game) {
+  // Stars and par are for the player's own work.
+  proved require game.is_won and game.shown == 0
+
   id = room.own_id else return @slot.change(it => it.record_win(room.title, game.tosses))
   own_rooms.read_again()
   var own = own_room_of(room) else return

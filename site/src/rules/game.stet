@@ -222,3 +222,9 @@ pub fn Game.tick(edit self) -> Event? {
   @ticks += 1
   event
 }
+
+// Claims about the page's vars need to know that there's such a thing as a game.
+pub spec fn some_game() -> Game {
+  door = Rect { left: 0.0, top: 0.0, width: 1.0, height: 1.0 }
+  Game(Layout { start: Vector { x: 600.0, y: 300.0 }, blocks: [], exit: Exit { door, wanted: 1 } })
+}
