@@ -33,7 +33,7 @@ It's written in Stet, whose pages are experimental, and it has only been tried i
 - A game says "Helped", by its count of tosses, while it has any of Show me's tosses in it. It still does after a reload, or in another tab. The room's card says only that it's under way.
 - Taking over before the first toss has finished gives you the room's start and the aim, and isn't helped. Undo brings back the game that you had.
 - A helped win's card has its count of tosses, and no stars, par or best. That win sets no best score or par, and never brings the finale. What you earned before stays.
-- Taking over moves the focus to Toss, so that Space makes the next toss.
+- The button is beside the tip, since a phone has no room for a fourth by Undo. Taking over moves the focus to Toss, so that Space makes the next toss.
 - Unless you take over, Show me gives your own game back as it was.
 
 ## Your rooms
@@ -108,7 +108,7 @@ These hold at every tick, for any room and any toss. The claims are in site/src/
 - A bell is on just when she has touched it. A plate is on just when she, or a shell, rests on it and is large enough. (gate, game)
 - A shut gate starts to lift just when all its switches are on. It never comes down while she or a shell is in its doorway, and does come down when the doorway is clear and a switch is off. (gate, game)
 - Recording a win never makes a best score worse, and changes no other room's. (progress)
-- Whatever was saved, the game that's brought back is never a won one. It's either the room's start, or has just the kept tosses and is at rest in that room, ready for another. That it's the very game you left is only tested. (kept, game)
+- Whatever was saved, the game that's brought back is never a won one. It's either the room's start, or has just the kept tosses, with as many of them Show me's, and is at rest in that room, ready for another. That it's the very game you left is only tested. (kept, game)
 - A place that's found for the arc's words is inside the room, and clear of every area that it was asked to avoid. Which areas those are, and that a place is found near the arc's end, is only tested. (placing)
 
 These hold for any room that's made or sent. The claims are in site/src/making.
@@ -120,6 +120,12 @@ These hold for any room that's made or sent. The claims are in site/src/making.
 - A changed plan drops the par, the best score and the game, and a new title or tip drops none of them. Going back over a changed plan restores all that was saved with it, and going back over words keeps what has been won since. That Undo goes back to the right step is only tested. (own_room, changes)
 
 A few more are about the page. Saving a change to a room, or deleting it, writes only that room's own two keys in the browser, and opening a link writes at most one key for the room that it brings. That it's the right room, and that a new room's id is new, is only tested. (own_rooms, saved, building, sharing)
+
+These are about Show me. (showing, game, play, saved)
+
+- Every toss that it makes is counted as its own, no later toss or tick lowers that count, and a win is never recorded for a game in which it's above zero. That the page makes Show me's tosses that way, and that Undo and Restart keep the count right, is only tested.
+- What it hands over between tosses is exactly its game, aimed for its next toss. In mid-air, it's just what it would have handed over before that toss. The player's toss then sends her off just as Show me's would have. That the flight goes on the same, and that the page gives the player what's handed over, is only tested.
+- It sets the player's game and aim aside as they are, its tosses leave them alone, and stopping gives them back. That nothing else on the page changes them, their Undo or what's saved meanwhile is only tested.
 
 Three more are about play. Only a tick of the game can record a win, and going to another room never saves a game. No tone starts while the sound is off, and the compiler checks that there's no other way to make a noise. A tone that has already started is left to die away. This rests on Stet's experimental model of a page's vars. (sound, play, app, package.stet)
 
@@ -142,9 +148,10 @@ Each time that a kept game is brought back, it's checked to leave her and the sh
 - Every room can be won within par. One test plays all twelve through the page.
 - In every room, each arch's gap is the one for its size, with no way over it, and each plate lies level with what it's set in.
 - Generated tosses all come to rest, with her and every shell lying on something. They leave nothing inside a moving gate at any tick, and do what their arc said.
-- Generated games come back exactly as they were left. Random play in two tabs, with Undo, Restart, Show me and leaving in mid-air, keeps the games and scores that a plain model does.
+- Generated games come back exactly as they were left. Random play in two tabs, with Undo, Restart, Show me, Take over and leaving in mid-air, keeps the games, help and scores that a plain model does.
+- At every tick of the twelve solutions, taking over gives the game as the last finished toss left it, which plays on tick for tick as Show me's does. The Take over ticket's seven cases are tests, as are the helped win's card, the finale, made and shared rooms, and fitting a phone.
 - A copy of each of the twelve has exactly the original's layout. In generated crowded rooms that keep the rules, no blocks overlap, and she starts standing, with no plate on.
-- Random making, changing, playing, opening and deleting in two tabs leaves every room, score and game as a plain model says. The ticket's eight cases are tests too.
+- Random making, changing, playing, opening and deleting in two tabs leaves every room, score and game as a plain model says. The workshop ticket's eight cases are tests too.
 - The workshop: dragging by mouse and touch, the keys, typing, a browser that won't save, and fitting a phone. Links that are cut short, out of range or can't be won.
 - In Chromium, in all twelve rooms, nothing is drawn over her face when she rests among shells, and the arc's words are where they should be on a laptop and on a phone.
 - The page: pulling by mouse and touch, interrupted pulls, a hidden tab, the keys in every layout, held keys, Undo, Show me, saving, damaged saves, the tips and advice, the figures and drawings, and fitting windows from 320 pixels wide.
