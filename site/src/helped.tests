@@ -1,7 +1,7 @@
 // A game that has some of Show me's tosses in it. Each is put straight into the browser.
 import json
 import test_tabs { BrowserTab, css, open_tab }
-import ./helpers { QuietSpeaker, card_of, figures, go_to, toss }
+import ./helpers { QuietSpeaker, card_of, figures, go_to, toss, win_card }
 import ./rooms/all { rooms }
 import ./rooms/kit { Room }
 import ./rules/kept { Kept, replay }
@@ -22,8 +22,6 @@ fn make_last_toss(tab: BrowserTab, room: Room) {
   aim = room.solution[room.solution.size - 1]
   toss(tab, aim.lean, aim.strength)
 }
-
-fn card(tab: BrowserTab) -> List<Text> { tab.texts(css(".victory :is(h2, p, button)")) }
 
 test "a game is helped until the last of Show me's tosses is undone, however often it's reloaded" {
   tab = open_tab("/")
@@ -59,7 +57,7 @@ test "a helped win isn't the finale, and leaves every score as it was" {
   come_to_last_toss(tab, rooms[11], 1)
   earned = tab.stored(:local, "progress")
   make_last_toss(tab, rooms[11])
-  expect card(tab) == [
+  expect win_card(tab) == [
     "She's home, with help!",
     "{rooms[11].solution.size} tosses.",
     "Play again",

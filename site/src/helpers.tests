@@ -39,6 +39,9 @@ pub fn figures(tab: BrowserTab) -> Text { tab.texts(css(".scoreboard dd")).join(
 
 pub fn tip(tab: BrowserTab) -> Text { tab.texts(css(".tip")).join(" ") }
 
+// The words and buttons on the card for a win.
+pub fn win_card(tab: BrowserTab) -> List<Text> { tab.texts(css(".victory :is(h2, p, button)")) }
+
 // It takes two tosses.
 pub fn win_first_room(tab: BrowserTab) {
   toss(tab, 20, 100)

@@ -2,6 +2,7 @@
 import test_tabs { BrowserTab, becomes_true, css, open_blank_tab, open_tab, wait }
 import ./helpers {
   QuietSpeaker, card_of, figures, go_to, make_my_arch, place_of, take_over_after, toss, watch,
+  win_card,
 }
 import ./making/link { link_text }
 import ./making/own_room { OwnRoom }
@@ -12,8 +13,6 @@ import ./speaker { Speaker }
 with test_tabs, Speaker = QuietSpeaker {}
 
 fn aim_of(tab: BrowserTab) -> Text { tab.texts(css(".reading")).join(" ") }
-
-fn card(tab: BrowserTab) -> List<Text> { tab.texts(css(".victory :is(h2, p, button)")) }
 
 fn stars_in_all(tab: BrowserTab) -> Text {
   tab.click("Rooms")
@@ -39,7 +38,7 @@ test "taking over after a toss leads to a helped win, which earns nothing" {
   expect figures(tab) == "4 4 1 Helped 3" and aim_of(tab) == "85° 95%"
   tab.click("Toss")
   wait(5s)
-  expect card(tab) == ["She's home, with help!", "2 tosses.", "Play again", "Next room"]
+  expect win_card(tab) == ["She's home, with help!", "2 tosses.", "Play again", "Next room"]
   expect tab.count(css(".victory .stars")) == 0
   expect stars_in_all(tab) == "0 of 36 stars" and card_of(tab, 0) == "Par 3"
 }
@@ -82,7 +81,7 @@ test "undoing a Restart brings the help back, and a helped win leaves the best s
   tab.click("Undo")
   expect figures(tab) == "4 4 1 Helped 3"
   toss(tab, 85, 95)
-  expect card(tab)[..2] == ["She's home, with help!", "2 tosses."]
+  expect win_card(tab)[..2] == ["She's home, with help!", "2 tosses."]
   expect card_of(tab, 0) == "Best 3, par 3" and stars_in_all(tab) == "3 of 36 stars"
 }
 
@@ -110,7 +109,7 @@ test "a helped win in a made room leaves its par, its link and Show me as they w
   take_over_after(tab, 1)
   expect aim_of(tab) == "0° 30%"
   toss(tab, 85, 95)
-  expect card(tab)
+  expect win_card(tab)
     == ["She's home, with help!", "2 tosses.", "Play again", "Copy link", "Back to building"]
   expect card_of(tab, 12) == "Best 3, par 3" and link_of(tab) == link
   tab.click("Show me")
@@ -151,7 +150,8 @@ test "a showing that isn't taken over gives back a toss in mid-air, which plays 
   watch(tab, 1)
   if each(true, false) { tab.click("Stop showing") }
   wait(10s)
-  expect card(tab)[..2] == ["She's home, with help!", "2 tosses."] and card_of(tab, 0) == "Par 3"
+  expect win_card(tab)[..2] == ["She's home, with help!", "2 tosses."]
+    and card_of(tab, 0) == "Par 3"
 }
 
 test "the aim is the next toss's, from the very frame in which a toss has finished" {
@@ -178,7 +178,8 @@ test "in a shared room too, a helped game is kept, and its win sets no best scor
   tab.reload()
   expect figures(tab) == "4 4 2 Helped 3"
   toss(tab, 85, 95)
-  expect card(tab)[..2] == ["She's home, with help!", "3 tosses."] and card_of(tab, 12) == "Par 3"
+  expect win_card(tab)[..2] == ["She's home, with help!", "3 tosses."]
+    and card_of(tab, 12) == "Par 3"
 }
 
 test "if another tab lowers the par meanwhile, the aim still follows the tosses being shown" {
