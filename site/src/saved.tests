@@ -129,11 +129,12 @@ test "a kept game that can't be played is dropped, and nothing else is" {
   // It's cut short, or its toss is too strong, or ends somewhere else, or is followed by a win.
   kept = tab.stored(:local, "game/Hold the Door") else panic("it wasn't kept")
   (part, damaged) = each(
-    ("]}", ""),
+    (`],"shown":0}`, ""),
     (`"strength":100`, `"strength":101`),
     (`"lean":20`, `"lean":0`),
     (`100}`, `100},{"lean":70,"strength":100}`),
   )
+  expect kept.contains(part)
   tab.store(:local, "game/Hold the Door", kept.replace(part, damaged))
   tab.reload()
   expect figures(tab) == "5 4 0 4" and tab.is_disabled("Undo") and card_of(tab, 4) == "Par 4"
