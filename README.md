@@ -101,39 +101,42 @@ These hold at every tick, for any room and any toss. The claims are in site/src/
 - Every shell is either worn or loose, and never both, neither or twice over. A loose shell's center is always inside the room. (nest, body)
 - Shells come off from the outside. She loses exactly one, if she has one, just when a tick takes her hard into wood, whether that's a floor, a wall, an underside, a corner, a gate or a jam, unless she lost one in the 15 ticks before. Nothing else takes any off. (game, doll, body, nest)
 - She can put on only the shell that's one size larger than she is. She does so just when her feet come down gently through its opening, once it's at rest and from an earlier toss, unless she takes a hard knock in that same tick. (doll, nest)
-- A shell starts from where she was knocked, and once it has come to rest it stays there until she puts it on. She can't be tossed while a shell or a gate is still moving. (doll, game)
+- A shell starts from where she was knocked, and once it has come to rest it stays there until she puts it on, even if a gate that it leaned on has lifted. She can't be tossed while a shell or a gate is still moving. (doll, game)
 - A room is won just when she's in its exit with the number of layers that it asks for, and then she stays there. (game)
 - A toss sends her as it was aimed, by the top speed of the size that she is then. (doll, game)
 - Each smaller size has a higher top speed and more bounce. The gap for a size is taller than that size, and shorter than any larger one. (sizes)
 - A bell is on just when she has touched it. A plate is on just when she, or a shell, rests on it and is large enough. (gate, game)
 - A shut gate starts to lift just when all its switches are on. It never comes down while she or a shell is in its doorway, and does come down when the doorway is clear and a switch is off. (gate, game)
-- Recording a win never makes a best score worse, and changes no other room's. (progress)
-- Whatever was saved, the game that's brought back is never a won one. It's either the room's start, or has just the kept tosses, with as many of them Show me's, and is at rest in that room, ready for another. That it's the very game you left is only tested. (kept, game)
-- A place that's found for the arc's words is inside the room, and clear of every area that it was asked to avoid. Which areas those are, and that a place is found near the arc's end, is only tested. (placing)
 
-These hold for any room that's made or sent. The claims are in site/src/making.
+These are about scores, kept games and what's seen and heard.
+
+- Recording a win never makes a best score worse, and changes no other room's. Only a tick of the game on the screen can record one. (progress, own_room, app)
+- Whatever was saved, the game that's brought back is never a won one. It's either the room's start, or is ready for another toss, with just the kept tosses and as much help as was kept. That it's the very game you left is only tested. (kept, game)
+- Entering a room saves no game. That leaving one saves none either is only tested. (play)
+- A place that's found for the arc's words is inside the room, and clear of every area that it was asked to avoid. Which areas those are, and that a place is found near the arc's end, is only tested. (placing)
+- No tone starts while the sound is off, and the compiler checks that there's no other way to make a noise. (sound, app, package.stet)
+
+These hold for any room that's made or sent. Most of the claims are in site/src/making.
 
 - A room can be played just when every piece keeps the rules of building, and a piece is marked just when it breaks one. The rules go by each piece's box. That the boxes fit the room that's played, and which reason is given, is only tested. (faults, own_room)
-- Whatever a link or a save holds, a room that has a par keeps those rules, and has just that many tosses, 50 or fewer, that win it. That's checked by playing them, each time that they're read or won. That Show me plays them the same way on the page is only tested. (design, own_room, link)
+- Whatever a link or a save holds, a room that has a par keeps those rules, and comes with that many tosses, 50 or fewer, that win it. That's checked by playing them, each time that they're read or won. That Show me plays them the same way on the page is only tested. (design, own_room, link)
 - A room has a link just when it has a par. That link's text reads back as the same title, tip, pieces and tosses, in a shared room with no best score. (link)
-- A maker's win becomes the par just when it's a solution with fewer tosses. A win never changes a shared room's par, and its design can't be changed. Tosses that a link brings never raise a par, or change anything else. (own_room)
-- A changed plan drops the par, the best score and the game, and a new title or tip drops none of them. Going back over a changed plan restores all that was saved with it, and going back over words keeps what has been won since. That Undo goes back to the right step is only tested. (own_room, changes)
-
-A few more are about the page. Saving a change to a room, or deleting it, writes only that room's own two keys in the browser, and opening a link writes at most one key for the room that it brings. That it's the right room, and that a new room's id is new, is only tested. (own_rooms, saved, building, sharing)
+- A maker's unhelped win becomes the par just when it takes 50 tosses or fewer, and beats any par so far. A win never changes a shared room's par, and its pieces and words can't be changed. A link to a room that you have never raises its par, or changes its pieces, words or best score. (own_room)
+- Changing a piece drops the par, the best score and the half-played game, and a new title or tip drops none of them. Undoing a change to a piece brings back the par, score and game from before it, and loses any from since. Undoing a title or a tip loses nothing. What counts as one change, and which change Undo picks, is only tested. (own_room, changes)
+- Saving a change to a room, or deleting it, writes over nothing but that room and its half-played game. Keeping the room that a link brings takes at most one save. That each goes to the right room, and that a new room never takes an old one's place, is only tested. (own_rooms, saved, building, sharing)
 
 These are about Show me. (showing, game, play, saved)
 
-- Every toss that it makes is counted as its own, no later toss or tick lowers that count, and a win is never recorded for a game in which it's above zero. That the page makes Show me's tosses that way, and that Undo and Restart keep the count right, is only tested.
-- What it hands over between tosses is exactly its game, aimed for its next toss. In mid-air, it's just what it would have handed over before that toss. The player's toss then sends her off just as Show me's would have. That the flight goes on the same, and that the page gives the player what's handed over, is only tested.
-- It sets the player's game and aim aside as they are, its tosses leave them alone, and stopping gives them back. That nothing else on the page changes them, their Undo or what's saved meanwhile is only tested.
-
-Three more are about play. Only a tick of the game can record a win, and going to another room never saves a game. No tone starts while the sound is off, and the compiler checks that there's no other way to make a noise. A tone that has already started is left to die away. This rests on Stet's experimental model of a page's vars. (sound, play, app, package.stet)
+- Every toss that it makes marks its game as helped, playing on never clears the mark, and a helped game's win is never recorded. That Undo and Restart leave the mark right is only tested.
+- Taking over between tosses gives exactly Show me's game, aimed for its next toss. In mid-air, it gives just what it would have before that toss. With that aim, your toss sends her off just as Show me's would have. That the rest of the flight is the same is only tested.
+- It sets your game and aim aside as they are, its tosses leave them alone, and stopping gives them back. That nothing else on the page changes them, their Undo or what's saved meanwhile is only tested.
 
 ### Where the proofs stop
 
 - The claims follow a flight a tick at a time, in the same floating-point sums as the code, and look at the first two surfaces that she meets in a tick. They take some things from the code: gravity, each size's radius, how an aim becomes a speed and a direction, how a body bounces, when it counts as resting, and where a gate stands for a given lift. Those are only tested.
 - Nothing proves that a shell falls, or that anything comes to rest. A toss has run out of time just when 20 seconds of ticks have left it neither won nor settled, but that the page then takes it back is only tested.
-- The rules are proved of a game. That the page draws that game, and passes it the player's tosses and wins, is only tested.
+- Most of the claims are about the rules, and not the page that uses them. That the page passes them the right tosses, wins, changes and links, and then draws and saves what they give back, is only tested.
+- The claims about the page itself, on saving, sound and setting your game aside, rest on Stet's model of a page, which is experimental.
 
 ### What's checked as it runs
 
