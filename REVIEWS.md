@@ -33,3 +33,48 @@ These follow README.md or look deliberate, but could hurt a player. The worst is
 4. **Should the finale come with the twelfth win, whichever room that's in?** With a best score saved for the other eleven, winning The Low Arch gives 36 of 36 stars and only "She's home!". That's the path of anyone who goes back to win a room that they were helped in.
 5. **Should the arc warn of a toss that knocks off a shell and then never settles?** README.md says that it warns with "Never settles", but also that it looks only as far as the first knock. Put books 300 by 440 at 0, a drum 150 by 72 at 300 and books 150 by 440 at 450, with her at 200 on the first books. For (90, 100) the arc says "Knocks off shell 5", and the toss is taken back 20 seconds later.
 6. **Should a shell fall when the gate that it leans on lifts?** With her at 150, put one cube at 360, a gate at 500, and its bell at 150, 300 up. Toss (25, 95), (15, 95), (90, 80), (10, 90), (50, 80) and (-30, 100). Shells 5 and 4 are left hanging in the air beside the cube.
+
+## 2027-01-09, again, of 9c7a2fa
+
+I looked where the review above didn't, and found three small bugs. None is in the rules of play. The code hasn't changed since that review, so its bug and its questions still stand.
+
+Tosses and My Arch are as above. Each case below was seen in the released page, in Chromium.
+
+### What I tried
+
+- The workshop's lists and number fields by keyboard, keys pressed during a drag or a pull, and deleting a room from inside the workshop or while it's chosen in Start from.
+- A later visit, the browser's Back button after another tab has played, storage cleared from another tab, and a damaged list of scores. All Five Again, won with a reload after every toss.
+- A double click and a double tap on Build, where the second would land on a button that adds a piece. It added none.
+- Links with a query, with index.html or with a stray character, and links opened during Show me or while Delete is asking. Making a room and copying its link on a site without HTTPS.
+- Making, trying and winning a room at twelve sizes of window, including tablets. High contrast, reduced motion, and taking over on a processor slowed 20 times.
+- 200 made rooms of 40 pieces each. The page opens in about a second, and Rooms in about two.
+
+### The bugs
+
+**1. Stepping through Fits or Wants by keyboard and back again drops the room's par, link, best score and half-played game.**
+
+- **Input.** Make My Arch, win it, press Play again and toss (0, 30). Press Build, and choose the arch. With the focus on Fits, press Up and then Down, so that it goes from 4 to 3 and back to 4.
+- **Right answer.** Par is still 2. README.md says, "A drag, a held arrow key, or all that's typed in one field, is one change. If it ends where it began, it drops nothing." Stepping away and back in From the left does keep the par.
+- **What it did.** The room is just as it was, but its card says "No par yet", and it has no link or game under way. It takes two Undos to get them back, and a reload loses them for good. The cottage's Wants does the same, also if you type 3 and then 4.
+- A held arrow isn't one change there either. Hold Up until Fits goes from 4 to 1, and Undo makes it 2.
+
+**2. A reload leaves the workshop, if the visit began there.**
+
+- **Input.** Make My Arch, press Try it and then Build, and move her to 0, which breaks a rule. Close the tab, and open the page in a new one, which starts in the workshop. Move her back to 150, and reload.
+- **Right answer.** The workshop. README.md says, "A reload stays in the workshop."
+- **What it did.** It opens My Arch for play. No change is lost, and Build goes back.
+
+**3. In dark high contrast, the title of the room that you're in can't be read in Rooms.**
+
+- **Input.** Turn on forced colors with a dark scheme (I used Chromium's emulation of them), and press Rooms in The Low Arch.
+- **Right answer.** "1. The Low Arch" can be read, as the other eleven titles can.
+- **What it did.** That title is black on a card that's nearly black.
+
+### For the owner to decide
+
+The worst is first.
+
+1. **Should the card for a win take a key before it can be seen?** In The Low Arch, toss (20, 100) and (85, 95), and tap Space a quarter of a second after she's home, as a player who's eager for the next toss would. The card is still invisible, but Space presses its Next room. The score is kept, and the player is in Smaller Still without having seen the card or its stars.
+2. **Should a toy be able to hide what a plate needs?** Make a room with a gate at 800, its plate at 500 needing 5, and a new shelf at 380, 108 up. No piece is marked, and in play the shelf covers all of "NEEDS 5". Someone who's sent the room can't read why a smaller shell won't lift the gate.
+3. **Should a reload keep each tab in its own room?** Play My Arch in one tab, and choose Drum Roll in another. Toss again in the first, and reload it. It opens Drum Roll, though My Arch was played last.
+4. **Should the page say when a best score in the twelve isn't kept?** This adds to question 3 above. In a full browser, win The Low Arch. Rooms says "3 of 36 stars", and after a reload "0 of 36 stars". README.md warns of this for a game, but not for a score.
