@@ -141,5 +141,12 @@ pub fn make_my_arch(tab: BrowserTab) {
   add_piece(tab, "arch", 600)
 }
 
+// Tries the room that's open in the workshop, wins it as My Arch is won, and comes back.
+pub fn win_and_build(tab: BrowserTab) {
+  tab.click("Try it")
+  win_first_room(tab)
+  tab.click("Back to building")
+}
+
 // A laptop, a phone either way up, and the laptop at 200% zoom.
 pub const windows = [(1366, 650), (390, 760), (844, 390), (667, 375), (683, 325)]
