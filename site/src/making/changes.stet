@@ -61,6 +61,12 @@ pub fn Changes.make(edit self, edit now: Version, design: Design, field: Text? =
 pub fn Changes.leave_field(edit self) { @typing = none }
 
 pub fn Changes.undo(edit self, edit now: Version) {
+  // What has been won is the maker's to give up.
+  claim if old now.room.has_win() {
+    now.room.design.plan == old now.room.design.plan
+      and identical((now.room.solution, now.room.best), old (now.room.solution, now.room.best))
+  }
+
   if not @can_undo(now.room.design) { return }
   var earlier = copy now
   @history.undo(edit earlier)

@@ -43,6 +43,13 @@ pub fn OwnRoom.par(self) -> Int? {
   if @solution.is_empty() { none } else { @solution.size }
 }
 
+// A link can give a room a par with no best score, and a long win a best score with no par.
+pub fn OwnRoom.has_win(self) -> Bool {
+  claim result == (not @solution.is_empty() or @best is not none)
+
+  @par() is not none or @best is not none
+}
+
 // It's none while a piece breaks a rule.
 pub fn OwnRoom.playable(self, id: Str) -> Room? {
   claim (result is not none) == is_sound(@design.plan)
