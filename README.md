@@ -53,6 +53,7 @@ It's written in Stet, whose pages are experimental, and it has only been tried i
 - **Try it** plays the room by the usual rules, with a best score and a half-played game. **Build** goes back.
 - A room has no par, stars, Show me or link until its maker wins it in 50 tosses or fewer. Par is then the maker's fewest tosses without help, and Show me plays them. A copy has to be won afresh.
 - Changing a piece, her start or the cottage drops the par, the link, the best score and the half-played game, and Undo brings them back. A new title or tip drops nothing.
+- When Undo would change the pieces of a room that has a par or a best score, it asks first, and says what would be lost. Saying no changes nothing, and no other Undo asks. If another tab changes what would be lost while it's asking, it asks again.
 - The 36 stars, the finale and Next room concern only the twelve.
 - Making, changing, opening or deleting a room never changes another room, its score or its half-played game, even if their titles match.
 

@@ -20,6 +20,7 @@ import ./stage { Stage }
 import ./victory { Victory }
 import ./workshop/bench_keys
 import ./workshop/screen { Workshop }
+import ./workshop/undoing
 
 with Speaker = BrowserSpeaker {}
 
@@ -28,6 +29,9 @@ claim never uses Speaker.play except [sound.sound]
 
 // A score comes only from a tick of the game on the screen, and never from leaving or coming back.
 claim never uses saved.record_win except [play.tick]
+
+// No handler or task goes round `undoing.undo`, which asks before it loses a win.
+claim never uses building.undo except [undoing.undo]
 
 type OpenPanel = rooms | help
 

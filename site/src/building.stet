@@ -86,18 +86,21 @@ pub fn redesign(design: Design, field: Text? = none) {
   save(id, earlier, later)
 }
 
-pub fn undo() {
-  (id, earlier) = open_version() else return
+// Returns false, and undoes nothing, if that would lose a win without the maker's leave.
+pub fn undo(may_lose_win: Bool = false) -> ignorable Bool {
+  (id, earlier) = open_version() else return true
   var later = copy earlier
-  @changes.get_or_insert(id, Changes()).undo(edit later)
+  is_done = @changes.get_or_insert(id, Changes()).undo(edit later, may_lose_win: may_lose_win)
   save(id, earlier, later)
+  is_done
 }
 
 pub fn leave_field() {
   if @open_id is some(id) and edit @changes.get(id) is some(made) { made.leave_field() }
 }
 
-fn open_version() -> (Text, Version)? {
+// The open room's id, and all that's kept of it now.
+pub fn open_version() -> (Text, Version)? {
   id = try @open_id
   own_rooms.read_again()
   (id, Version { room: try own_rooms.find(id), game: saved.kept_under(own_key(id)) })

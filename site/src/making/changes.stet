@@ -47,7 +47,13 @@ pub fn Changes.new() -> Changes {
 pub fn Changes.can_undo(self, design: Design) -> Bool { @latest == design and @history.can_undo() }
 
 // All that's typed in one field is one change, so "6", "60" and "600" in place of 600 are none.
+// But a win in another tab meanwhile starts a new one, so that Undo can bring that win back.
 pub fn Changes.make(edit self, edit now: Version, design: Design, field: Text? = none) {
+  // A room loses a win only when its pieces really change.
+  claim if old now.room.has_win() and design.plan == old now.room.design.plan {
+    identical((now.room.solution, now.room.best), old (now.room.solution, now.room.best))
+  }
+
   if not @can_undo(now.room.design) { self = Changes() }
   if field is not none and field == @typing { @undo(edit now) }
   @typing = none
@@ -60,17 +66,28 @@ pub fn Changes.make(edit self, edit now: Version, design: Design, field: Text? =
 
 pub fn Changes.leave_field(edit self) { @typing = none }
 
-pub fn Changes.undo(edit self, edit now: Version) {
+// Returns false, and undoes nothing, if that would lose a win without the maker's leave.
+pub fn Changes.undo(edit self, edit now: Version, may_lose_win: Bool = false) -> ignorable Bool {
   // What has been won is the maker's to give up.
-  claim if old now.room.has_win() {
+  claim if old now.room.has_win() and not may_lose_win {
     now.room.design.plan == old now.room.design.plan
       and identical((now.room.solution, now.room.best), old (now.room.solution, now.room.best))
   }
 
-  if not @can_undo(now.room.design) { return }
+  claim if not result {
+    identical(now, old now) and now.room.has_win() and not may_lose_win
+  }
+
+  if not @can_undo(now.room.design) { return true }
   var earlier = copy now
   @history.undo(edit earlier)
+  if now.room.has_win() and earlier.room.design.plan != now.room.design.plan and not may_lose_win {
+    @history.redo(edit earlier)
+    return false
+  }
+
   now.go_back_to(earlier)
   @latest = now.room.design
   @typing = none
+  true
 }

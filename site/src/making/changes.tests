@@ -61,3 +61,49 @@ test "more than a thousand changes can be undone" {
   for _ in 0..1100 { changes.undo(edit now) }
   expect now == fresh()
 }
+
+test "a win in another tab outlasts typing the same number again, and Undo can bring it back" {
+  var now = fresh(), changes = Changes()
+  for x in [6, 610] { changes.make(edit now, arch_at(x), field: "x") }
+  now.room.record_win(in_two)
+  won = copy now
+  if each(false, true) { changes.make(edit now, arch_at(610), field: "x") }
+  expect now == won
+  changes.make(edit now, arch_at(61), field: "x")
+  expect changes.undo(edit now) and now == won
+}
+
+type Step = move(Bool) | retitle(Bool) | win | undo(says_yes: Bool)
+
+// The model keeps each room as it was before a change.
+test "Undo stops to ask just when it would change the pieces of a won room" (steps: List<Step>) {
+  var now = fresh(), changes = Changes(), earlier = List<OwnRoom>()
+  for step in steps {
+    before = copy now.room
+    match step {
+      :move(is_far) => changes.make(edit now, Design {
+        ..before.design,
+        plan: arch_at(if is_far { 610 } else { 600 }).plan,
+      })
+      :retitle(is_ours) =>
+        changes.make(edit now, titled(if is_ours { "Ours" } else { "My Arch" }, before.design.plan))
+      :win => now.room.record_win(in_two)
+      :undo(says_yes) => {
+        last = copy earlier.last() else continue
+        must_ask = before.best is not none and last.design.plan != before.design.plan
+        expect changes.undo(edit now) == not must_ask
+        if must_ask {
+          expect now.room == before
+          if not says_yes { continue }
+          expect changes.undo(edit now, may_lose_win: true) and now.room == last
+        }
+
+        expect now.room.design == last.design
+        _ = earlier.pop()
+        continue
+      }
+    }
+
+    if now.room.design != before.design { earlier.push(before) }
+  }
+}

@@ -5,6 +5,7 @@ import ../making/moving { moved }
 import ../places
 import ../sound
 import ./hand
+import ./undoing
 
 pub type Order =
   | push(across: Int, up: Int)
@@ -55,7 +56,7 @@ pub fn press(event: KeyEvent) {
     :choose(step) => building.choose((building.chosen + step).floor_mod(plan.pieces.size))
     :remove => building.remove_chosen()
     :cancel => hand.cancel()
-    :undo => building.undo()
+    :undo => undoing.undo()
     :try_it => places.try_it()
     :mute => sound.toggle()
   }

@@ -12,6 +12,7 @@ import ./hand
 import ./inspector { Inspector }
 import ./palette { Palette }
 import ./picture { Picture }
+import ./undoing
 import ./words { Words }
 
 // The children are the page's menu.
@@ -30,7 +31,7 @@ pub view Workshop(id: Str, room: OwnRoom, children: view()) {
       </p>
     </div>
     <div class="actions">
-      <button disabled={not building.can_undo} on.click={building.undo()}>
+      <button disabled={not building.can_undo} on.click={undoing.undo()}>
         <Icon name={icons.undo_2}/>"Undo"
       </button>
       <LinkButton room={room}>"Copy link"</LinkButton>
