@@ -71,7 +71,7 @@ It's written in Stet, whose pages are experimental, and it has only been tried i
 - A stack of cubes is one piece. Shelves, books, cushions and drums come in any size from 1. A number can be typed up to 9,999 either way, and a stack up to 99 cubes, which is far outside the room.
 - A switch that works no gate is marked too. A new switch works the gate that has fewest, and a new gate takes the switches that work none.
 - Characters are Unicode code points. Words past a limit are cut off, and a title that's left blank stays as it was.
-- A drag, a held arrow key, or all that's typed in one field, is one change. If it ends where it began, it drops nothing. Once another tab has changed a room, this one can't undo its own earlier changes to it. Deleting can't be undone.
+- A drag, a held arrow key, or all that's typed or picked in one field before leaving it, is one change. If it ends where it began, it drops nothing. Once another tab has changed a room, this one can't undo its own earlier changes to it. Deleting can't be undone.
 - A reload stays in the workshop. Choosing a broken room opens it there.
 - If another tab rebuilds or deletes the room that you're playing, you play on in the room on your screen, and that game and its score aren't kept.
 - A copy is titled "Copy of" its original. It has the first room's first tip only, and the wallpaper and window of Your rooms.

@@ -46,8 +46,8 @@ pub fn Changes.new() -> Changes {
 // Once another tab has changed the room, going back would lose its work.
 pub fn Changes.can_undo(self, design: Design) -> Bool { @latest == design and @history.can_undo() }
 
-// All that's typed in one field is one change, so "6", "60" and "600" in place of 600 are none.
-// But a win in another tab meanwhile starts a new one, so that Undo can bring that win back.
+// All that's typed or picked in one field is one change, so "6", "60" and "600" in place of 600 are
+// none. But a win in another tab meanwhile starts a new one, so that Undo can bring that win back.
 pub fn Changes.make(edit self, edit now: Version, design: Design, field: Text? = none) {
   // A room loses a win only when its pieces really change.
   claim if old now.room.has_win() and design.plan == old now.room.design.plan {

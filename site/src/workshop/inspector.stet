@@ -22,7 +22,7 @@ pub view Inspector(plan: Plan) {
 }
 
 view Fields(plan: Plan, piece: Piece) {
-  fn set_kind(kind: Kind, field: Text? = none) {
+  fn set_kind(kind: Kind, field: Text) {
     building.change_chosen(Piece { ..piece, kind }, field: field)
   }
 
@@ -58,12 +58,20 @@ view Fields(plan: Plan, piece: Piece) {
         most={most_cubes}
         on.enter={set_kind(:cubes(value), field: "count")}
       />
-      :cottage(wants) => <SizeField label="Wants" size={wants} on.pick={set_kind(:cottage(value))}/>
-      :arch(fits) => <SizeField label="Fits" size={fits} on.pick={set_kind(:arch(value))}/>
+      :cottage(wants) => <SizeField
+        label="Wants"
+        size={wants}
+        on.pick={set_kind(:cottage(value), field: "wants")}
+      />
+      :arch(fits) => <SizeField
+        label="Fits"
+        size={fits}
+        on.pick={set_kind(:arch(value), field: "fits")}
+      />
       :plate(needs, gate) => <SizeField
         label="Needs"
         size={needs}
-        on.pick={set_kind(:plate(value, gate))}
+        on.pick={set_kind(:plate(value, gate), field: "needs")}
       />
       :doll | :gate | :bell(_) => {}
     }
@@ -116,7 +124,12 @@ view NumberField(label: Str, amount: Int, least: Int = 1, most: Int = furthest, 
 view SizeField(label: Str, size: Layers, on.pick: Layers) {
   <label>
     {label}
-    <select aria-label={label} value={size} on.change={on.pick(value)}>
+    <select
+      aria-label={label}
+      value={size}
+      on.change={on.pick(value)}
+      on.blur={building.leave_field()}
+    >
       for choice in 1..=most_layers { <option value={choice}>{choice}</option> }
     </select>
   </label>
@@ -130,7 +143,8 @@ view GateField(plan: Plan, piece: Piece) {
     <select
       aria-label="Works"
       value={gate}
-      on.change={building.change_chosen(piece.wired_to(value))}
+      on.change={building.change_chosen(piece.wired_to(value), field: "works")}
+      on.blur={building.leave_field()}
     >
       if gate is none { <option value="">"No gate"</option> }
       for at in 0..plan.pieces.size {
