@@ -1,5 +1,5 @@
 import test_tabs { BrowserTab, css, open_tab }
-import ../helpers { card_of, faults, place_in_plan }
+import ../helpers { add_piece, card_of, faults, place_in_plan }
 import ../making/own_room { OwnRoom }
 import ../making/samples { in_two, my_arch, titled }
 
@@ -49,7 +49,7 @@ test "a drag moves a piece as one change, and a shaky click only chooses it" {
 test "books are sized by their corner, and she's dragged onto them" {
   set_time_limit(2m)
   tab = open_workshop()
-  helpers.add_piece(tab, "books", 300)
+  add_piece(tab, "books", 300)
   pull(tab, (448.0, 546.0), (604.0, 446.0))
   tab.pointer_up()
   expect tab.value("Width") == "300" and (number_in(tab, "Height") - 166).abs() <= 1
@@ -57,6 +57,38 @@ test "books are sized by their corner, and she's dragged onto them" {
   pull(tab, (150.0, 570.0), (450.0, 397.0))
   tab.pointer_up()
   expect number_in(tab, "From the floor") == height and faults(tab) == []
+}
+
+fn size_of_toy(tab: BrowserTab) -> (Int, Int) {
+  (number_in(tab, "Width"), number_in(tab, "Height"))
+}
+
+test "a sizing drag that ends where it began keeps the toy's size, and the par" {
+  set_time_limit(2m)
+  tab = open_tab("/")
+  tab.resize(1366, 768)
+  helpers.make_my_arch(tab)
+  add_piece(tab, "books", 1060, fields: [("Width", 100)])
+  add_piece(tab, "cubes", 0)
+  helpers.win_and_build(tab)
+  tab.type("Piece", "Books")
+  pull(tab, (1168.0, 546.0), (1143.0, 546.0))
+  expect number_in(tab, "Width") < 90
+  tab.point_at(picture, 1168.0, 546.0)
+  tab.pointer_up()
+  expect size_of_toy(tab) == (100, 66) and card_of(tab, 12) == "Best 2, par 2"
+}
+
+test "a sizing drag that's only sideways keeps the height" {
+  set_time_limit(2m)
+  tab = open_tab("/")
+  tab.resize(1366, 768)
+  helpers.make_room(tab, "Mine")
+  add_piece(tab, "drum", 700)
+  add_piece(tab, "books", 300)
+  pull(tab, (448.0, 546.0), (548.0, 546.0))
+  tab.pointer_up()
+  expect (number_in(tab, "Width") - 240).abs() <= 1 and number_in(tab, "Height") == 66
 }
 
 test "Escape, or an interrupted touch, puts a piece back" {
@@ -75,7 +107,7 @@ test "on a phone, a finger drags a thin shelf, and a second finger has no say" {
   set_time_limit(2m)
   tab = open_workshop()
   tab.resize(390, 760)
-  helpers.add_piece(tab, "shelf", 200)
+  add_piece(tab, "shelf", 200)
   tab.finger_down(picture, 300.0, 405.0)
   tab.finger_down(picture, 950.0, 550.0, finger: 2)
   tab.finger_move(picture, 800.0, 550.0, finger: 2)
