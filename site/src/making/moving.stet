@@ -17,6 +17,12 @@ pub fn piece_under(plan: Plan, x: Int, y: Int, least: Int) -> Int? {
 
 // It moves only along an axis that it's pushed along.
 pub fn moved(plan: Plan, index: Int, across: Int, up: Int, reach: Int) -> Piece {
+  spec before = plan.pieces[index]
+  claim result.kind == before.kind
+  claim if footprint(before).is_in_room() {
+    (across != 0 or result.x == before.x) and (up != 0 or result.y == before.y)
+  }
+
   var piece = plan.pieces[index]
   others = plan.pieces[..index] + plan.pieces[index + 1..]
   start = footprint(piece)
@@ -45,6 +51,14 @@ pub fn can_resize(piece: Piece) -> Bool { piece.kind is :toy(_, _, _) | :cubes(_
 
 // Its top right corner is moved. Cubes only grow upward, a cube at a time.
 pub fn resized(plan: Plan, index: Int, across: Int, up: Int, reach: Int) -> Piece {
+  // A side that isn't dragged stays where it is, so a drag that ends where it began changes
+  // nothing.
+  spec before = plan.pieces[index]
+  claim result.x == before.x and result.y == before.y
+  claim if across == 0 { footprint(result).width() == footprint(before).width() }
+  claim if up == 0 { footprint(result).height() == footprint(before).height() }
+  claim if across == 0 and up == 0 { result == before }
+
   piece = plan.pieces[index]
   others = plan.pieces[..index] + plan.pieces[index + 1..]
   area = footprint(piece)
