@@ -42,7 +42,7 @@ It's written in Stet, whose pages are experimental, and it has only been tried i
 
 ### Building
 
-- Drag a piece to move it, and a toy's gold corner to size it. An edge that comes near another is drawn to it. Places and sizes can be typed too. The arrow keys move the chosen piece, N and P choose another, Delete removes it, Z undoes, and T tries the room.
+- Drag a piece to move it, and a toy's gold corner to size it. An edge that's dragged near another is drawn to it. Sizing only sideways keeps the height, and only up or down the width. Places and sizes can be typed too. The arrow keys move the chosen piece, N and P choose another, Delete removes it, Z undoes, and T tries the room.
 - A room has a title of 1 to 40 characters, a tip of up to 120, and at most 40 pieces besides her and the cottage. Up to three are gates, each with one to three switches.
 - Places are whole numbers, from the left wall and up from the floor, in a room 1,200 by 620. A toy, an arch or a gate goes by its left side, and she, the cottage, a plate or a bell by its middle. Arches and gates' walls reach the ceiling.
 - Pieces may touch, but not overlap or leave the room. She, the cottage, arches, gates and plates stand on the floor or on wood. She can't start on a plate. A piece that breaks a rule is marked, with the reason, and the room can't be played.

@@ -68,8 +68,15 @@ pub fn resized(plan: Plan, index: Int, across: Int, up: Int, reach: Int) -> Piec
   width = (min(right, right_wall) - area.left).clamp(1, right_wall)
   height = (min(top, ceiling) - area.bottom).clamp(1, ceiling)
   match piece.kind {
-    :toy(stuff, _, _) => Piece { ..piece, kind: :toy(stuff, width, height) }
-    :cubes(_) => {
+    :toy(stuff, old_width, old_height) => Piece {
+      ..piece,
+      kind: :toy(
+        stuff,
+        if across == 0 { old_width } else { width },
+        if up == 0 { old_height } else { height },
+      ),
+    }
+    :cubes(_) if up != 0 => {
       fitting = min(height + cube_side / 2, ceiling - area.bottom) / cube_side
       Piece { ..piece, kind: :cubes(max(fitting, 1)) }
     }

@@ -42,6 +42,8 @@ test "a toy is sized by its corner, as far as the walls, and cubes go a cube at 
   expect resized(plan, 2, 95, 30, 12) == at(:toy(:books, 300, 130), 400)
   expect resized(plan, 2, 5000, 5000, 12) == at(:toy(:books, 800, 620), 400)
   expect resized(plan, 2, -5000, -5000, 12) == at(:toy(:books, 1, 1), 400)
+  expect resized(plan, 2, 95, 0, 40) == at(:toy(:books, 300, 100), 400)
+  expect resized(plan, 2, 0, -30, 120) == at(:toy(:books, 200, 64), 400)
   expect [-99, 31, 33, 5000].map(up => resized(plan, 3, 50, up, 0).kind)
     == [:cubes(1), :cubes(1), :cubes(2), :cubes(9)]
 }
