@@ -1,7 +1,12 @@
 // A plate's tag and a gate's lamps have to be in view. These need a real layout, so they run in
 // Chromium.
+import random
 import test_tabs { BoundingBox, BrowserTab, css, open_tab }
-import ../helpers { add_piece, faults, make_room }
+import ../helpers { add_piece, make_room }
+import ../making/faults { is_sound }
+import ../making/piece { GateIndex, Kind, Piece, Stuff }
+import ../making/plan { Plan }
+import ../making/samples { at, floor_with }
 
 with test_tabs
 
@@ -37,7 +42,7 @@ fn expect_signs_in_view(tab: BrowserTab, count: Int) {
 }
 
 fn expect_signs_in_workshop_and_play(tab: BrowserTab, count: Int) {
-  expect faults(tab) == []
+  expect helpers.faults(tab) == []
   expect_signs_in_view(tab, count)
   tab.click("Try it")
   expect_signs_in_view(tab, count)
@@ -62,4 +67,68 @@ test "a gate that's near the ceiling shows all three of its lamps" {
   add_piece(tab, "gate", 650, fields: [("From the floor", 460)])
   for x in [300, 400, 500] { add_piece(tab, "bell", x) }
   expect_signs_in_workshop_and_play(tab, 3)
+}
+
+// With a thin shelf to stand on, unless it's on the floor.
+fn standing(kind: Kind, x: Int, y: Int) -> List<Piece> {
+  shelf: List<Piece> = if y == 0 { [] } else { [at(:toy(:shelf, 60, 1), x - 20, y: y - 1)] }
+  [at(kind, x, y: y)] + shelf
+}
+
+// A gate and its switch, or else something that's put about where a plate's tag would hang.
+fn draw_pieces(plan: Plan, edit rng: random.Rng) -> List<Piece> {
+  (x, gates) = (rng.below(1200), plan.gate_count())
+  plates = plan.pieces.filter(it => it.kind is :plate(_, _))
+  if plates.is_empty() or (gates < 3 and rng.below(8) == 0) {
+    return standing(:gate, x, [0, 484 - rng.below(140), 484][rng.below(3)])
+      + standing(:plate(5, GateIndex(gates)), rng.below(1200), [0, rng.below(613)][rng.below(2)])
+  }
+
+  below = plates[rng.below(plates.size)]
+  (near, above) = (below.x - 120 + rng.below(180), below.y + 9 + rng.below(140))
+  (gate, size) = (GateIndex(rng.below(gates)), 1 + rng.below(5))
+  match rng.below(10) {
+    0 => standing(:doll, near, above)
+    1 => standing(:cottage(size), near, above)
+    2 => standing(:arch(size), near, above)
+    3 => standing(:plate(size, gate), near, above)
+    4 => [at(:bell(gate), near, y: above)]
+    else => [
+      at(:toy(Stuff.all[rng.below(4)], 1 + rng.below(400), 1 + rng.below(300)), near, y: above),
+    ]
+  }
+}
+
+// Pieces are kept whenever the plan stays sound.
+fn draw_cluttered_plan(edit rng: random.Rng) -> Plan {
+  var plan = floor_with([])
+  for _ in 0..200 {
+    var pieces: List<Piece> = copy plan.pieces
+    for piece in draw_pieces(plan, edit rng) {
+      match piece.kind {
+        :doll => pieces[0] = piece
+        :cottage(_) => pieces[1] = piece
+        else => pieces.push(piece)
+      }
+    }
+
+    if pieces.size <= 42 and is_sound(Plan { pieces }) { plan = Plan { pieces } }
+  }
+
+  plan
+}
+
+test "in any room that keeps the rules, every tag and lamp is in view, and so is her face" {
+  set_time_limit(2m)
+  var rng = random.new(u64(each(0..6)))
+  tab = open_still_tab()
+  for _ in 0..4 {
+    plan = draw_cluttered_plan(edit rng)
+    helpers.store_room(tab, "a", "Clutter", plan)
+    tab.store(:session, "workshop", "a")
+    tab.reload()
+    lamps = plan.pieces.count(it => it.is_switch())
+    tags = plan.pieces.count(it => it.kind is :plate(needs, _) and needs > 1)
+    expect_signs_in_workshop_and_play(tab, lamps + tags)
+  }
 }
