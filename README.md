@@ -82,6 +82,7 @@ It's written in Stet, whose pages are experimental, and it has only been tried i
 
 - Wherever she rests, no cup, toy or part of the arc covers her face. She's drawn in front of any cup that could. A passing "Pop!", your own pull and the card for a win still go on top.
 - The arc's words stay inside the picture and near the arc's end. They never cover her face, or the number on an arch, a plate or the cottage.
+- A gate's lamps are on its wall. Any that a short wall has no room for hang in its doorway, behind her.
 - The first room has a second tip, for while she wears the four layers that it wants.
 
 ## What the brief left open

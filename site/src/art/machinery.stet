@@ -8,10 +8,22 @@ fn tag_of(plate: Switch) -> Rect {
   Rect { left: -52.0, top: -min(plate.at.y, 136.0), width: 104.0, height: 34.0 }
 }
 
-// A gate has a lamp for each switch, on the wall above it.
-fn lamp_y(doorway: Rect, index: Int) -> F64 { doorway.top - 30.0 - 40.0 * F64(index) }
+const lamp_radius = 14.0
 
-// The parts that are behind her: the cords, the bells and the gate itself.
+// A gate has a lamp for each switch, on the wall above it. Any that a short wall has no room for
+// hang in the doorway.
+fn lamp_y(doorway: Rect, index: Int) -> F64 {
+  spare = F64(index) - lamps_on_wall(doorway)
+  if spare < 0.0 {
+    doorway.top - 30.0 - 40.0 * F64(index)
+  } else {
+    doorway.top + 22.0 + 36.0 * spare
+  }
+}
+
+fn lamps_on_wall(doorway: Rect) -> F64 { max(((doorway.top - 6.0) / 40.0).floor(), 0.0) }
+
+// The parts that are behind her: the cords, the bells, the gate itself and any lamps on it.
 pub view GateBack(gate: Gate, number: Int) {
   <g class="circuit-{number}">
     for i, switch in gate.switches key i {
@@ -24,19 +36,28 @@ pub view GateBack(gate: Gate, number: Int) {
       </g>
     }
     <Grille area={gate.block().area}/>
+    <Lamps gate={gate} on_wall={false}/>
   </g>
 }
 
 // The parts that are set into the woodwork: the plates and the lamps.
 pub view GateFront(gate: Gate, number: Int) {
   <g class="circuit-{number}">
+    <Lamps gate={gate} on_wall={true}/>
     for i, switch in gate.switches key i {
-      <g class.on={switch.is_on}>
-        <circle class="lamp" cx={gate.doorway.middle()} cy={lamp_y(gate.doorway, i)} r="14"/>
-        if switch.trigger is :plate(_) { <Plate switch={switch}/> }
-      </g>
+      if switch.trigger is :plate(_) { <g class.on={switch.is_on}><Plate switch={switch}/></g> }
     }
   </g>
+}
+
+view Lamps(gate: Gate, on_wall: Bool) {
+  for i, switch in gate.switches key i {
+    y = lamp_y(gate.doorway, i)
+    if (y < gate.doorway.top) != on_wall { continue }
+    <g class.on={switch.is_on}>
+      <circle class="lamp" cx={gate.doorway.middle()} cy={y} r={lamp_radius}/>
+    </g>
+  }
 }
 
 // A switch in the workshop that works no gate yet.
