@@ -82,6 +82,8 @@ It's written in Stet, whose pages are experimental, and it has only been tried i
 
 - Wherever she rests, no cup, toy or part of the arc covers her face. She's drawn in front of any cup that could. A passing "Pop!", your own pull and the card for a win still go on top.
 - The arc's words stay inside the picture and near the arc's end. They never cover her face, or the number on an arch, a plate or the cottage.
+- Every plate's tag and every gate's lamps are inside the picture, and no toy or wall covers them, in the workshop or in play. None covers her face, or another number. She or a shell may still come to rest in front of one.
+- A tag goes up to 100 units from its usual place to get off the toys, and otherwise is drawn on them. It also keeps clear of her start, the switches and the other tags. If it has moved, a cord ties it to its plate.
 - A gate's lamps are on its wall. Any that a short wall has no room for hang in its doorway, behind her.
 - The first room has a second tip, for while she wears the four layers that it wants.
 

@@ -2,6 +2,7 @@
 import icons { Icon }
 import widgets/dialog
 import ./art/drawn_plan { DrawnPlan }
+import ./art/tags { tags_in }
 import ./link_button { LinkButton }
 import ./making/own_room { OwnRoom }
 import ./own_rooms
@@ -39,7 +40,7 @@ pub view RoomList(on.close) {
             on.close()
           }
         >
-          <Scene game={Game(room.layout)}/>
+          <Scene game={Game(room.layout)} tags={tags_in(room.layout)}/>
         </RoomCard>
       }
     </div>

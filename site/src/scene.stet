@@ -2,8 +2,9 @@
 import ./art/arc { Arc }
 import ./art/cabinet { Frame }
 import ./art/cottage { Cottage }
-import ./art/machinery { GateBack, GateFront }
+import ./art/machinery { GateBack, GateFront, Tags }
 import ./art/matryoshka { Figure, Mood, ShellBack, ShellFront, face_area }
+import ./art/tags { Tag, has_tag_on }
 import ./art/toys { ArchPosts, Toy }
 import ./rules/blocks { fits }
 import ./rules/forecast { Forecast }
@@ -24,11 +25,16 @@ pub fn wallpaper(room_index: Int?) -> Literal {
   }
 }
 
-// The arc goes behind her, since it starts where she is.
-pub view Scene(game: Game, outlook: Forecast? = none) {
+// The arc goes behind her, since it starts where she is. So do the tags, and any toy that has one
+// on it, so that neither a tag nor her face is ever hidden by that.
+pub view Scene(game: Game, tags: [Tag], outlook: Forecast? = none) {
   for i, block in game.blocks key i { <ArchPosts block={block}/> }
   for i, gate in game.gates key i { <GateBack gate={gate} number={i}/> }
   <Cottage exit={game.exit} is_open={game.doll.layers() == game.exit.wanted}/>
+  for i, block in game.blocks key i {
+    if has_tag_on(block.area, tags) { <Toy block={block}/> }
+  }
+  <Tags tags={tags}/>
   for shell in game.doll.nest.loose {
     <g transform={translate(shell.body.position)}>
       <ShellBack size={shell.size} lid_shift={lid_shift(shell, game)}/>
@@ -38,7 +44,9 @@ pub view Scene(game: Game, outlook: Forecast? = none) {
   if outlook is some(forecast) { <Arc forecast={forecast} size={game.doll.layers()}/> }
   <Heroine game={game}/>
   <Cups shells={game.doll.nest.loose.filter(shell => is_in_front(shell, game))}/>
-  for i, block in game.blocks key i { <Toy block={block}/> }
+  for i, block in game.blocks key i {
+    if not has_tag_on(block.area, tags) { <Toy block={block}/> }
+  }
   <Frame/>
   for i, gate in game.gates key i { <GateFront gate={gate} number={i}/> }
 }

@@ -2,6 +2,7 @@
 import ./art/arc { Verdict }
 import ./art/cabinet { BackWall, view_box }
 import ./art/coach { Coach }
+import ./art/tags { tags_in }
 import ./effects { Bursts }
 import ./play
 import ./rules/forecast { forecast }
@@ -17,6 +18,8 @@ live outlook = if play.game.can_toss() and not @is_slack {
 } else {
   none
 }
+
+live plate_tags = tags_in(play.room.layout)
 
 live needs_coach = play.room_index == 0
   and saved.all_stars == 0
@@ -38,9 +41,9 @@ pub view Stage() {
     on.contextmenu={slingshot.cancel()}
   >
     <BackWall window_x={play.room.window_x}/>
-    <Scene key={play.room.key()} game={play.game} outlook={@outlook}/>
+    <Scene key={play.room.key()} game={play.game} tags={@plate_tags} outlook={@outlook}/>
     if @outlook is some(outlook) {
-      <Verdict forecast={outlook} game={play.game}/>
+      <Verdict forecast={outlook} game={play.game} tags={@plate_tags}/>
     }
     if @needs_coach { <Coach doll={play.game.doll.body.position}/> }
     <Bursts/>

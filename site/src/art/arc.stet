@@ -5,8 +5,8 @@ import ../rules/geometry { Rect, Vector }
 import ../rules/placing { nearest_clear }
 import ../rules/sizes { Layers, radius }
 import ./cottage
-import ./machinery
 import ./matryoshka { Silhouette, face_area }
+import ./tags { Tag }
 import ./toys
 
 pub view Arc(forecast: Forecast, size: Layers) {
@@ -52,8 +52,8 @@ task follow_window {
 }
 
 // The words are stretched to a set length, so that they fill the same box in any font.
-pub view Verdict(forecast: Forecast, game: Game) {
-  box = place(forecast, game, @font_size) else return
+pub view Verdict(forecast: Forecast, game: Game, tags: [Tag]) {
+  box = place(forecast, game, tags, @font_size) else return
 
   <text
     class="verdict lettering {tone(forecast.outcome)}"
@@ -79,17 +79,17 @@ fn wording(outcome: Outcome) -> (Text, F64) {
 }
 
 // They go just above the doll that's drawn at the arc's end, or as near to there as is clear.
-fn place(forecast: Forecast, game: Game, font_size: F64) -> Rect? {
+fn place(forecast: Forecast, game: Game, tags: [Tag], font_size: F64) -> Rect? {
   (end, reach) = (forecast.end, radius(game.doll.layers()))
   ghost = Rect { left: end.x - reach, top: end.y - reach, width: 2.0 * reach, height: 2.0 * reach }
   (width, height) = (wording(forecast.outcome).1 * font_size + 2.0 * outline, 1.5 * font_size)
   wanted = Rect { left: end.x - width / 2.0, top: ghost.top - height - 10.0, width, height }
   face = face_area(game.doll.body.position, game.doll.layers())
-  nearest_clear(wanted, numbers(game) + [face, ghost])
+  nearest_clear(wanted, numbers(game, tags) + [face, ghost])
 }
 
-fn numbers(game: Game) -> List<Rect> {
+fn numbers(game: Game, tags: [Tag]) -> List<Rect> {
   game.blocks.filter_map(toys.sign_area)
-    + game.switches().filter_map(machinery.tag_area)
+    + tags.map(tag => tag.area)
     + [cottage.sign_area(game.exit)]
 }

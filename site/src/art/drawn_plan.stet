@@ -4,8 +4,9 @@ import ../making/plan { Plan }
 import ../rules/sizes { most_layers }
 import ./cabinet { Frame }
 import ./cottage { Cottage }
-import ./machinery { GateBack, GateFront, LooseSwitch }
+import ./machinery { GateBack, GateFront, LooseSwitch, Tags }
 import ./matryoshka { Figure }
+import ./tags { tags_in }
 import ./toys { ArchPosts, Toy }
 
 pub view DrawnPlan(plan: Plan) {
@@ -17,6 +18,7 @@ pub view DrawnPlan(plan: Plan) {
   <Cottage exit={layout.exit} is_open={layout.exit.wanted == most_layers}/>
   <g transform="translate({layout.start.x} {layout.start.y})"><Figure size={most_layers}/></g>
   for i, block in layout.blocks key i { <Toy block={block}/> }
+  <Tags tags={tags_in(layout, unwired: unwired)}/>
   <Frame/>
   for i, gate in layout.gates key i { <GateFront gate={gate} number={i}/> }
   for i, switch in unwired key i { <LooseSwitch switch={switch}/> }

@@ -1,12 +1,7 @@
 // Gates and their switches. A gate, its switches and the cords between them share a color.
 import ../rules/gate { Gate, Switch, plate_width }
-import ../rules/geometry { Rect }
-import ../rules/sizes { Layers }
-
-// A heavy plate's tag, measured from the middle of the plate. It hangs no higher than the ceiling.
-fn tag_of(plate: Switch) -> Rect {
-  Rect { left: -52.0, top: -min(plate.at.y, 136.0), width: 104.0, height: 34.0 }
-}
+import ../rules/geometry { Rect, Vector, vector }
+import ./tags { Tag, usual_area }
 
 const lamp_radius = 14.0
 
@@ -30,9 +25,7 @@ pub view GateBack(gate: Gate, number: Int) {
       rail = min(switch.at.y - 150.0, lamp_y(gate.doorway, i))
       <g class.on={switch.is_on}>
         <path class="cord" d="M {switch.at.x} {switch.at.y} V {rail} H {gate.doorway.middle()}"/>
-        <g transform="translate({switch.at.x} {switch.at.y})">
-          <Hanging switch={switch}/>
-        </g>
+        if switch.trigger == :bell { <Bell at={switch.at}/> }
       </g>
     }
     <Grille area={gate.block().area}/>
@@ -63,16 +56,8 @@ view Lamps(gate: Gate, on_wall: Bool) {
 // A switch in the workshop that works no gate yet.
 pub view LooseSwitch(switch: Switch) {
   <g class="no-circuit">
-    <g transform="translate({switch.at.x} {switch.at.y})"><Hanging switch={switch}/></g>
-    if switch.trigger is :plate(_) { <Plate switch={switch}/> }
+    if switch.trigger == :bell { <Bell at={switch.at}/> } else { <Plate switch={switch}/> }
   </g>
-}
-
-view Hanging(switch: Switch) {
-  match switch.trigger {
-    :bell => <Bell/>
-    :plate(least) => if least > 1 { <WeightTag least={least} tag={tag_of(switch)}/> }
-  }
 }
 
 pub view Grille(area: Rect) {
@@ -92,24 +77,47 @@ view Plate(switch: Switch) {
   </g>
 }
 
-view WeightTag(least: Layers, tag: Rect) {
-  <g class="weight-tag size-{least}">
-    <rect x={tag.left} y={tag.top} width={tag.width} height={tag.height} rx="8"/>
-    <text y={tag.top + 24.0}>"NEEDS {least}"</text>
-  </g>
+// A tag that has had to move is tied to its plate.
+pub view Tags(tags: [Tag]) {
+  for i, tag in tags key i {
+    (plate, area) = (tag.plate, tag.area)
+    <g
+      class={if tag.circuit is some(number) { "circuit-{number}" } else { "no-circuit" }}
+      transform="translate({plate.x} {plate.y})"
+    >
+      (left, top) = (area.left - plate.x, area.top - plate.y)
+      if area != usual_area(plate) {
+        <path class="cord" d="M 0 0 L {left + area.width / 2.0} {top + area.height / 2.0}"/>
+      }
+      <g class="weight-tag size-{tag.least}">
+        <rect x={left} y={top} width={area.width} height={area.height} rx="8"/>
+        <text x={left + area.width / 2.0} y={top + 24.0}>"NEEDS {tag.least}"</text>
+      </g>
+    </g>
+  }
 }
 
-// Where a heavy plate shows its number. No other switch has one.
-pub fn tag_area(switch: Switch) -> Rect? {
-  if switch.trigger is :bell | :plate(1) { return none }
-  tag = tag_of(switch)
-  Rect { ..tag, left: switch.at.x + tag.left, top: switch.at.y + tag.top }
+pub fn lamp_areas(gate: Gate) -> List<Rect> {
+  List.filled_by(gate.switches.size, index => {
+    Rect.around(vector(gate.doorway.middle(), lamp_y(gate.doorway, index)), lamp_radius)
+  })
 }
 
-view Bell() {
-  <g class="bell">
-    <circle cy="22" r="7"/>
-    <path d="M -26 19 Q -17 10 -17 -6 A 17 19 0 0 1 17 -6 Q 17 10 26 19 Z"/>
-    <path class="ribbon" d="M 0 -26 l -15 -9 v 17 l 30 -17 v 17 Z"/>
+// A plate's takes in its socket, and an empty shell that's too light to work it.
+pub fn switch_area(switch: Switch) -> Rect {
+  (x, y) = (switch.at.x, switch.at.y)
+  match switch.trigger {
+    :bell => Rect { left: x - 26.0, top: y - 35.0, width: 52.0, height: 64.0 }
+    :plate(_) => Rect { left: x - 63.0, top: y - 40.0, width: 126.0, height: 57.0 }
+  }
+}
+
+view Bell(at: Vector) {
+  <g transform="translate({at.x} {at.y})">
+    <g class="bell">
+      <circle cy="22" r="7"/>
+      <path d="M -26 19 Q -17 10 -17 -6 A 17 19 0 0 1 17 -6 Q 17 10 26 19 Z"/>
+      <path class="ribbon" d="M 0 -26 l -15 -9 v 17 l 30 -17 v 17 Z"/>
+    </g>
   </g>
 }

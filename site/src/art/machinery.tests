@@ -100,7 +100,7 @@ fn draw_pieces(plan: Plan, edit rng: random.Rng) -> List<Piece> {
 }
 
 // Pieces are kept whenever the plan stays sound.
-fn draw_cluttered_plan(edit rng: random.Rng) -> Plan {
+pub fn draw_cluttered_plan(edit rng: random.Rng) -> Plan {
   var plan = floor_with([])
   for _ in 0..200 {
     var pieces: List<Piece> = copy plan.pieces
@@ -131,4 +131,28 @@ test "in any room that keeps the rules, every tag and lamp is in view, and so is
     tags = plan.pieces.count(it => it.kind is :plate(needs, _) and needs > 1)
     expect_signs_in_workshop_and_play(tab, lamps + tags)
   }
+}
+
+// There's no room for the tag in the well, or near it, so it goes across the books on each side.
+const narrow_well = Plan {
+  pieces: [
+    at(:doll, 350, y: 308),
+    at(:cottage(4), 1050),
+    at(:gate, 800),
+    at(:plate(5, 0), 500),
+    at(:toy(:books, 200, 300), 248, y: 8),
+    at(:toy(:shelf, 104, 42), 448, y: 8),
+    at(:toy(:books, 200, 300), 552, y: 8),
+  ],
+}
+
+test "a tag that's on toys doesn't cover her face when she comes to rest there" {
+  set_time_limit(2m)
+  tab = open_still_tab()
+  helpers.store_room(tab, "a", "Well", narrow_well)
+  helpers.go_to(tab, "Well")
+  expect_signs_in_view(tab, 2)
+  helpers.toss(tab, 20, 70)
+  (face, tag) = (tab.bounding_box(css(".doll .face")), tab.bounding_box(css(".weight-tag")))
+  expect face.overlaps(tag) and boxes_of(tab, ".doll .face, .weight-tag") == [tag, face]
 }

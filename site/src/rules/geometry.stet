@@ -7,6 +7,25 @@ pub fn vector(x: F64, y: F64) -> Vector { Vec2 { x, y } }
 
 pub data Rect { left: F64, top: F64, width: F64, height: F64 }
 
+// The square that a circle just fits in.
+pub fn Rect.around(center: Vector, radius: F64) -> Rect {
+  Rect {
+    left: center.x - radius,
+    top: center.y - radius,
+    width: 2.0 * radius,
+    height: 2.0 * radius,
+  }
+}
+
+pub fn Rect.grown_by(self, edge: F64) -> Rect {
+  Rect {
+    left: @left - edge,
+    top: @top - edge,
+    width: @width + 2.0 * edge,
+    height: @height + 2.0 * edge,
+  }
+}
+
 pub fn Rect.right(self) -> F64 { @left + @width }
 pub fn Rect.bottom(self) -> F64 { @top + @height }
 pub fn Rect.middle(self) -> F64 { @left + @width / 2.0 }

@@ -24,11 +24,19 @@ pub fn nearest_clear(wanted: Rect, taken: [Rect]) -> Rect? {
 
 // On each axis, the best place is where it's wanted, or else against a wall or an area's edge.
 fn corners_to_try(wanted: Rect, taken: [Rect]) -> List<Vector> {
-  lefts = [wanted.left, 0.0, room_width - wanted.width]
-    + taken.flat_map(area => [area.left - wanted.width - margin, area.right() + margin])
   tops = [wanted.top, 0.0, room_height - wanted.height]
     + taken.flat_map(area => [area.top - wanted.height - margin, area.bottom() + margin])
-  lefts.flat_map(left => tops.map(top => vector(left, top)))
+  tops.filter_map(top => nearest_left(Rect { ..wanted, top }, taken).map(left => vector(left, top)))
+}
+
+// Only what's level with the box is looked at, or a room with many signs would be slow to draw.
+fn nearest_left(box: Rect, taken: [Rect]) -> F64? {
+  level = taken.filter(area => area.top <= box.bottom() and box.top <= area.bottom())
+  lefts = [box.left, 0.0, room_width - box.width]
+    + level.flat_map(area => [area.left - box.width - margin, area.right() + margin])
+  lefts
+    .filter(left => is_clear(Rect { ..box, left }, level))
+    .min_by(left => (left - box.left).abs())
 }
 
 fn is_clear(box: Rect, taken: [Rect]) -> Bool {
@@ -41,7 +49,7 @@ fn is_inside_room(box: Rect) -> Bool {
   box.left >= 0.0 and box.right() <= room_width and box.top >= 0.0 and box.bottom() <= room_height
 }
 
-fn are_apart(one: Rect, other: Rect) -> Bool {
+pub fn are_apart(one: Rect, other: Rect) -> Bool {
   one.right() < other.left
     or other.right() < one.left
     or one.bottom() < other.top

@@ -1,0 +1,66 @@
+// Where each heavy plate's tag hangs. A maker may have put anything in its usual place.
+import ../rules/game { Layout }
+import ../rules/gate { Switch }
+import ../rules/geometry { Rect, Vector, vector }
+import ../rules/placing { are_apart, nearest_clear }
+import ../rules/sizes { Layers, most_layers, radius }
+import ./cottage
+import ./machinery
+import ./toys
+
+// `circuit` is the number of the gate that the plate works, if it works one.
+pub data Tag { plate: Vector, least: Layers, circuit: Int?, area: Rect }
+
+// Things are drawn a little past their areas, by their outlines and trimmings.
+const overhang = 3.0
+
+// How far a tag goes to get off the toys. Any further, and it's put on them instead.
+const furthest_move = 100.0
+
+// It hangs no higher than the ceiling.
+pub fn usual_area(plate: Vector) -> Rect {
+  Rect { left: plate.x - 52.0, top: max(plate.y - 136.0, 0.0), width: 104.0, height: 34.0 }
+}
+
+// Only the workshop has switches that are `unwired`.
+pub fn tags_in(layout: Layout, unwired: [Switch] = []) -> List<Tag> {
+  var switches = List<(Switch, Int?)>()
+  for number, gate in layout.gates { switches.extend(gate.switches.map(it => (it, some(number)))) }
+  for switch in unwired { switches.push((switch, none)) }
+
+  solids = (layout.blocks.map(it => it.area) + layout.gates.map(it => it.doorway)).map(as_drawn)
+  var taken = (
+    layout.blocks.filter_map(toys.sign_area)
+      + layout.gates.flat_map(machinery.lamp_areas)
+      + switches.map(((switch, _)) => machinery.switch_area(switch))
+      + [cottage.sign_area(layout.exit), Rect.around(layout.start, radius(most_layers))]
+  ).map(as_drawn)
+  var tags = List<Tag>()
+  for (switch, circuit) in switches {
+    :plate(least) = switch.trigger else continue
+    if least == 1 { continue }
+    area = place(usual_area(switch.at), taken, solids)
+    taken.push(as_drawn(area))
+    tags.push(Tag { plate: switch.at, least, circuit, area })
+  }
+
+  tags
+}
+
+// It stays off what's `taken`, unless heaps of pieces that break the rules leave no room at all.
+fn place(usual: Rect, taken: [Rect], solids: [Rect]) -> Rect {
+  reach = usual.grown_by(furthest_move)
+  nearby = (taken + solids).filter(it => not are_apart(it, reach))
+  if nearest_clear(usual, nearby) is some(area)
+      and vector(area.left - usual.left, area.top - usual.top).length() <= furthest_move {
+    return area
+  }
+
+  nearest_clear(usual, taken) else usual
+}
+
+pub fn has_tag_on(area: Rect, tags: [Tag]) -> Bool {
+  tags.any(tag => not are_apart(tag.area, as_drawn(area)))
+}
+
+fn as_drawn(area: Rect) -> Rect { area.grown_by(overhang) }
