@@ -181,3 +181,24 @@ test "another room's tip stays as it is when she wears what its exit wants" {
   helpers.toss(tab, 20, 100)
   expect figures(tab) == "4 4 1 4" and tip(tab).starts_with("The gate stays up only while")
 }
+
+test "A Soft Landing's tip moves on once she has no shell to spare, and comes back with Undo" {
+  tab = open_tab("/")
+  helpers.go_to(tab, "A Soft Landing")
+  first = tip(tab)
+  helpers.toss(tab, 10, 95)
+  expect layers(tab) == "4" and tip(tab).contains("cushion") and not tip(tab).contains("spare")
+  tab.click("Undo")
+  expect tip(tab) == first and first.contains("only one shell to spare")
+}
+
+test "Down the Well's tip suggests a knock only until she has had one" {
+  tab = open_tab("/")
+  helpers.go_to(tab, "Down the Well")
+  helpers.toss(tab, 60, 80)
+  expect layers(tab) == "5" and tip(tab).ends_with("Try a knock against the gate.")
+  helpers.toss(tab, 65, 100)
+  expect layers(tab) == "4"
+    and tip(tab).contains("over the well")
+    and not tip(tab).contains("knock")
+}
