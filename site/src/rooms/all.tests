@@ -166,3 +166,15 @@ test "landing at the foot of an arch in There and Back takes off one shell" {
   expect after(puzzles.there_and_back, [(-85, 97), (-35, 84), (57, 38), (-9, 100)]).doll.layers()
     == 4
 }
+
+// These speak of knocks only to warn of them. Any other words on knocks have to be judged, and
+// listed here.
+const warnings = ["Each hard knock takes off one shell, and walls count too. Don't overdo it."]
+
+test "while she wears what the exit wants, no tip speaks of a spare shell or suggests a knock" {
+  for room in rooms {
+    tip = room.tip_for(room.layout.exit.wanted)
+    is_about_shedding = ["spare", "knock", "hard"].any(word => tip.lower_ascii().contains(word))
+    expect not is_about_shedding or warnings.any(it => it == tip)
+  }
+}
