@@ -74,7 +74,7 @@ It's written in Stet, whose pages are experimental, and it has only been tried i
 - A drag, a held arrow key, or all that's typed or picked in one field before leaving it, is one change. If it ends where it began, it drops nothing. Once another tab has changed a room, this one can't undo its own earlier changes to it. Deleting can't be undone.
 - A reload stays in the workshop. Choosing a broken room opens it there.
 - If another tab rebuilds or deletes the room that you're playing, you play on in the room on your screen, and that game and its score aren't kept.
-- A copy is titled "Copy of" its original. It has the first room's first tip only, and the wallpaper and window of Your rooms.
+- A copy is titled "Copy of" its original. It has only the first of a room's two tips, and the wallpaper and window of Your rooms.
 - Rooms match if their titles are exactly equal, and their pieces are the same in any order. Their tips may differ, and yours stays. A link can match a room that you made and haven't won, which then gets the link's par. If several match, it goes to the shared one, or else the oldest.
 - It has to be a link's last toss that wins.
 
@@ -85,7 +85,7 @@ It's written in Stet, whose pages are experimental, and it has only been tried i
 - Every plate's tag and every gate's lamps are inside the picture, and no toy or wall covers them, in the workshop or in play. None covers her face, or another number. She or a shell may still come to rest in front of one.
 - A tag goes up to 100 units from its usual place to get off the toys, and otherwise is drawn on them. It also keeps clear of her start, the switches and the other tags. If it has moved, a cord ties it to its plate.
 - A gate's lamps are on its wall. Any that a short wall has no room for hang in its doorway, behind her.
-- The first room has a second tip, for while she wears the four layers that it wants.
+- The Low Arch, A Soft Landing and Down the Well have a second tip, for while she wears the four layers that they want. No tip in the twelve then says that she can spare a shell, or suggests a knock. Smaller Still's stays, since it warns against one too many.
 
 ## What the brief left open
 

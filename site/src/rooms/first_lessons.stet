@@ -30,6 +30,7 @@ pub const smaller_still = Room {
 pub const soft_landing = Room {
   title: "A Soft Landing",
   tip: "It's a long way down, and she has only one shell to spare. A cushion never knocks one off.",
+  dressed_tip: "Four layers fit. Keep them on: go through the arch, land on the cushion, and head home.",
   layout: Layout {
     start: start_at(110.0, base: 330.0),
     blocks: [

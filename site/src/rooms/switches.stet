@@ -52,6 +52,7 @@ pub const drum_roll = Room {
 pub const down_the_well = Room {
   title: "Down the Well",
   tip: "The shell has to go down there, and she doesn't. Try a knock against the gate.",
+  dressed_tip: "Four layers fit. If her shell is on the plate, toss her over the well and home. If not, undo.",
   layout: Layout {
     start: start_at(130.0, base: 288.0),
     blocks: [
