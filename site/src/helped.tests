@@ -1,27 +1,14 @@
 // A game that has some of Show me's tosses in it. Each is put straight into the browser.
 import json
-import test_tabs { BrowserTab, css, open_tab }
-import ./helpers { QuietSpeaker, card_of, figures, go_to, toss, win_card }
+import test_tabs { css, open_tab }
+import ./helpers {
+  QuietSpeaker, card_of, come_to_last_toss, figures, make_last_toss, toss, win_card,
+}
 import ./rooms/all { rooms }
-import ./rooms/kit { Room }
-import ./rules/kept { Kept, replay }
 import ./rules/progress { Progress }
 import ./speaker { Speaker }
 
 with test_tabs, Speaker = QuietSpeaker {}
-
-// It needs only the last toss of the room's solution, and its first `shown` were Show me's.
-fn come_to_last_toss(tab: BrowserTab, room: Room, shown: Size) {
-  game = replay(room.layout, room.solution[..room.solution.size - 1], shown: shown)
-    else panic("it's won too soon")
-  tab.store(:local, "game/{room.title}", Kept.of(game).map(it => json.encode(it)))
-  go_to(tab, room.title)
-}
-
-fn make_last_toss(tab: BrowserTab, room: Room) {
-  aim = room.solution[room.solution.size - 1]
-  toss(tab, aim.lean, aim.strength)
-}
 
 test "a game is helped until the last of Show me's tosses is undone, however often it's reloaded" {
   tab = open_tab("/")

@@ -1,8 +1,11 @@
+import json
 import test_tabs { BrowserTab, becomes_true, css, wait }
 import ./making/design { Title }
 import ./making/own_room { OwnRoom }
 import ./making/plan { Plan }
 import ./making/samples { titled }
+import ./rooms/kit { Room }
+import ./rules/kept { Kept, replay }
 import ./speaker { Speaker, Tone }
 
 // With this for a speaker, a test can stay in the simulated browser, which is much quicker.
@@ -66,6 +69,19 @@ pub fn take_over_after(tab: BrowserTab, tosses: Int) {
 pub fn go_to(tab: BrowserTab, room: Str) {
   tab.click("Rooms")
   tab.click(room)
+}
+
+// It needs only the last toss of the room's solution, and its first `shown` were Show me's.
+pub fn come_to_last_toss(tab: BrowserTab, room: Room, shown: Size) {
+  game = replay(room.layout, room.solution[..room.solution.size - 1], shown: shown)
+    else panic("it's won too soon")
+  tab.store(:local, "game/{room.title}", Kept.of(game).map(it => json.encode(it)))
+  go_to(tab, room.title)
+}
+
+pub fn make_last_toss(tab: BrowserTab, room: Room) {
+  aim = room.solution[room.solution.size - 1]
+  toss(tab, aim.lean, aim.strength)
 }
 
 // What a room's card says below its title.

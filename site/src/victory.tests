@@ -1,5 +1,10 @@
+import json
 import test_tabs { open_tab }
-import ./helpers { QuietSpeaker, go_to, take_over_after, toss, win_card, win_first_room }
+import ./helpers {
+  QuietSpeaker, come_to_last_toss, go_to, make_last_toss, take_over_after, toss, win_card,
+  win_first_room,
+}
+import ./rules/progress { Progress }
 import ./speaker { Speaker }
 
 with test_tabs, Speaker = QuietSpeaker {}
@@ -37,4 +42,38 @@ test "the twelfth best score brings the finale in The Low Arch, and a helped win
   go_to(tab, "All Five Again")
   for aim in rooms[11].solution { toss(tab, aim.lean, aim.strength) }
   expect win_card(tab)[0] == finale
+}
+
+fn scores_without(missing: [Int]) -> Text {
+  var best = Map<Text, Int>()
+  for index, room in rooms {
+    if not missing.has(index) { best[room.title] = 40 }
+  }
+
+  json.encode(Progress { best })
+}
+
+test "in any room, the finale comes with the twelfth best score, and again only in the last" {
+  set_time_limit(2m)
+  index = each(0..12)
+  other = (index + 5) % 12
+  tab = open_tab("/")
+  tab.set_frame_rate(10)
+  cases: List<(List<Int>, Size, Bool)> = [
+    ([index], 0, true),
+    ([index], 1, false),
+    ([other], 0, false),
+    ([index, other], 0, false),
+    ([], 0, index == 11),
+  ]
+  for (missing, shown, is_finale) in cases {
+    tab.store(:local, "progress", scores_without(missing))
+    come_to_last_toss(tab, rooms[index], shown)
+    make_last_toss(tab, rooms[index])
+    card = win_card(tab)
+    expect (card[0] == finale) == is_finale
+    expect card.any(it => it.starts_with("That's every room")) == is_finale
+    onward = if is_finale or index == 11 { "Choose a room" } else { "Next room" }
+    expect card[card.size - 2..] == ["Play again", onward]
+  }
 }
