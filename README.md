@@ -5,6 +5,7 @@ A puzzle game in twelve rooms, and a workshop for making more. Toss a nesting do
 - **To toss her,** press anywhere on the shelf, pull back and let go. Or use the sliders, or the arrow keys and Space. A short window has no sliders. A dotted arc shows what the toss will do, as far as its first knock.
 - **Undo** (Z) and **Restart** (R) are free. **Show me** (S) plays one way through, scores nothing, and then gives your game back. **Take over** (T) carries on from where it has got to.
 - Every room is open from the start. Par or better earns three stars, and up to three tosses over earns two. The browser keeps your best scores, the room that you're in, and every half-played room.
+- The win that first gives all twelve a best score brings the finale, in whichever room it comes. After that, only a win in All Five Again does.
 - In any room, a toss that has neither won nor settled after 20 seconds is taken back, and the page says so. The arc warns of it with "Never settles".
 - **Muting** (M) stops new tones. One that's already sounding may die away.
 - The game isn't meant to be playable without sight, so neither the room nor the arc is described to a screen reader.

@@ -31,7 +31,9 @@ task catch_up {
 var refused = Map<Text, Kept?>()
 
 pub live all_stars = rooms.sum(room => stars_in(room))
-pub live is_all_won = rooms.all(room => best_in(room) is not none)
+pub live is_all_won = has_all_twelve(@slot.value)
+
+fn has_all_twelve(progress: Progress) -> Bool { rooms.all(room => progress.best.has(room.title)) }
 
 // It's none for a room that has been deleted, or that breaks a rule.
 pub fn room_with(key: Str) -> Room? {
@@ -67,15 +69,21 @@ pub fn broken_last_room() -> Text? {
 
 pub fn record_visit(room: Room) { @slot.change(it => it.last_room = room.key()) }
 
-pub fn record_win(room: Room, game: Game) {
+// Returns whether it's the win that first gives all twelve a best score.
+pub fn record_win(room: Room, game: Game) -> Bool {
   // Stars and par are for the player's own work.
   proved require game.is_won and game.shown == 0
 
-  id = room.own_id else return @slot.change(it => it.record_win(room.title, game.tosses))
+  id = room.own_id else return @slot.change(it => {
+    had_all = has_all_twelve(it)
+    it.record_win(room.title, game.tosses)
+    has_all_twelve(it) and not had_all
+  })
   own_rooms.read_again()
-  var own = own_room_of(room) else return
+  var own = own_room_of(room) else return false
   own.record_win(game.aims)
   own_rooms.save(id, own)
+  false
 }
 
 pub fn kept_in(room: Room) -> Kept? {

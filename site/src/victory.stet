@@ -11,7 +11,8 @@ import ./star_row { Stars }
 pub view Victory(on.browse) {
   (tosses, taken) = (play.game.tosses, play.game.tosses.with_noun("toss", "tosses"))
   next = play.room_index.map(index => index + 1)
-  is_finale = next == rooms.size and saved.is_all_won and not play.is_helped
+  is_finale =
+    not play.is_helped and (play.completed_the_twelve or (next == rooms.size and saved.is_all_won))
 
   <section class="victory" aria-label="Room finished">
     <h2>
@@ -44,7 +45,7 @@ pub view Victory(on.browse) {
       if saved.own_room_of(play.room) is some(own) {
         <LinkButton room={own}>"Copy link"</LinkButton>
       }
-      if next is some(index) and index < rooms.size {
+      if next is some(index) and index < rooms.size and not is_finale {
         <button class="primary" autofocus on.click={play.enter(rooms[index])}>"Next room"</button>
       } else if places.made_id is some(id) {
         <button class="primary" autofocus on.click={places.build(id)}>"Back to building"</button>

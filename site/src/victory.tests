@@ -1,5 +1,5 @@
 import json
-import test_tabs { open_tab }
+import test_tabs { BrowserTab, becomes_true, open_tab, wait }
 import ./helpers {
   QuietSpeaker, come_to_last_toss, go_to, make_last_toss, take_over_after, toss, win_card,
   win_first_room,
@@ -76,4 +76,45 @@ test "in any room, the finale comes with the twelfth best score, and again only 
     onward = if is_finale or index == 11 { "Choose a room" } else { "Next room" }
     expect card[card.size - 2..] == ["Play again", onward]
   }
+}
+
+fn win_the_twelfth(tab: BrowserTab) {
+  win_first_room(tab)
+  expect win_card(tab)[0] == finale
+}
+
+test "the finale's card outlasts Show me, and isn't given again for the same score" {
+  tab = open_tab("/")
+  tab.store(:local, "progress", scores_without([0]))
+  tab.set_storage_full(each(false, true))
+  win_the_twelfth(tab)
+  tab.press("s")
+  expect win_card(tab) == [] and becomes_true(20s, () => not win_card(tab).is_empty())
+  expect win_card(tab)[0] == finale
+  tab.click("Undo")
+  toss(tab, 85, 95)
+  expect win_card(tab)[0] == "She's home!"
+}
+
+test "of two tabs that win the last two rooms at once, one gets the finale" {
+  tabs = [open_tab("/"), open_tab("/")]
+  tabs[0].store(:local, "progress", scores_without([0, 4]))
+  for (tab, room) in [(tabs[0], rooms[0]), (tabs[1], rooms[4])] {
+    come_to_last_toss(tab, room, 0)
+    helpers.aim(tab, room.solution[1].lean, room.solution[1].strength)
+  }
+
+  for tab in tabs { tab.click("Toss") }
+  wait(5s)
+  expect tabs.map(tab => win_card(tab)[0]).sorted() == ["She's home!", finale]
+}
+
+test "a win in a made room is never the finale" {
+  tab = open_tab("/")
+  tab.store(:local, "progress", scores_without([0]))
+  win_the_twelfth(tab)
+  helpers.make_my_arch(tab)
+  tab.click("Try it")
+  win_first_room(tab)
+  expect win_card(tab)[0] == "She's home!"
 }
