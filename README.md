@@ -4,9 +4,10 @@ A puzzle game in twelve rooms, and a workshop for making more. Toss a nesting do
 
 - **To toss her,** press anywhere on the shelf, pull back and let go. Or use the sliders, or the arrow keys and Space. A short window has no sliders. A dotted arc shows what the toss will do, as far as its first knock.
 - **Undo** (Z) and **Restart** (R) are free. **Show me** (S) plays one way through, scores nothing, and then gives your game back. **Take over** (T) carries on from where it has got to.
-- Every room is open from the start. Par or better earns three stars, and up to three tosses over earns two. The browser keeps your best scores, the room that you're in, and every half-played room.
+- Every room is open from the start. Par or better earns three stars, and up to three tosses over earns two. The browser keeps your best scores, the room that you're in, and every half-played room. A full browser may not keep a best score.
+- A reload opens the room that was chosen last in any tab, and can leave a workshop that the visit began in.
 - The win that first gives all twelve a best score brings the finale, in whichever room it comes. After that, only a win in All Five Again does.
-- In any room, a toss that has neither won nor settled after 20 seconds is taken back, and the page says so. The arc warns of it with "Never settles".
+- In any room, a toss that has neither won nor settled after 20 seconds is taken back, and the page says so. The arc warns of it with "Never settles", but only if no knock comes first.
 - **Muting** (M) stops new tones. One that's already sounding may die away.
 - The game isn't meant to be playable without sight, so neither the room nor the arc is described to a screen reader.
 
@@ -30,7 +31,7 @@ It's written in Stet, whose pages are experimental, and it has only been tried i
 ## Taking over from Show me
 
 - **Take over** is there while Show me plays, until it has won. It gives you that game as its last finished toss left it, aimed for the toss that Show me was making or would have made next. A toss that's still playing out is taken back.
-- It's as if you had pressed Restart and made those tosses. Undo goes back through them, and then to the game that you had. As after Restart, if that game was won or in mid-air, you get it as it was before its last toss.
+- It's as if you had pressed Restart and made those tosses. Undo goes back through them, and then to the game that you had. As after Restart, if that game was won or in mid-air, you get it as it was before its last toss. The game that Take over replaces lasts until you leave the room or reload.
 - A game says "Helped", by its count of tosses, while it has any of Show me's tosses in it. It still does after a reload, or in another tab. The room's card says only that it's under way.
 - Taking over before the first toss has finished gives you the room's start and the aim, and isn't helped. Undo brings back the game that you had.
 - A helped win's card has its count of tosses, and no stars, par or best. That win sets no best score or par, and never brings the finale. What you earned before stays.
@@ -73,7 +74,7 @@ It's written in Stet, whose pages are experimental, and it has only been tried i
 - A switch that works no gate is marked too. A new switch works the gate that has fewest, and a new gate takes the switches that work none.
 - Characters are Unicode code points. Words past a limit are cut off, and a title that's left blank stays as it was.
 - A drag, a held arrow key, or all that's typed or picked in one field before leaving it, is one change. If it ends where it began, it drops nothing. Once another tab has changed a room, this one can't undo its own earlier changes to it. Deleting can't be undone.
-- A reload stays in the workshop. Choosing a broken room opens it there.
+- A reload stays in the workshop, unless the visit began there. Choosing a broken room opens it there.
 - If another tab rebuilds or deletes the room that you're playing, you play on in the room on your screen, and that game and its score aren't kept.
 - A copy is titled "Copy of" its original. It has only the first of a room's two tips, and the wallpaper and window of Your rooms.
 - Rooms match if their titles are exactly equal, and their pieces are the same in any order. Their tips may differ, and yours stays. A link can match a room that you made and haven't won, which then gets the link's par. If several match, it goes to the shared one, or else the oldest.
