@@ -119,7 +119,7 @@ These are about scores, kept games and what's seen and heard.
 - Recording a win never makes a best score worse, and changes no other room's. Only a tick of the game on the screen can record one. (progress, own_room, app)
 - Whatever was saved, the game that's brought back is never a won one. It's either the room's start, or is ready for another toss, with just the kept tosses and as much help as was kept. That it's the very game you left is only tested. (kept, game)
 - Entering a room saves no game. That leaving one saves none either is only tested. (play)
-- A place that's found for the arc's words is inside the room, and clear of every area that it was asked to avoid. Which areas those are, and that a place is found near the arc's end, is only tested. (placing)
+- A place that's found for the arc's words or a plate's tag is inside the room, and clear of every area that it was asked to avoid. Which areas those are, and that a place is found near the arc's end or the plate, is only tested. (placing)
 - No tone starts while the sound is off, and the compiler checks that there's no other way to make a noise. (sound, app, package.stet)
 
 These hold for any room that's made or sent. Most of the claims are in site/src/making.
@@ -129,6 +129,8 @@ These hold for any room that's made or sent. Most of the claims are in site/src/
 - A room has a link just when it has a par. That link's text reads back as the same title, tip, pieces and tosses, in a shared room with no best score. (link)
 - A maker's unhelped win becomes the par just when it takes 50 tosses or fewer, and beats any par so far. A win never changes a shared room's par, and its pieces and words can't be changed. A link to a room that you have never raises its par, or changes its pieces, words or best score. (own_room)
 - Changing a piece drops the par, the best score and the half-played game, and a new title or tip drops none of them. Undoing a change to a piece brings back the par, score and game from before it, and loses any from since. Undoing a title or a tip loses nothing. What counts as one change, and which change Undo picks, is only tested. (own_room, changes)
+- A change that leaves the pieces as they are never loses a par or a best score. Nor does Undo, unless it's given leave, and the compiler checks that the page undoes only by the one action that asks. That this gives leave only after a yes, and that no other Undo asks, is only tested. (changes, app)
+- Sizing a toy only sideways keeps its height, and only up or down its width. Moving a piece that's inside the room changes its place only along the axes that it's pushed along. So neither changes anything if it ends where it began. How far the pointer has gone is only tested. (moving)
 - Saving a change to a room, or deleting it, writes over nothing but that room and its half-played game. Keeping the room that a link brings takes at most one save. That each goes to the right room, and that a new room never takes an old one's place, is only tested. (own_rooms, saved, building, sharing)
 
 These are about Show me. (showing, game, play, saved)
@@ -161,6 +163,9 @@ Each time that a kept game is brought back, it's checked to leave her and the sh
 - At every tick of the twelve solutions, taking over gives the game as the last finished toss left it, which plays on tick for tick as Show me's does. The Take over ticket's seven cases are tests, as are the helped win's card, the finale, made and shared rooms, and fitting a phone.
 - A copy of each of the twelve has exactly the original's layout. In generated crowded rooms that keep the rules, no blocks overlap, and she starts standing, with no plate on.
 - Random making, changing, playing, opening and deleting in two tabs leaves every room, score and game as a plain model says. The workshop ticket's eight cases are tests too.
+- Undo's question: when it comes, what it names, a no, and another tab's win or change meanwhile. In every field of a room with each kind of piece, stepping away and back drops nothing, and several steps are one change.
+- In Chromium, in generated cluttered rooms, every tag and lamp is inside the picture, under nothing, and over no face, number or other sign.
+- Which wins bring the finale, in each of the twelve, and that no tip speaks of a spare shell or suggests a knock while she wears what the exit wants. The eight cases of the ticket on losing a par are tests too.
 - The workshop: dragging by mouse and touch, the keys, typing, a browser that won't save, and fitting a phone. Links that are cut short, out of range or can't be won.
 - In Chromium, in all twelve rooms, nothing is drawn over her face when she rests among shells, and the arc's words are where they should be on a laptop and on a phone.
 - The page: pulling by mouse and touch, interrupted pulls, a hidden tab, the keys in every layout, held keys, Undo, Show me, saving, damaged saves, the tips and advice, the figures and drawings, and fitting windows from 320 pixels wide.
@@ -179,8 +184,8 @@ All are in site/src.
 | making/ | A maker's plan, the rules of building, par, Undo and links, with no vars or views |
 | play, slingshot, keys, saved, sound, effects, own_rooms, building, places, sharing | The page's state, and what changes it |
 | speaker | The only code that uses the browser's audio. It's behind a port, so that tests can listen |
-| workshop/ | The workshop's views, pointer and keys |
-| art/ | The SVG drawings |
+| workshop/ | The workshop's views, pointer and keys, and Undo's question |
+| art/ | The SVG drawings, and where the plates' tags hang |
 | app, and the rest | The views |
 
 The page uses Stet's look, icons, dialog, shortcuts, storage, router and extra/undo. It uses toasts only for a link that won't open and a room that won't save, since any other message belongs at the spot where the thing happened. It leaves out these:
