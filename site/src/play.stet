@@ -192,7 +192,9 @@ fn tick() {
 
   if @game.is_won and not was_won {
     effects.mark_win(@game)
-    if @has_won { @completed_the_twelve = not @is_helped and saved.record_win(@room, @game) }
+    if @has_won {
+      @completed_the_twelve = not @is_helped and saved.record_win(@room, @game)
+    }
   }
 
   if @game.can_toss() or @game.is_won != was_won { keep() }

@@ -79,6 +79,7 @@ pub fn record_win(room: Room, game: Game) -> Bool {
     it.record_win(room.title, game.tosses)
     has_all_twelve(it) and not had_all
   })
+
   own_rooms.read_again()
   var own = own_room_of(room) else return false
   own.record_win(game.aims)
