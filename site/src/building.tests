@@ -1,4 +1,4 @@
-import test_tabs { becomes_true, css, open_tab, wait }
+import test_tabs { BrowserTab, becomes_true, css, open_tab, wait }
 import ./helpers {
   QuietSpeaker, add_piece, aim, card_of, delete_room, faults, figures, go_to, go_to_card,
   make_my_arch, make_room, move_piece, own_titles, place_in_plan, place_of, set_fields, tip, toss,
@@ -138,15 +138,19 @@ test "a broken room is kept, with its marks, and can't be tried until it's mende
   expect tab.is_enabled("Try it")
 }
 
-test "a well is built from typed sizes, and is won after a toss that never settles" {
-  tab = open_tab("/")
-  tab.set_frame_rate(10)
+fn build_the_well(tab: BrowserTab) {
   make_room(tab, "The Well")
   add_piece(tab, "books", 0, fields: [("Width", 300), ("Height", 440)])
   add_piece(tab, "drum", 300, fields: [("Width", 150), ("Height", 72)])
   add_piece(tab, "books", 450, fields: [("Width", 150), ("Height", 440)])
   move_piece(tab, "Doll", 200)
   tab.type("From the floor", "440")
+}
+
+test "a well is built from typed sizes, and is won after a toss that never settles" {
+  tab = open_tab("/")
+  tab.set_frame_rate(10)
+  build_the_well(tab)
   tab.click("Try it")
   toss(tab, 0, 30)
   toss(tab, 30, 70)
@@ -154,6 +158,20 @@ test "a well is built from typed sizes, and is won after a toss that never settl
   expect figures(tab) == "5 4 1 –" and tip(tab) == "She never settled, so that toss is taken back."
   toss(tab, 50, 100)
   expect tab.is_visible("2 tosses, and par is 2.")
+}
+
+test "a toss that knocks off a shell and then never settles is taken back, shell and all" {
+  tab = open_tab("/")
+  tab.set_frame_rate(10)
+  build_the_well(tab)
+  tab.click("Try it")
+  aim(tab, 90, 100)
+  expect tab.texts(css(".verdict")) == ["Knocks off shell 5"]
+  toss(tab, 90, 100)
+  expect figures(tab) == "4 4 1 –" and tab.count(css(".shell")) == 1
+  wait(16s)
+  expect figures(tab) == "5 4 0 –" and tab.count(css(".shell")) == 0
+  expect tip(tab) == "She never settled, so that toss is taken back."
 }
 
 test "the maker chooses what an arch fits, what the cottage wants, and each switch's gate" {
@@ -243,4 +261,76 @@ test "a later visit opens the workshop if the last room was left broken" {
   add_piece(tab, "cubes", 130)
   tab.close()
   expect faults(open_tab("/")) == ["Doll: Overlaps the cubes.", "Cubes: Overlaps her."]
+}
+
+test "in a full browser, Undo brings back a game that was never saved, and Delete leaves nothing" {
+  tab = open_tab("/")
+  tab.set_storage_full(true)
+  make_my_arch(tab)
+  tab.click("Try it")
+  toss(tab, 20, 100)
+  tab.click("Build")
+  move_piece(tab, "Arch", 610)
+  expect card_of(tab, 12) == "No par yet"
+  tab.click("Undo")
+  expect card_of(tab, 12) == "No par yet. Under way, 1 toss"
+  tab.click("Rooms")
+  expect tab.texts(css("#own-12 .badge")) == ["Not saved"]
+  tab.click("Close")
+  delete_room(tab, "My Arch")
+  expect own_titles(tab) == [] and tab.texts(css("h2")) == ["The Low Arch 1 of 12"]
+  expect figures(tab) == "5 4 0 3"
+}
+
+test "each piece may go right up to a wall, the ceiling or her, and not one further" {
+  tab = open_tab("/")
+  make_room(tab, "Edges")
+  move_piece(tab, "Cottage", 1112)
+  add_piece(tab, "books", 600, fields: [("Width", 100), ("Height", 484)])
+  add_piece(tab, "gate", 620, fields: [("From the floor", 484)])
+  add_piece(tab, "plate", 258)
+  add_piece(tab, "bell", 400, fields: [("From the floor", 24)])
+  expect faults(tab) == [] and tab.count(css(".marked")) == 0
+
+  for (piece, field, amount) in [
+    ("Cottage", "From the left", 1113),
+    ("Plate", "From the left", 257),
+    ("Bell", "From the floor", 23),
+    ("Books", "Height", 485),
+    ("Gate", "From the floor", 485),
+  ] {
+    tab.type("Piece", piece)
+    set_fields(tab, [(field, amount)])
+  }
+
+  expect tab.count(css(".marked")) == 5
+    and faults(tab) == [
+      "Doll: She can't start on a plate.",
+      "Cottage: Leaves the room.",
+      "Gate: Leaves the room.",
+      "Plate: She can't start on a plate.",
+      "Bell: Leaves the room.",
+    ]
+}
+
+fn place_of_tag(tab: BrowserTab) -> List<Text?> {
+  [tab.attribute(css(".picture g:has(> .weight-tag)"), "transform")]
+    + ["x", "y"].map(name => tab.attribute(css(".picture .weight-tag rect"), name))
+}
+
+test "a plate that works no gate has its tag, which stays where it is when a gate is added" {
+  tab = open_tab("/")
+  make_room(tab, "Loose")
+  add_piece(tab, "plate", 500, fields: [("Needs", 3)])
+  expect faults(tab) == ["Plate: Works no gate."] and card_of(tab, 12) == "Needs mending"
+  tab.click("Rooms")
+  for picture in [".picture", "#own-12"] {
+    expect tab.texts(css("{picture} .weight-tag")) == ["NEEDS 3"]
+  }
+
+  tab.click("Close")
+  hung = place_of_tag(tab)
+  expect hung.map(it => it else "") == ["translate(500 620)", "-52", "-136"]
+  add_piece(tab, "gate", 800)
+  expect faults(tab) == [] and place_of_tag(tab) == hung
 }

@@ -135,3 +135,27 @@ test "a win in 51 tosses is a best score, with no par, stars, Show me or link" {
     and not tab.is_visible("Copy link")
   expect card_of(tab, 12) == "Best 51, no par yet"
 }
+
+test "any later win saves a room that the browser had refused, even if it's no better" {
+  tab = open_tab("/")
+  store_room(tab, "a", "My Arch", my_arch())
+  go_to(tab, "My Arch")
+  for is_full in [true, false] {
+    tab.set_storage_full(is_full)
+    win_first_room(tab)
+    tab.click("Play again")
+  }
+
+  tab.reload()
+  expect card_of(tab, 12) == "Best 2, par 2"
+}
+
+test "a full browser still deletes a room that it had saved, and its game" {
+  tab = open_tab("/")
+  store_room(tab, "a", "My Arch", my_arch())
+  go_to(tab, "My Arch")
+  toss(tab, 20, 100)
+  tab.set_storage_full(true)
+  delete_room(tab, "My Arch")
+  expect own_titles(tab) == [] and tab.stored_keys(:local) == ["progress"]
+}

@@ -93,3 +93,12 @@ test "choosing the room that she has just won starts it again" {
   go_to(tab, "The Low Arch")
   expect figures(tab) == "5 4 0 3"
 }
+
+test "a full browser keeps a best score only until the page is reloaded" {
+  tab = open_tab("/")
+  tab.set_storage_full(true)
+  win_first_room(tab)
+  expect first_score(tab) == "3 of 3 stars. Best 2, par 3. 3 of 36 stars"
+  tab.reload()
+  expect first_score(tab) == "0 of 3 stars. Par 3. 0 of 36 stars"
+}

@@ -202,3 +202,14 @@ test "a tab that was frozen while another played finds the newer game" {
   go_to(tab, "The Low Arch")
   expect figures(tab) == "4 4 1 3"
 }
+
+test "a reload opens the room that any tab chose last, and this tab's game is kept" {
+  first = open_tab("/")
+  helpers.make_my_arch(first)
+  first.click("Try it")
+  go_to(open_tab("/"), "Drum Roll")
+  toss(first, 20, 100)
+  first.reload()
+  expect first.texts(css("h2")) == ["Drum Roll 7 of 12"]
+  expect card_of(first, 12) == "No par yet. Under way, 1 toss"
+}

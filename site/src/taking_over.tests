@@ -1,4 +1,4 @@
-// Taking over from Show me. The first seven tests are the ticket's cases.
+// Taking over from Show me.
 import test_tabs { BrowserTab, becomes_true, css, open_blank_tab, open_tab, wait }
 import ./helpers {
   QuietSpeaker, card_of, figures, go_to, make_my_arch, place_of, take_over_after, toss, watch,
@@ -69,6 +69,16 @@ test "Undo goes back through Show me's tosses to the game that the player had" {
   expect figures(tab) == "5 4 1 4"
   toss_all(tab, [(20, 100), (70, 100)])
   expect card_of(tab, 4) == "Best 3, par 4"
+}
+
+test "the game that Take over replaces doesn't outlast leaving the room" {
+  tab = open_tab("/")
+  toss_all(tab, [(0, 30), (20, 100)])
+  take_over_after(tab, 1)
+  for room in ["Drum Roll", "The Low Arch"] { go_to(tab, room) }
+  expect figures(tab) == "4 4 1 Helped 3"
+  tab.click("Undo")
+  expect figures(tab) == "5 4 0 3" and tab.is_disabled("Undo")
 }
 
 test "undoing a Restart brings the help back, and a helped win leaves the best score alone" {

@@ -122,3 +122,21 @@ test "a yes doesn't undo what another tab built while the page was asking" {
   first.click("Undo anyway")
   expect question(first) == "" and place_in_plan(first, "Arch") == "610 0"
 }
+
+test "each room has its own changes to undo, and only a won one asks" {
+  tab = open_won_arch()
+  helpers.make_room(tab, "Second")
+  tab.click("Add drum")
+  expect place_in_plan(tab, "Drum") == "600 0"
+  move_piece(tab, "Drum", 500)
+
+  for button in ["Rooms", "Build My Arch", "Undo"] { tab.click(button) }
+  expect question(tab) == about_a_win
+  tab.click("Undo anyway")
+  expect tab.is_visible("0 of 40") and card_of(tab, 12) == "No par yet"
+
+  for button in ["Rooms", "Build Second"] { tab.click(button) }
+  expect place_in_plan(tab, "Drum") == "500 0"
+  tab.click("Undo")
+  expect question(tab) == "" and place_in_plan(tab, "Drum") == "600 0"
+}
