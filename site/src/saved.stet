@@ -1,7 +1,6 @@
 // The player's progress, as the browser keeps it.
-import json
 import storage
-import tab as this_tab
+import ./keyed_store { KeyedStore, watch_other_tabs }
 import ./making/layouts { layout_of }
 import ./making/own_room { OwnRoom }
 import ./own_rooms
@@ -11,24 +10,11 @@ import ./rules/game { Game }
 import ./rules/kept { Kept, resume }
 import ./rules/progress { Progress, stars }
 
-const games_prefix = "game/"
-
 live slot = storage.slot("progress", Progress {})
 
-// The unfinished games, by their rooms' keys. Each has a key of its own in the browser, so that
-// neither a damaged one nor another tab's save can harm the rest.
-var games = read_games()
-live other_tabs = storage.watch(games_prefix, on.outside_change: @games = read_games())
-
-// A tab that's frozen in the background doesn't hear of other tabs' saves.
-task catch_up {
-  run while this_tab.visible
-
-  @games = read_games()
-}
-
-// What the browser wouldn't save, which is kept until the page is closed.
-var refused = Map<Text, Kept?>()
+// The unfinished games, by their rooms' keys.
+var games = KeyedStore<Kept>.new()
+live other_tabs = watch_other_tabs<Kept>(on.change: @games.read_again())
 
 pub live all_stars = rooms.sum(room => stars_in(room))
 pub live is_all_won = has_all_twelve(@slot.value)
@@ -91,9 +77,7 @@ pub fn kept_in(room: Room) -> Kept? {
   if is_gone(room) { none } else { kept_under(room.key()) }
 }
 
-pub fn kept_under(key: Str) -> Kept? {
-  if @refused.get(key) is some(kept) { kept } else { @games.get(key) }
-}
+pub fn kept_under(key: Str) -> Kept? { @games.find(key) }
 
 pub fn game_in(room: Room) -> Game { resume(room.layout, kept_in(room)) }
 
@@ -105,12 +89,7 @@ pub fn record_game(room: Room, game: Game) {
 pub fn keep_under(key: Str, kept: Kept?) {
   claim before Storage.set(_, stored, _) { stored == "game/" + key }
 
-  if Storage.set(:local, games_prefix + key, kept.map(it => json.encode(it))) {
-    _ = @refused.swap_remove(key)
-    @games = read_games()
-  } else {
-    @refused[key] = kept
-  }
+  @games.save(key, kept)
 }
 
 pub fn delete_room(id: Str) {
@@ -118,15 +97,4 @@ pub fn delete_room(id: Str) {
 
   own_rooms.remove(id)
   keep_under(own_key(id), none)
-}
-
-fn read_games() -> Map<Text, Kept> {
-  var found = Map<Text, Kept>()
-  for stored in Storage.keys(:local) {
-    key = stored.strip_prefix(games_prefix) else continue
-    text = Storage.get(:local, stored) else continue
-    found[key] = json.try_decode<Kept>(text) else continue
-  }
-
-  found
 }
