@@ -102,8 +102,7 @@ pub fn leave_field() {
 // The open room's id, and all that's kept of it now.
 pub fn open_version() -> (Text, Version)? {
   id = try @open_id
-  own_rooms.read_again()
-  (id, Version { room: try own_rooms.find(id), game: saved.kept_under(own_key(id)) })
+  (id, Version { room: try own_rooms.latest(id), game: saved.kept_under(own_key(id)) })
 }
 
 fn save(id: Str, earlier: Version, later: Version) {

@@ -1,8 +1,6 @@
 // The player's progress, as the browser keeps it.
 import storage
 import ./keyed_store { KeyedStore, watch_other_tabs }
-import ./making/layouts { layout_of }
-import ./making/own_room { OwnRoom }
 import ./own_rooms
 import ./rooms/all { rooms }
 import ./rooms/kit { Room, own_key, own_prefix }
@@ -27,17 +25,8 @@ pub fn room_with(key: Str) -> Room? {
   (try own_rooms.find(id)).playable(id)
 }
 
-// One of Your rooms, unless another tab has rebuilt or deleted it since `room` was taken from it.
-// A game in a room that's no longer there has no score, and isn't kept.
-pub fn own_room_of(room: Room) -> OwnRoom? {
-  found = try own_rooms.find(try room.own_id)
-  if layout_of(found.design.plan) == room.layout { found } else { none }
-}
-
-fn is_gone(room: Room) -> Bool { room.own_id is not none and own_room_of(room) is none }
-
 pub fn best_in(room: Room) -> Int? {
-  if room.own_id is none { @slot.value.best.get(room.title) } else { try own_room_of(room)?.best }
+  if room.own_id is none { @slot.value.best.get(room.title) } else { try own_rooms.source_of(room)?.best }
 }
 
 // A room that hasn't been finished has none.
@@ -60,21 +49,20 @@ pub fn record_win(room: Room, game: Game) -> Bool {
   // Stars and par are for the player's own work.
   proved require game.is_won and game.shown == 0
 
-  id = room.own_id else return @slot.change(it => {
+  if room.own_id is not none {
+    own_rooms.record_win(room, game.aims)
+    return false
+  }
+
+  @slot.change(it => {
     had_all = has_all_twelve(it)
     it.record_win(room.title, game.tosses)
     has_all_twelve(it) and not had_all
   })
-
-  own_rooms.read_again()
-  var own = own_room_of(room) else return false
-  own.record_win(game.aims)
-  own_rooms.save(id, own)
-  false
 }
 
 pub fn kept_in(room: Room) -> Kept? {
-  if is_gone(room) { none } else { kept_under(room.key()) }
+  if own_rooms.is_gone(room) { none } else { kept_under(room.key()) }
 }
 
 pub fn kept_under(key: Str) -> Kept? { @games.find(key) }
@@ -82,8 +70,7 @@ pub fn kept_under(key: Str) -> Kept? { @games.find(key) }
 pub fn game_in(room: Room) -> Game { resume(room.layout, kept_in(room)) }
 
 pub fn record_game(room: Room, game: Game) {
-  if room.own_id is not none { own_rooms.read_again() }
-  if not is_gone(room) { keep_under(room.key(), Kept.of(game)) }
+  if not own_rooms.is_gone_by_now(room) { keep_under(room.key(), Kept.of(game)) }
 }
 
 pub fn keep_under(key: Str, kept: Kept?) {

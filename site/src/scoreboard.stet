@@ -1,9 +1,9 @@
 // The figures above the picture.
 import ./art/matryoshka { Figure }
+import ./own_rooms
 import ./play
 import ./rooms/all { rooms }
 import ./rules/sizes { most_layers, radius }
-import ./saved
 
 pub view RoomTitle() {
   <hgroup class.own={play.room_index is none}>
@@ -11,7 +11,7 @@ pub view RoomTitle() {
     <h2>
       <span class="title">{play.room.title}</span>
       if play.room_index is some(index) { <small>" {index + 1} of {rooms.size}"</small> }
-      if saved.own_room_of(play.room) is some(own) and own.is_shared { <small>" Shared"</small> }
+      if own_rooms.source_of(play.room) is some(own) and own.is_shared { <small>" Shared"</small> }
     </h2>
   </hgroup>
 }

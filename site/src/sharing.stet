@@ -2,7 +2,7 @@
 import browser
 import router
 import widgets/toasts
-import ./making/link { is_same_room, link_text, read_link }
+import ./making/link { link_text, read_link }
 import ./making/own_room { OwnRoom }
 import ./own_rooms
 import ./places
@@ -20,20 +20,5 @@ pub fn open_link(text: Str) {
   router.replace("/")
   sent = read_link(text, Clock.now().ms())
     else return toasts.show("That link isn't a room that can be won.", kind: :error, duration: 20s)
-  places.go_to(own_key(receive(sent)))
-}
-
-// Returns the room's id. If several match, it's the one that came by a link, or else the oldest.
-fn receive(sent: OwnRoom) -> Text {
-  claim Storage.set.calls.size <= 1
-
-  own_rooms.read_again()
-  found = own_rooms.listed
-      .filter(it => is_same_room(it.room, sent))
-      .min_by(it => not it.room.is_shared)
-    else return own_rooms.add(sent)
-  var room = copy found.room
-  room.offer(sent.solution)
-  if room != found.room { own_rooms.save(found.id, room) }
-  found.id
+  places.go_to(own_key(own_rooms.receive(sent)))
 }

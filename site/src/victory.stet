@@ -1,6 +1,7 @@
 // The card that comes up when she's home.
 import ./link_button { LinkButton }
 import ./making/design { highest_par }
+import ./own_rooms
 import ./places
 import ./play
 import ./rooms/all { rooms }
@@ -42,7 +43,7 @@ pub view Victory(on.browse) {
     }
     <div class="choices">
       <button on.click={places.go_to(play.room.key())}>"Play again"</button>
-      if saved.own_room_of(play.room) is some(own) {
+      if own_rooms.source_of(play.room) is some(own) {
         <LinkButton room={own}>"Copy link"</LinkButton>
       }
       if next is some(index) and index < rooms.size and not is_finale {
