@@ -1,4 +1,5 @@
 // The room that's open in the workshop, and what changes it.
+import ./kept_games
 import ./making/arranging { can_add, with_added, with_changed, without }
 import ./making/changes { Changes, Version }
 import ./making/design { Design }
@@ -102,7 +103,7 @@ pub fn leave_field() {
 // The open room's id, and all that's kept of it now.
 pub fn open_version() -> (Text, Version)? {
   id = try @open_id
-  (id, Version { room: try own_rooms.latest(id), game: saved.kept_under(own_key(id)) })
+  (id, Version { room: try own_rooms.latest(id), game: kept_games.kept_under(own_key(id)) })
 }
 
 fn save(id: Str, earlier: Version, later: Version) {
@@ -110,5 +111,5 @@ fn save(id: Str, earlier: Version, later: Version) {
   claim before Storage.set(_, key, _) { key == "room/" + id or key == "game/" + ("own/" + id) }
 
   if later.room != earlier.room { own_rooms.save(id, later.room) }
-  if later.game != earlier.game { saved.keep_under(own_key(id), later.game) }
+  if later.game != earlier.game { kept_games.keep_under(own_key(id), later.game) }
 }

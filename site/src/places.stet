@@ -1,5 +1,6 @@
 // Going from one room to another, and between playing a room and building it.
 import ./building
+import ./kept_games
 import ./making/design { Design, bare_room, copy_of }
 import ./making/layouts { plan_of }
 import ./making/own_room { OwnRoom }
@@ -59,8 +60,15 @@ fn copy_with(key: Str) -> Design? {
 }
 
 pub fn delete(id: Str) {
-  saved.delete_room(id)
+  erase(id)
   if @current_key == own_key(id) { go_to(play.room.key()) }
+}
+
+fn erase(id: Str) {
+  claim before Storage.set(_, key, _) { key == "room/" + id or key == "game/" + ("own/" + id) }
+
+  own_rooms.remove(id)
+  kept_games.keep_under(own_key(id), none)
 }
 
 // Another tab may delete the room that's open in the workshop.

@@ -1,6 +1,7 @@
 // The game that's being played, and the clock that runs it.
 import extra/undo
 import ./effects
+import ./kept_games
 import ./rooms/all { index_of }
 import ./rooms/kit { Room }
 import ./rules/aim { Aim }
@@ -17,7 +18,7 @@ const first_aim = Aim { lean: 35, strength: 80 }
 // The room as it was when this tab came into it.
 var entered = saved.last_room()
 
-pub var game = saved.game_in(@entered)
+pub var game = kept_games.game_in(@entered)
 pub var aim = first_aim
 
 // Whether the last thing to happen was that a toss ran out of time, and was taken back.
@@ -29,7 +30,7 @@ pub var completed_the_twelve = false
 var history = undo.History<Game>.new()
 
 // What was kept for this room when this tab came into it, or last played in it.
-var own_kept = saved.kept_in(@entered)
+var own_kept = kept_games.kept_in(@entered)
 
 // While there's one, `game` and `aim` are Show me's, and it holds the player's own.
 var current_showing: Showing? = none
@@ -51,15 +52,15 @@ pub live has_won = @game.is_won and not @is_showing
 pub live is_helped = @game.is_helped() and not @is_showing
 
 // Whether another tab has played in this room, or rebuilt it, since this one did.
-pub fn is_behind() -> Bool { @is_rebuilt or saved.kept_in(@room) != @own_kept }
+pub fn is_behind() -> Bool { @is_rebuilt or kept_games.kept_in(@room) != @own_kept }
 
 pub fn enter(next: Room) {
-  claim never uses saved.record_game
+  claim never uses kept_games.record_game
 
   stop_showing()
   @entered = next
-  @game = saved.game_in(next)
-  @own_kept = saved.kept_in(next)
+  @game = kept_games.game_in(next)
+  @own_kept = kept_games.kept_in(next)
   @aim = first_aim
   @never_settled = false
   @history.clear()
@@ -96,12 +97,12 @@ pub fn take_back() {
 // Only play saves a game, and leaving doesn't. So a toss that's left in mid-air is taken back, and
 // a tab that's merely open never replaces another's game.
 fn keep() {
-  claim if old @is_showing { saved.record_game never called }
+  claim if old @is_showing { kept_games.record_game never called }
 
   if @is_showing { return }
   @never_settled = false
-  saved.record_game(@room, @game)
-  @own_kept = saved.kept_in(@room)
+  kept_games.record_game(@room, @game)
+  @own_kept = kept_games.kept_in(@room)
 }
 
 pub fn set_aim(chosen: Aim) {

@@ -1,5 +1,6 @@
 // A room's picture, title and score, as a button for going there.
 import ./art/cabinet { view_box }
+import ./kept_games
 import ./rooms/all
 import ./rooms/kit { Room }
 import ./saved
@@ -16,7 +17,7 @@ pub view RoomCard(
   children: view(),
   on.choose,
 ) {
-  live tosses = room.map(it => saved.game_in(it).tosses) else 0
+  live tosses = room.map(it => kept_games.game_in(it).tosses) else 0
 
   number = room.map(it => all.index_of(it)) else none
 

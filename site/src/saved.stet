@@ -1,18 +1,12 @@
 // The player's progress, as the browser keeps it.
 import storage
-import ./keyed_store { KeyedStore, watch_other_tabs }
 import ./own_rooms
 import ./rooms/all { rooms }
 import ./rooms/kit { Room, own_key, own_prefix }
 import ./rules/game { Game }
-import ./rules/kept { Kept, resume }
 import ./rules/progress { Progress, stars }
 
 live slot = storage.slot("progress", Progress {})
-
-// The unfinished games, by their rooms' keys.
-var games = KeyedStore<Kept>.new()
-live other_tabs = watch_other_tabs<Kept>(on.change: @games.read_again())
 
 pub live all_stars = rooms.sum(room => stars_in(room))
 pub live is_all_won = has_all_twelve(@slot.value)
@@ -26,7 +20,11 @@ pub fn room_with(key: Str) -> Room? {
 }
 
 pub fn best_in(room: Room) -> Int? {
-  if room.own_id is none { @slot.value.best.get(room.title) } else { try own_rooms.source_of(room)?.best }
+  if room.own_id is none {
+    @slot.value.best.get(room.title)
+  } else {
+    try own_rooms.source_of(room)?.best
+  }
 }
 
 // A room that hasn't been finished has none.
@@ -59,29 +57,4 @@ pub fn record_win(room: Room, game: Game) -> Bool {
     it.record_win(room.title, game.tosses)
     has_all_twelve(it) and not had_all
   })
-}
-
-pub fn kept_in(room: Room) -> Kept? {
-  if own_rooms.is_gone(room) { none } else { kept_under(room.key()) }
-}
-
-pub fn kept_under(key: Str) -> Kept? { @games.find(key) }
-
-pub fn game_in(room: Room) -> Game { resume(room.layout, kept_in(room)) }
-
-pub fn record_game(room: Room, game: Game) {
-  if not own_rooms.is_gone_by_now(room) { keep_under(room.key(), Kept.of(game)) }
-}
-
-pub fn keep_under(key: Str, kept: Kept?) {
-  claim before Storage.set(_, stored, _) { stored == "game/" + key }
-
-  @games.save(key, kept)
-}
-
-pub fn delete_room(id: Str) {
-  claim before Storage.set(_, key, _) { key == "room/" + id or key == "game/" + ("own/" + id) }
-
-  own_rooms.remove(id)
-  keep_under(own_key(id), none)
 }
