@@ -1,11 +1,7 @@
 // A game that has some of Show me's tosses in it. Each is put straight into the browser.
-import json
 import test_tabs { css, open_tab }
-import ./helpers {
-  QuietSpeaker, card_of, come_to_last_toss, figures, make_last_toss, toss, win_card,
-}
+import ./helpers { QuietSpeaker, card_of, come_to_last_toss, figures, make_last_toss, toss }
 import ./rooms/all { rooms }
-import ./rules/progress { Progress }
 import ./speaker { Speaker }
 
 with test_tabs, Speaker = QuietSpeaker {}
@@ -33,24 +29,6 @@ test "Show me's own game doesn't say Helped, and the player's does again afterwa
   expect figures(tab) == "5 4 0 3"
   tab.click("Stop showing")
   expect figures(tab) == "4 4 1 Helped 3"
-}
-
-test "a helped win isn't the finale, and leaves every score as it was" {
-  // The last room has either no score, or one that this win would or wouldn't have beaten.
-  var best = Map.of(rooms[..11], room => (room.title, 1))
-  if each(none, some(1), some(40)) is some(tosses) { best[rooms[11].title] = tosses }
-  tab = open_tab("/")
-  tab.store(:local, "progress", json.encode(Progress { best }))
-  come_to_last_toss(tab, rooms[11], 1)
-  earned = tab.stored(:local, "progress")
-  make_last_toss(tab, rooms[11])
-  expect win_card(tab) == [
-    "She's home, with help!",
-    "{rooms[11].solution.size} tosses.",
-    "Play again",
-    "Choose a room",
-  ]
-  expect tab.count(css(".victory .stars")) == 0 and tab.stored(:local, "progress") == earned
 }
 
 test "undoing a helped win leaves the game helped, and playing again doesn't" {

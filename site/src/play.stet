@@ -24,9 +24,6 @@ pub var aim = first_aim
 // Whether the last thing to happen was that a toss ran out of time, and was taken back.
 pub var never_settled = false
 
-// Whether the player's latest win was the one that first gave all twelve a best score.
-pub var completed_the_twelve = false
-
 var history = undo.History<Game>.new()
 
 // What was kept for this room when this tab came into it, or last played in it.
@@ -193,9 +190,7 @@ fn tick() {
 
   if @game.is_won and not was_won {
     effects.mark_win(@game)
-    if @has_won {
-      @completed_the_twelve = not @is_helped and saved.record_win(@room, @game)
-    }
+    if @has_won and not @is_helped { saved.record_win(@room, @game) }
   }
 
   if @game.can_toss() or @game.is_won != was_won { keep() }

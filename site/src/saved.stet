@@ -8,10 +8,12 @@ import ./rules/progress { Progress, stars }
 
 live slot = storage.slot("progress", Progress {})
 
+pub live progress = @slot.value
 pub live all_stars = rooms.sum(room => stars_in(room))
-pub live is_all_won = has_all_twelve(@slot.value)
 
-fn has_all_twelve(progress: Progress) -> Bool { rooms.all(room => progress.best.has(room.title)) }
+// What this tab's last win in the twelve was added to. It's taken as the score is saved, so of two
+// tabs that win at once, one has the other's win in it.
+pub var before_last_win = Progress {}
 
 // It's none for a room that has been deleted, or that breaks a rule.
 pub fn room_with(key: Str) -> Room? {
@@ -21,7 +23,7 @@ pub fn room_with(key: Str) -> Room? {
 
 pub fn best_in(room: Room) -> Int? {
   if room.own_id is none {
-    @slot.value.best.get(room.title)
+    @progress.best.get(room.title)
   } else {
     try own_rooms.source_of(room)?.best
   }
@@ -32,29 +34,24 @@ pub fn stars_in(room: Room) -> Int {
   if best_in(room) is some(best) and room.par is some(par) { stars(best, par) } else { 0 }
 }
 
-pub fn last_room() -> Room { room_with(@slot.value.last_room) else rooms[0] }
+pub fn last_room() -> Room { room_with(@progress.last_room) else rooms[0] }
 
 // The id of the last room that was played, if it has since been left breaking a rule.
 pub fn broken_last_room() -> Text? {
-  id = try @slot.value.last_room.strip_prefix(own_prefix)
+  id = try @progress.last_room.strip_prefix(own_prefix)
   if own_rooms.is_made(id) and room_with(own_key(id)) is none { id } else { none }
 }
 
 pub fn record_visit(room: Room) { @slot.change(it => it.last_room = room.key()) }
 
-// Returns whether it's the win that first gives all twelve a best score.
-pub fn record_win(room: Room, game: Game) -> Bool {
+pub fn record_win(room: Room, game: Game) {
   // Stars and par are for the player's own work.
   proved require game.is_won and game.shown == 0
 
-  if room.own_id is not none {
-    own_rooms.record_win(room, game.aims)
-    return false
-  }
-
-  @slot.change(it => {
-    had_all = has_all_twelve(it)
+  if room.own_id is not none { return own_rooms.record_win(room, game.aims) }
+  @before_last_win = @slot.change(it => {
+    before = copy it
     it.record_win(room.title, game.tosses)
-    has_all_twelve(it) and not had_all
+    before
   })
 }

@@ -1,4 +1,5 @@
 // The card that comes up when she's home.
+import ./finale
 import ./link_button { LinkButton }
 import ./making/design { highest_par }
 import ./own_rooms
@@ -12,14 +13,12 @@ import ./star_row { Stars }
 pub view Victory(on.browse) {
   (tosses, taken) = (play.game.tosses, play.game.tosses.with_noun("toss", "tosses"))
   next = play.room_index.map(index => index + 1)
-  is_finale =
-    not play.is_helped and (play.completed_the_twelve or (next == rooms.size and saved.is_all_won))
 
   <section class="victory" aria-label="Room finished">
     <h2>
       if play.is_helped {
         "She's home, with help!"
-      } else if is_finale {
+      } else if finale.is_due {
         "The whole family is home!"
       } else {
         "She's home!"
@@ -38,7 +37,7 @@ pub view Victory(on.browse) {
     if not play.is_helped and saved.best_in(play.room) is some(best) and best < tosses {
       <p>"Your best is {best}."</p>
     }
-    if is_finale {
+    if finale.is_due {
       <p>"That's every room, with {saved.all_stars} of {3 * rooms.size} stars."</p>
     }
     <div class="choices">
@@ -46,7 +45,7 @@ pub view Victory(on.browse) {
       if own_rooms.source_of(play.room) is some(own) {
         <LinkButton room={own}>"Copy link"</LinkButton>
       }
-      if next is some(index) and index < rooms.size and not is_finale {
+      if next is some(index) and index < rooms.size and not finale.is_due {
         <button class="primary" autofocus on.click={play.enter(rooms[index])}>"Next room"</button>
       } else if places.made_id is some(id) {
         <button class="primary" autofocus on.click={places.build(id)}>"Back to building"</button>

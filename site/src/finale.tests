@@ -1,15 +1,36 @@
 import json
-import test_tabs { BrowserTab, becomes_true, open_tab, wait }
+import test_tabs { BrowserTab, becomes_true, css, open_tab, wait }
 import ./helpers {
   QuietSpeaker, come_to_last_toss, go_to, make_last_toss, take_over_after, toss, win_card,
   win_first_room,
 }
-import ./rules/progress { Progress }
 import ./speaker { Speaker }
 
 with test_tabs, Speaker = QuietSpeaker {}
 
-const finale = "The whole family is home!"
+const heading = "The whole family is home!"
+
+test "the whole game can be played through to its ending" {
+  set_time_limit(2m)
+  tab = open_tab("/")
+  tab.set_frame_rate(10)
+  for index, room in rooms {
+    if index > 0 { tab.click("Next room") }
+    for aim in room.solution { toss(tab, aim.lean, aim.strength) }
+  }
+
+  expect tab.is_visible("The whole family is home!")
+  expect tab.is_visible("That's every room, with 36 of 36 stars.")
+}
+
+test "winning only the last room isn't the ending" {
+  tab = open_tab("/")
+  go_to(tab, "All Five Again")
+  for aim in rooms[11].solution { toss(tab, aim.lean, aim.strength) }
+  expect tab.is_visible("She's home!")
+  tab.click("Choose a room")
+  expect tab.count(css(".room")) == 12
+}
 
 test "the twelfth best score brings the finale in The Low Arch, and a helped win doesn't" {
   set_time_limit(2m)
@@ -29,7 +50,7 @@ test "the twelfth best score brings the finale in The Low Arch, and a helped win
   tab.click("Play again")
   win_first_room(tab)
   expect win_card(tab) == [
-    finale,
+    heading,
     "2 tosses, and par is 3.",
     "That's every room, with 36 of 36 stars.",
     "Play again",
@@ -41,7 +62,7 @@ test "the twelfth best score brings the finale in The Low Arch, and a helped win
   expect win_card(tab) == ["She's home!", "2 tosses, and par is 3.", "Play again", "Next room"]
   go_to(tab, "All Five Again")
   for aim in rooms[11].solution { toss(tab, aim.lean, aim.strength) }
-  expect win_card(tab)[0] == finale
+  expect win_card(tab)[0] == heading
 }
 
 fn scores_without(missing: [Int]) -> Text {
@@ -71,16 +92,34 @@ test "in any room, the finale comes with the twelfth best score, and again only 
     come_to_last_toss(tab, rooms[index], shown)
     make_last_toss(tab, rooms[index])
     card = win_card(tab)
-    expect (card[0] == finale) == is_finale
+    expect (card[0] == heading) == is_finale
     expect card.any(it => it.starts_with("That's every room")) == is_finale
     onward = if is_finale or index == 11 { "Choose a room" } else { "Next room" }
     expect card[card.size - 2..] == ["Play again", onward]
   }
 }
 
+test "a helped win isn't the finale, and leaves every score as it was" {
+  // The last room has either no score, or one that this win would or wouldn't have beaten.
+  var best = Map.of(rooms[..11], room => (room.title, 1))
+  if each(none, some(1), some(40)) is some(tosses) { best[rooms[11].title] = tosses }
+  tab = open_tab("/")
+  tab.store(:local, "progress", json.encode(Progress { best }))
+  come_to_last_toss(tab, rooms[11], 1)
+  earned = tab.stored(:local, "progress")
+  make_last_toss(tab, rooms[11])
+  expect win_card(tab) == [
+    "She's home, with help!",
+    "{rooms[11].solution.size} tosses.",
+    "Play again",
+    "Choose a room",
+  ]
+  expect tab.count(css(".victory .stars")) == 0 and tab.stored(:local, "progress") == earned
+}
+
 fn win_the_twelfth(tab: BrowserTab) {
   win_first_room(tab)
-  expect win_card(tab)[0] == finale
+  expect win_card(tab)[0] == heading
 }
 
 test "the finale's card outlasts Show me, and isn't given again for the same score" {
@@ -90,7 +129,7 @@ test "the finale's card outlasts Show me, and isn't given again for the same sco
   win_the_twelfth(tab)
   tab.press("s")
   expect win_card(tab) == [] and becomes_true(20s, () => not win_card(tab).is_empty())
-  expect win_card(tab)[0] == finale
+  expect win_card(tab)[0] == heading
   tab.click("Undo")
   toss(tab, 85, 95)
   expect win_card(tab)[0] == "She's home!"
@@ -106,7 +145,7 @@ test "of two tabs that win the last two rooms at once, one gets the finale" {
 
   for tab in tabs { tab.click("Toss") }
   wait(5s)
-  expect tabs.map(tab => win_card(tab)[0]).sorted() == ["She's home!", finale]
+  expect tabs.map(tab => win_card(tab)[0]).sorted() == ["She's home!", heading]
 }
 
 test "a win in a made room is never the finale" {
