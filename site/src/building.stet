@@ -1,4 +1,5 @@
 // The room that's open in the workshop, and what changes it.
+import ./catalog
 import ./kept_games
 import ./making/arranging { can_add, with_added, with_changed, without }
 import ./making/changes { Changes, Version }
@@ -6,20 +7,22 @@ import ./making/design { Design }
 import ./making/piece { Piece }
 import ./making/plan { Plan, fixed_pieces }
 import ./own_rooms
-import ./rooms/kit { own_key }
+import ./rooms/room_key { OwnId }
 import ./saved
 
 // Each tab has its own, so that a reload comes back to the workshop.
 const open_key = "workshop"
 
 pub var open_id = if Storage.get(:session, open_key) is some(id) {
+  some(OwnId(id))
+} else if catalog.look_up(saved.last_room) is :needs_mending(id) {
   some(id)
 } else {
-  saved.broken_last_room()
+  none
 }
 
 // Each room's, for as long as the page is open.
-var changes = Map<Text, Changes>()
+var changes = Map<OwnId, Changes>()
 
 var picked = 0
 
@@ -44,11 +47,11 @@ pub live can_undo = @open_id is some(id)
   and made.can_undo(room.design)
 
 // With none, it closes the workshop.
-pub fn set_open(id: Text?) {
+pub fn set_open(id: OwnId?) {
   leave_field()
   @picked = 0
   @open_id = id
-  _ = Storage.set(:session, open_key, id)
+  _ = Storage.set(:session, open_key, id.map(it => Text(it)))
 }
 
 pub fn choose(index: Int) {
@@ -101,15 +104,17 @@ pub fn leave_field() {
 }
 
 // The open room's id, and all that's kept of it now.
-pub fn open_version() -> (Text, Version)? {
+pub fn open_version() -> (OwnId, Version)? {
   id = try @open_id
-  (id, Version { room: try own_rooms.latest(id), game: kept_games.kept_under(own_key(id)) })
+  (id, Version { room: try own_rooms.latest(id), game: kept_games.kept_under(:own(id)) })
 }
 
-fn save(id: Str, earlier: Version, later: Version) {
+fn save(id: OwnId, earlier: Version, later: Version) {
   // A change touches only that room and its game.
-  claim before Storage.set(_, key, _) { key == "room/" + id or key == "game/" + ("own/" + id) }
+  claim before Storage.set(_, key, _) {
+    key == "room/" + Text(id) or key == "game/" + ("own/" + Text(id))
+  }
 
   if later.room != earlier.room { own_rooms.save(id, later.room) }
-  if later.game != earlier.game { kept_games.keep_under(own_key(id), later.game) }
+  if later.game != earlier.game { kept_games.keep_under(:own(id), later.game) }
 }

@@ -2,13 +2,14 @@
 import ./keyed_store { KeyedStore, watch_other_tabs }
 import ./own_rooms
 import ./rooms/kit { Room }
+import ./rooms/room_key { RoomKey }
 import ./rules/game { Game }
 import ./rules/kept { Kept, resume }
 
 var store = KeyedStore<Kept>.new()
 live other_tabs = watch_other_tabs<Kept>(on.change: @store.read_again())
 
-pub fn kept_under(key: Str) -> Kept? { @store.find(key) }
+pub fn kept_under(key: RoomKey) -> Kept? { @store.find(key.to_text()) }
 
 pub fn kept_in(room: Room) -> Kept? {
   if own_rooms.is_gone(room) { none } else { kept_under(room.key()) }
@@ -20,8 +21,8 @@ pub fn record_game(room: Room, game: Game) {
   if not own_rooms.is_gone_by_now(room) { keep_under(room.key(), Kept.of(game)) }
 }
 
-pub fn keep_under(key: Str, kept: Kept?) {
-  claim before Storage.set(_, stored, _) { stored == "game/" + key }
+pub fn keep_under(key: RoomKey, kept: Kept?) {
+  claim before Storage.set(_, stored, _) { stored == "game/" + key.to_text() }
 
-  @store.save(key, kept)
+  @store.save(key.to_text(), kept)
 }

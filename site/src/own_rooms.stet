@@ -6,26 +6,28 @@ import ./making/layouts { layout_of }
 import ./making/link { is_same_room }
 import ./making/own_room { OwnRoom }
 import ./rooms/kit { Room }
+import ./rooms/room_key { OwnId }
 import ./rules/aim { Aim }
 
 pub const refusal = "This browser won't save this room, so it lasts only until the page is closed."
 
-pub data Listed { key id: Text, room: OwnRoom }
+pub data Listed { key id: OwnId, room: OwnRoom }
 
 var store = KeyedStore<OwnRoom>.new()
 live other_tabs = watch_other_tabs<OwnRoom>(on.change: @store.read_again())
 
 // The oldest is first.
 pub live listed = @store.names()
+  .map(name => OwnId(name))
   .filter_map(id => find(id).map(room => Listed { id, room }))
   .sorted_by(it => it.room.added_at)
 
-pub fn find(id: Str) -> OwnRoom? { @store.find(id) }
+pub fn find(id: OwnId) -> OwnRoom? { @store.find(Text(id)) }
 
 // Whether it's one that the player made, and so may change.
-pub fn is_made(id: Str) -> Bool { find(id) is some(room) and not room.is_shared }
+pub fn is_made(id: OwnId) -> Bool { find(id) is some(room) and not room.is_shared }
 
-pub fn is_unsaved(id: Str) -> Bool { @store.is_unsaved(id) }
+pub fn is_unsaved(id: OwnId) -> Bool { @store.is_unsaved(Text(id)) }
 
 // The one that `room` was taken from, unless another tab has rebuilt or deleted it since.
 pub fn source_of(room: Room) -> OwnRoom? {
@@ -39,7 +41,7 @@ pub fn is_gone(room: Room) -> Bool { room.own_id is not none and source_of(room)
 // The functions above go by what this tab has heard, which is enough to draw from. The rest are for
 // saving, so any that looks for a room asks the browser, where another tab may just have saved.
 
-pub fn latest(id: Str) -> OwnRoom? {
+pub fn latest(id: OwnId) -> OwnRoom? {
   @store.read_again()
   find(id)
 }
@@ -58,7 +60,7 @@ pub fn record_win(room: Room, tosses: [Aim]) {
 
 // Keeps the room that a link brings, and returns its id. If several match it already, that's the
 // one that came by a link, or else the oldest.
-pub fn receive(sent: OwnRoom) -> Text {
+pub fn receive(sent: OwnRoom) -> OwnId {
   claim Storage.set.calls.size <= 1
 
   @store.read_again()
@@ -71,22 +73,22 @@ pub fn receive(sent: OwnRoom) -> Text {
 }
 
 // Returns the new room's id.
-pub fn add(room: OwnRoom) -> Text {
-  id = page.uuid()
+pub fn add(room: OwnRoom) -> OwnId {
+  id = OwnId(page.uuid())
   save(id, room)
   id
 }
 
-pub fn save(id: Str, room: OwnRoom) {
-  claim before Storage.set(_, key, _) { key == "room/" + id }
+pub fn save(id: OwnId, room: OwnRoom) {
+  claim before Storage.set(_, key, _) { key == "room/" + Text(id) }
 
   was_unsaved = is_unsaved(id)
-  @store.save(id, room)
+  @store.save(Text(id), room)
   if is_unsaved(id) and not was_unsaved { toasts.show(refusal, kind: :error, duration: 10s) }
 }
 
-pub fn remove(id: Str) {
-  claim before Storage.set(_, key, _) { key == "room/" + id }
+pub fn remove(id: OwnId) {
+  claim before Storage.set(_, key, _) { key == "room/" + Text(id) }
 
-  @store.save(id, none)
+  @store.save(Text(id), none)
 }

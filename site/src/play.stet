@@ -1,8 +1,9 @@
 // The game that's being played, and the clock that runs it.
 import extra/undo
+import ./catalog
 import ./effects
 import ./kept_games
-import ./rooms/all { index_of }
+import ./rooms/all { index_of, rooms }
 import ./rooms/kit { Room }
 import ./rules/aim { Aim }
 import ./rules/body { ticks_a_second }
@@ -16,7 +17,7 @@ const tick_ms = 1000.0 / F64(ticks_a_second)
 const first_aim = Aim { lean: 35, strength: 80 }
 
 // The room as it was when this tab came into it.
-var entered = saved.last_room()
+var entered = catalog.playable(saved.last_room) else rooms[0]
 
 pub var game = kept_games.game_in(@entered)
 pub var aim = first_aim
@@ -34,7 +35,7 @@ var current_showing: Showing? = none
 
 // One of Your rooms follows its par and its words. If another tab rebuilds it, this one goes on
 // with the room on its screen.
-live latest = saved.room_with(@entered.key())
+live latest = catalog.playable(@entered.key())
 live is_rebuilt = @latest?.layout != @entered.layout
 pub live room = if @latest is some(latest) and not @is_rebuilt { latest } else { @entered }
 pub live room_index = index_of(@room)

@@ -10,7 +10,7 @@ import ./panel { Panel }
 import ./places
 import ./room_card { RoomCard }
 import ./rooms/all { rooms }
-import ./rooms/kit { own_key }
+import ./rooms/room_key { OwnId, RoomKey }
 import ./rules/game { Game }
 import ./saved
 import ./scene { Scene }
@@ -49,22 +49,26 @@ pub view RoomList(on.close) {
 }
 
 view YourRooms(on.close) {
-  // The key of the room to copy, if there's one.
-  var source = ""
+  // The room to copy, if there's one.
+  var source: RoomKey? = none
 
   <section id="your-rooms" aria-label="Your rooms" tabindex="-1">
     <header>
       <h3>"Your rooms"</h3>
       <label>
         "Start from"
-        <select aria-label="Start from" value={edit @source}>
+        <select
+          aria-label="Start from"
+          value={@source.map(key => key.to_text())}
+          on.change={@source = value.map(text => RoomKey.from_text(text))}
+        >
           <option value="">"A bare floor"</option>
           <optgroup label="A copy of">
             for index, room in rooms key index {
-              <option value={room.key()}>"{index + 1}. {room.title}"</option>
+              <option value={room.key().to_text()}>"{index + 1}. {room.title}"</option>
             }
             for entry in own_rooms.listed {
-              <option value={own_key(entry.id)}>{entry.room.design.title}</option>
+              <option value={RoomKey.own(entry.id).to_text()}>{entry.room.design.title}</option>
             }
           </optgroup>
         </select>
@@ -91,7 +95,7 @@ view YourRooms(on.close) {
   </section>
 }
 
-view OwnCard(id: Str, own: OwnRoom, index: Int, on.close) {
+view OwnCard(id: OwnId, own: OwnRoom, index: Int, on.close) {
   title = own.design.title
 
   <article class="own" id="own-{index}">
@@ -99,9 +103,9 @@ view OwnCard(id: Str, own: OwnRoom, index: Int, on.close) {
       title={title}
       room={own.playable(id)}
       index={index}
-      is_current={own_key(id) == places.current_key}
+      is_current={places.current_key == :own(id)}
       on.choose={
-        places.choose(own_key(id))
+        places.choose(:own(id))
         on.close()
       }
     >
@@ -138,7 +142,7 @@ view OwnCard(id: Str, own: OwnRoom, index: Int, on.close) {
   </article>
 }
 
-action ask_to_delete(id: Text, title: Text) {
+action ask_to_delete(id: OwnId, title: Text) {
   skip if running
 
   detail = "Its score and any game that's under way go with it. This can't be undone."

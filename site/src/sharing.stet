@@ -6,7 +6,6 @@ import ./making/link { link_text, read_link }
 import ./making/own_room { OwnRoom }
 import ./own_rooms
 import ./places
-import ./rooms/kit { own_key }
 
 // The room goes after the "#", which no server is sent.
 const marker = "room="
@@ -20,5 +19,5 @@ pub fn open_link(text: Str) {
   router.replace("/")
   sent = read_link(text, Clock.now().ms())
     else return toasts.show("That link isn't a room that can be won.", kind: :error, duration: 20s)
-  places.go_to(own_key(own_rooms.receive(sent)))
+  places.go_to(:own(own_rooms.receive(sent)))
 }

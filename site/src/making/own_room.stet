@@ -1,6 +1,7 @@
 // One of Your rooms, which the player either made or was sent.
 import json { Json }
 import ../rooms/kit { Room }
+import ../rooms/room_key { OwnId }
 import ../rules/aim { Aim }
 import ./design { Design, is_solution }
 import ./faults { is_sound }
@@ -51,7 +52,7 @@ pub fn OwnRoom.has_win(self) -> Bool {
 }
 
 // It's none while a piece breaks a rule.
-pub fn OwnRoom.playable(self, id: Str) -> Room? {
+pub fn OwnRoom.playable(self, id: OwnId) -> Room? {
   claim (result is not none) == is_sound(@design.plan)
   claim if result is some(room) {
     room.par == @par()

@@ -6,6 +6,7 @@ import ../rules/game { Exit, Layout }
 import ../rules/gate { Gate, Switch }
 import ../rules/geometry { Rect, Vector, vector }
 import ../rules/sizes { Layers, clearance, most_layers, radius }
+import ./room_key { OwnId, RoomKey }
 
 pub const usual_window_x = 200.0
 
@@ -20,17 +21,12 @@ pub data Room {
   par: Int?,
   solution: List<Aim>,
   window_x: F64 = usual_window_x,
-  own_id: Text? = none,
+  own_id: OwnId? = none,
 }
 
-// No title of the twelve begins with this.
-pub const own_prefix = "own/"
-
-pub fn own_key(id: Str) -> Text { own_prefix + id }
-
-// What a room's game is kept under. Two of Your rooms may share a title, with each other or with
-// one of the twelve, so they go by their ids.
-pub fn Room.key(self) -> Text { @own_id.map(id => own_key(id)) else @title }
+pub fn Room.key(self) -> RoomKey {
+  if @own_id is some(id) { :own(id) } else { :built_in(@title) }
+}
 
 pub fn Room.tip_for(self, layers: Layers) -> Text {
   if layers == @layout.exit.wanted and @dressed_tip is some(tip) { tip } else { @tip }

@@ -8,6 +8,7 @@ import ../making/own_room { OwnRoom }
 import ../making/plan { Plan }
 import ../own_rooms
 import ../places
+import ../rooms/room_key { OwnId }
 import ./hand
 import ./inspector { Inspector }
 import ./palette { Palette }
@@ -16,7 +17,7 @@ import ./undoing
 import ./words { Words }
 
 // The children are the page's menu.
-pub view Workshop(id: Str, room: OwnRoom, children: view()) {
+pub view Workshop(id: OwnId, room: OwnRoom, children: view()) {
   live plan = hand.previewed(room.design.plan)
 
   <div class="workshop">
