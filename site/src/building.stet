@@ -2,7 +2,7 @@
 import ./catalog
 import ./kept_games
 import ./making/arranging { can_add, with_added, with_changed, without }
-import ./making/changes { Changes, Version }
+import ./making/changes { Changes, UndoOutcome, Version }
 import ./making/design { Design }
 import ./making/piece { Piece }
 import ./making/plan { Plan, fixed_pieces }
@@ -90,13 +90,12 @@ pub fn redesign(design: Design, field: Text? = none) {
   save(id, earlier, later)
 }
 
-// Returns false, and undoes nothing, if that would lose a win without the maker's leave.
-pub fn undo(may_lose_win: Bool = false) -> ignorable Bool {
-  (id, earlier) = open_version() else return true
+pub fn undo(may_lose: Version?) -> UndoOutcome {
+  (id, earlier) = open_version() else return :nothing_to_undo
   var later = copy earlier
-  is_done = @changes.get_or_insert(id, Changes()).undo(edit later, may_lose_win: may_lose_win)
+  outcome = @changes.get_or_insert(id, Changes()).undo(edit later, may_lose: may_lose)
   save(id, earlier, later)
-  is_done
+  outcome
 }
 
 pub fn leave_field() {
@@ -104,7 +103,7 @@ pub fn leave_field() {
 }
 
 // The open room's id, and all that's kept of it now.
-pub fn open_version() -> (OwnId, Version)? {
+fn open_version() -> (OwnId, Version)? {
   id = try @open_id
   (id, Version { room: try own_rooms.latest(id), game: kept_games.kept_under(:own(id)) })
 }

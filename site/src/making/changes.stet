@@ -1,5 +1,4 @@
 // The changes that have been made to one room in this visit, so that they can be undone.
-import extra/undo
 import ../rules/kept { Kept }
 import ./design { Design }
 import ./own_room { OwnRoom }
@@ -35,16 +34,16 @@ fn Version.go_back_to(edit self, earlier: Version) {
   }
 }
 
-// `latest` is the design that these changes led to. `typing` names the field that made the last
-// one, until it's left.
-pub type Changes { history: undo.History<Version>, latest: Design?, typing: Text? }
+// `earlier` has the room as it was before each change, and `latest` is the design that they led to.
+// `typing` names the field that made the last one, until it's left.
+pub type Changes { earlier: List<Version>, latest: Design?, typing: Text? }
 
-pub fn Changes.new() -> Changes {
-  Changes { history: undo.History<Version>.new(max_steps: 1 << 30), latest: none, typing: none }
-}
+pub fn Changes.new() -> Changes { Changes { earlier: [], latest: none, typing: none } }
 
 // Once another tab has changed the room, going back would lose its work.
-pub fn Changes.can_undo(self, design: Design) -> Bool { @latest == design and @history.can_undo() }
+pub fn Changes.can_undo(self, design: Design) -> Bool {
+  @latest == design and not @earlier.is_empty()
+}
 
 // All that's typed or picked in one field is one change, so "6", "60" and "600" in place of 600 are
 // none. But a win in another tab meanwhile starts a new one, so that Undo can bring that win back.
@@ -55,10 +54,11 @@ pub fn Changes.make(edit self, edit now: Version, design: Design, field: Text? =
   }
 
   if not @can_undo(now.room.design) { self = Changes() }
-  if field is not none and field == @typing { @undo(edit now) }
+  replaces_last = field is not none and field == @typing and not @going_back_loses_win(now)
+  if replaces_last { @go_back(edit now) }
   @typing = none
   if design == now.room.design { return }
-  @history.record(now)
+  @earlier.push(now)
   now.redesign(design)
   @latest = now.room.design
   @typing = field
@@ -66,28 +66,41 @@ pub fn Changes.make(edit self, edit now: Version, design: Design, field: Text? =
 
 pub fn Changes.leave_field(edit self) { @typing = none }
 
-// Returns false, and undoes nothing, if that would lose a win without the maker's leave.
-pub fn Changes.undo(edit self, edit now: Version, may_lose_win: Bool = false) -> ignorable Bool {
+// With `would_lose`, nothing was undone, since the room as it stands has a win that would go.
+pub type UndoOutcome = undone | nothing_to_undo | would_lose(Version)
+
+// `may_lose` is the maker's leave. It's only for the version that they were asked about, since
+// another tab may have won or played since.
+pub fn Changes.undo(
+  edit self,
+  edit now: Version,
+  may_lose: Version? = none,
+) -> ignorable UndoOutcome {
   // What has been won is the maker's to give up.
-  claim if old now.room.has_win() and not may_lose_win {
+  claim if old now.room.has_win() and may_lose != old now {
     now.room.design.plan == old now.room.design.plan
       and identical((now.room.solution, now.room.best), old (now.room.solution, now.room.best))
   }
 
-  claim if not result {
-    identical(now, old now) and now.room.has_win() and not may_lose_win
+  claim result is :undone or identical(now, old now)
+  claim if result is :would_lose(version) {
+    identical(version, now) and now.room.has_win() and may_lose != now
   }
 
-  if not @can_undo(now.room.design) { return true }
-  var earlier = copy now
-  @history.undo(edit earlier)
-  if now.room.has_win() and earlier.room.design.plan != now.room.design.plan and not may_lose_win {
-    @history.redo(edit earlier)
-    return false
-  }
+  if not @can_undo(now.room.design) { return :nothing_to_undo }
+  if @going_back_loses_win(now) and may_lose != now { return :would_lose(now) }
+  @go_back(edit now)
+  :undone
+}
 
-  now.go_back_to(earlier)
+fn Changes.going_back_loses_win(self, now: Version) -> Bool {
+  now.room.has_win()
+    and @earlier.last() is some(last)
+    and last.room.design.plan != now.room.design.plan
+}
+
+fn Changes.go_back(edit self, edit now: Version) {
+  now.go_back_to(@earlier.pop() else panic("there's no change to go back on"))
   @latest = now.room.design
   @typing = none
-  true
 }

@@ -20,6 +20,7 @@ test "moving a piece drops the par, the best and the game, and undoing that brin
   expect now == fresh()
   for _ in 0..2 { changes.undo(edit now) }
   expect now == before and not changes.can_undo(now.room.design)
+  expect changes.undo(edit now) == :nothing_to_undo
 }
 
 test "undoing a new title keeps what was won after it" {
@@ -70,7 +71,18 @@ test "a win in another tab outlasts typing the same number again, and Undo can b
   if each(false, true) { changes.make(edit now, arch_at(610), field: "x") }
   expect now == won
   changes.make(edit now, arch_at(61), field: "x")
-  expect changes.undo(edit now) and now == won
+  expect changes.undo(edit now) == :undone and now == won
+}
+
+test "leave to lose a win lapses once the room has been played again" {
+  var now = fresh(), changes = Changes()
+  changes.make(edit now, arch_at(610))
+  now.room.record_win(in_two)
+  asked = copy now
+  play(edit now)
+  played = copy now
+  expect changes.undo(edit now, may_lose: asked) == :would_lose(played) and now == played
+  expect changes.undo(edit now, may_lose: played) == :undone and now == fresh()
 }
 
 type Step = move(Bool) | retitle(Bool) | win | undo(says_yes: Bool)
@@ -91,11 +103,12 @@ test "Undo stops to ask just when it would change the pieces of a won room" (ste
       :undo(says_yes) => {
         last = copy earlier.last() else continue
         must_ask = before.best is not none and last.design.plan != before.design.plan
-        expect changes.undo(edit now) == not must_ask
+        outcome = changes.undo(edit now)
+        expect outcome == if must_ask { :would_lose(now) } else { :undone }
         if must_ask {
           expect now.room == before
           if not says_yes { continue }
-          expect changes.undo(edit now, may_lose_win: true) and now.room == last
+          expect changes.undo(edit now, may_lose: copy now) == :undone and now.room == last
         }
 
         expect now.room.design == last.design

@@ -4,26 +4,23 @@ import ../building
 import ../making/changes { Version }
 import ./hand
 
+// After a yes it tries again, and so asks again if another tab has changed what would be lost.
 pub action undo() {
   skip if running
 
-  id = building.open_id else return
-  while building.open_id == id and not building.undo() {
-    (_, asked) = building.open_version() else return
+  id = building.open_id
+  var agreed: Version? = none
+  while building.open_id == id {
+    :would_lose(version) = building.undo(agreed) else return
     hand.cancel()
     is_agreed = await dialog.confirm(
       "Undo this change?",
-      detail: "The {losses(asked)} would be lost.",
+      detail: "The {losses(version)} would be lost.",
       accept: "Undo anyway",
       is_destructive: true,
     )
     if not is_agreed { return }
-
-    // A yes is only for what was asked about, and another tab may have won or played since.
-    if building.open_version() == (id, asked) {
-      building.undo(may_lose_win: true)
-      return
-    }
+    agreed = version
   }
 }
 
