@@ -2,7 +2,7 @@
 import ./catalog
 import ./kept_games
 import ./making/arranging { can_add, with_added, with_changed, without }
-import ./making/changes { Changes, UndoOutcome, Version }
+import ./making/changes { Changes, Control, UndoOutcome, Version }
 import ./making/design { Design }
 import ./making/piece { Piece }
 import ./making/plan { Plan, fixed_pieces }
@@ -48,14 +48,14 @@ pub live can_undo = @open_id is some(id)
 
 // With none, it closes the workshop.
 pub fn set_open(id: OwnId?) {
-  leave_field()
+  end_change()
   @picked = 0
   @open_id = id
   _ = Storage.set(:session, open_key, id.map(it => Text(it)))
 }
 
 pub fn choose(index: Int) {
-  leave_field()
+  end_change()
   @picked = index
 }
 
@@ -66,9 +66,9 @@ pub fn add(piece: Piece) {
   choose(plan.pieces.size)
 }
 
-pub fn change_chosen(piece: Piece, field: Text? = none) {
+pub fn change_chosen(piece: Piece, by: Control? = none) {
   plan = @room?.design.plan else return
-  rearrange(with_changed(plan, @chosen, piece), field: field)
+  rearrange(with_changed(plan, @chosen, piece), by: by)
 }
 
 pub fn remove_chosen() {
@@ -78,15 +78,15 @@ pub fn remove_chosen() {
   choose(0)
 }
 
-fn rearrange(plan: Plan, field: Text? = none) {
+fn rearrange(plan: Plan, by: Control? = none) {
   design = @room?.design else return
-  redesign(Design { ..design, plan }, field: field)
+  redesign(Design { ..design, plan }, by: by)
 }
 
-pub fn redesign(design: Design, field: Text? = none) {
+pub fn redesign(design: Design, by: Control? = none) {
   (id, earlier) = open_version() else return
   var later = copy earlier
-  @changes.get_or_insert(id, Changes()).make(edit later, design, field: field)
+  @changes.get_or_insert(id, Changes()).make(edit later, design, by: by)
   save(id, earlier, later)
 }
 
@@ -98,8 +98,8 @@ pub fn undo(may_lose: Version?) -> UndoOutcome {
   outcome
 }
 
-pub fn leave_field() {
-  if @open_id is some(id) and edit @changes.get(id) is some(made) { made.leave_field() }
+pub fn end_change() {
+  if @open_id is some(id) and edit @changes.get(id) is some(made) { made.end_change() }
 }
 
 // The open room's id, and all that's kept of it now.

@@ -34,37 +34,55 @@ fn Version.go_back_to(edit self, earlier: Version) {
   }
 }
 
-// `earlier` has the room as it was before each change, and `latest` is the design that they led to.
-// `typing` names the field that made the last one, until it's left.
-pub type Changes { earlier: List<Version>, latest: Design?, typing: Text? }
+// The controls that can make one change in several steps: the workshop's fields and lists, and an
+// arrow key that's held down.
+pub type Control =
+  | from_left
+  | from_floor
+  | width
+  | height
+  | cubes_high
+  | wants
+  | fits
+  | needs
+  | works
+  | title
+  | tip
+  | arrow_key
 
-pub fn Changes.new() -> Changes { Changes { earlier: [], latest: none, typing: none } }
+// `earlier` has the room as it was before each change, and `latest` is the design that they led to.
+// `in_use` is the control that made the last one, until that change is ended.
+pub type Changes { earlier: List<Version>, latest: Design?, in_use: Control? }
+
+pub fn Changes.new() -> Changes { Changes { earlier: [], latest: none, in_use: none } }
 
 // Once another tab has changed the room, going back would lose its work.
 pub fn Changes.can_undo(self, design: Design) -> Bool {
   @latest == design and not @earlier.is_empty()
 }
 
-// All that's typed or picked in one field is one change, so "6", "60" and "600" in place of 600 are
-// none. But a win in another tab meanwhile starts a new one, so that Undo can bring that win back.
-pub fn Changes.make(edit self, edit now: Version, design: Design, field: Text? = none) {
+// Each step by the control that's in use replaces the last, so "6", "60" and "600" in place of 600
+// are no change. But a win in another tab meanwhile starts a new one, so that Undo can bring it
+// back.
+pub fn Changes.make(edit self, edit now: Version, design: Design, by: Control? = none) {
   // A room loses a win only when its pieces really change.
   claim if old now.room.has_win() and design.plan == old now.room.design.plan {
     identical((now.room.solution, now.room.best), old (now.room.solution, now.room.best))
   }
 
   if not @can_undo(now.room.design) { self = Changes() }
-  replaces_last = field is not none and field == @typing and not @going_back_loses_win(now)
+  replaces_last = by is not none and by == @in_use and not @going_back_loses_win(now)
   if replaces_last { @go_back(edit now) }
-  @typing = none
+  @in_use = none
   if design == now.room.design { return }
   @earlier.push(now)
   now.redesign(design)
   @latest = now.room.design
-  @typing = field
+  @in_use = by
 }
 
-pub fn Changes.leave_field(edit self) { @typing = none }
+// The next step is a new change, whichever control makes it.
+pub fn Changes.end_change(edit self) { @in_use = none }
 
 // With `would_lose`, nothing was undone, since the room as it stands has a win that would go.
 pub type UndoOutcome = undone | nothing_to_undo | would_lose(Version)
@@ -102,5 +120,5 @@ fn Changes.going_back_loses_win(self, now: Version) -> Bool {
 fn Changes.go_back(edit self, edit now: Version) {
   now.go_back_to(@earlier.pop() else panic("there's no change to go back on"))
   @latest = now.room.design
-  @typing = none
+  @in_use = none
 }

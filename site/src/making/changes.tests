@@ -35,12 +35,12 @@ test "what's typed in a field is one change, and none if it ends as it began" {
   var now = fresh(), changes = Changes()
   play(edit now)
   before = copy now
-  for x in [6, 60, 600] { changes.make(edit now, arch_at(x), field: "x") }
+  for x in [6, 60, 600] { changes.make(edit now, arch_at(x), by: :from_left) }
   expect now == before and not changes.can_undo(now.room.design)
 
-  for x in [7, 70, 700] { changes.make(edit now, arch_at(x), field: "x") }
-  changes.leave_field()
-  changes.make(edit now, arch_at(70), field: "x")
+  for x in [7, 70, 700] { changes.make(edit now, arch_at(x), by: :from_left) }
+  changes.end_change()
+  changes.make(edit now, arch_at(70), by: :from_left)
   changes.undo(edit now)
   expect now.room.design == arch_at(700)
   changes.undo(edit now)
@@ -65,12 +65,12 @@ test "more than a thousand changes can be undone" {
 
 test "a win in another tab outlasts typing the same number again, and Undo can bring it back" {
   var now = fresh(), changes = Changes()
-  for x in [6, 610] { changes.make(edit now, arch_at(x), field: "x") }
+  for x in [6, 610] { changes.make(edit now, arch_at(x), by: :from_left) }
   now.room.record_win(in_two)
   won = copy now
-  if each(false, true) { changes.make(edit now, arch_at(610), field: "x") }
+  if each(false, true) { changes.make(edit now, arch_at(610), by: :from_left) }
   expect now == won
-  changes.make(edit now, arch_at(61), field: "x")
+  changes.make(edit now, arch_at(61), by: :from_left)
   expect changes.undo(edit now) == :undone and now == won
 }
 

@@ -49,9 +49,9 @@ pub fn press(event: KeyEvent) {
   match order {
     :push(across, up) => {
       // A key that's held down makes one change, and a long step stops at an edge on its way.
-      if not event.repeat { building.leave_field() }
+      if not event.repeat { building.end_change() }
       piece = moved(plan, building.chosen, across, up, (across + up).abs() / 2)
-      building.change_chosen(piece, field: "arrow")
+      building.change_chosen(piece, by: :arrow_key)
     }
     :choose(step) => building.choose((building.chosen + step).floor_mod(plan.pieces.size))
     :remove => building.remove_chosen()

@@ -1,6 +1,7 @@
 // The fields for the piece that's being worked on.
 import icons { Icon }
 import ../building
+import ../making/changes { Control }
 import ../making/piece { GateIndex, Kind, Piece, furthest, most_cubes }
 import ../making/plan { Plan, fixed_pieces }
 import ../rules/sizes { Layers, most_layers }
@@ -22,56 +23,54 @@ pub view Inspector(plan: Plan) {
 }
 
 view Fields(plan: Plan, piece: Piece) {
-  fn set_kind(kind: Kind, field: Text) {
-    building.change_chosen(Piece { ..piece, kind }, field: field)
-  }
+  fn set_kind(kind: Kind, by: Control) { building.change_chosen(Piece { ..piece, kind }, by: by) }
 
   <div class="fields">
     <NumberField
       label="From the left"
       amount={piece.x}
       least={-furthest}
-      on.enter={building.change_chosen(Piece { ..piece, x: value }, field: "x")}
+      on.enter={building.change_chosen(Piece { ..piece, x: value }, by: :from_left)}
     />
     <NumberField
       label="From the floor"
       amount={piece.y}
       least={-furthest}
-      on.enter={building.change_chosen(Piece { ..piece, y: value }, field: "y")}
+      on.enter={building.change_chosen(Piece { ..piece, y: value }, by: :from_floor)}
     />
     match piece.kind {
       :toy(stuff, width, height) => {
         <NumberField
           label="Width"
           amount={width}
-          on.enter={set_kind(:toy(stuff, value, height), field: "width")}
+          on.enter={set_kind(:toy(stuff, value, height), by: :width)}
         />
         <NumberField
           label="Height"
           amount={height}
-          on.enter={set_kind(:toy(stuff, width, value), field: "height")}
+          on.enter={set_kind(:toy(stuff, width, value), by: :height)}
         />
       }
       :cubes(count) => <NumberField
         label="Cubes high"
         amount={count}
         most={most_cubes}
-        on.enter={set_kind(:cubes(value), field: "count")}
+        on.enter={set_kind(:cubes(value), by: :cubes_high)}
       />
       :cottage(wants) => <SizeField
         label="Wants"
         size={wants}
-        on.pick={set_kind(:cottage(value), field: "wants")}
+        on.pick={set_kind(:cottage(value), by: :wants)}
       />
       :arch(fits) => <SizeField
         label="Fits"
         size={fits}
-        on.pick={set_kind(:arch(value), field: "fits")}
+        on.pick={set_kind(:arch(value), by: :fits)}
       />
       :plate(needs, gate) => <SizeField
         label="Needs"
         size={needs}
-        on.pick={set_kind(:plate(value, gate), field: "needs")}
+        on.pick={set_kind(:plate(value, gate), by: :needs)}
       />
       :doll | :gate | :bell(_) => {}
     }
@@ -98,7 +97,7 @@ view NumberField(label: Str, amount: Int, least: Int = 1, most: Int = furthest, 
 
   fn finish() {
     @typed = none
-    building.leave_field()
+    building.end_change()
   }
 
   is_wrong = @typed is some(text) and number_in(text) is none
@@ -128,7 +127,7 @@ view SizeField(label: Str, size: Layers, on.pick: Layers) {
       aria-label={label}
       value={size}
       on.change={on.pick(value)}
-      on.blur={building.leave_field()}
+      on.blur={building.end_change()}
     >
       for choice in 1..=most_layers { <option value={choice}>{choice}</option> }
     </select>
@@ -143,8 +142,8 @@ view GateField(plan: Plan, piece: Piece) {
     <select
       aria-label="Works"
       value={gate}
-      on.change={building.change_chosen(piece.wired_to(value), field: "works")}
-      on.blur={building.leave_field()}
+      on.change={building.change_chosen(piece.wired_to(value), by: :works)}
+      on.blur={building.end_change()}
     >
       if gate is none { <option value="">"No gate"</option> }
       for at in 0..plan.pieces.size {

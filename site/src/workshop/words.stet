@@ -12,18 +12,18 @@ pub view Words(design: Design) {
     if @typed_title is none { @earlier_title = design.title }
     @typed_title = text
     title = Title.of(text.first_chars(longest_title)) else @earlier_title
-    building.redesign(Design { ..design, title }, field: "title")
+    building.redesign(Design { ..design, title }, by: :title)
   }
 
   fn set_tip(text: Str) {
     @typed_tip = text
-    building.redesign(Design { ..design, tip: Tip(text.first_chars(longest_tip)) }, field: "tip")
+    building.redesign(Design { ..design, tip: Tip(text.first_chars(longest_tip)) }, by: :tip)
   }
 
   fn finish() {
     @typed_title = none
     @typed_tip = none
-    building.leave_field()
+    building.end_change()
   }
 
   <section aria-label="Title and tip">
