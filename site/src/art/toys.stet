@@ -1,10 +1,10 @@
 // The solid things in a room. Each is drawn from its own top left corner, and fills its area.
+import ../rooms/kit { cube_side }
 import ../rules/blocks { Block }
 import ../rules/geometry { Rect }
 import ../rules/sizes { Layers, clearance }
 import ./matryoshka { Silhouette }
 
-const cube_side = 64.0
 const book_thickness = 22.0
 const lintel_height = 80.0
 const least_width = 40.0

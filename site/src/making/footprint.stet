@@ -1,9 +1,26 @@
 // The space that each piece takes up, which no other piece may share.
-import ../rules/sizes { Layers }
-import ./piece { Piece }
+import ../rooms/kit
+import ../rules/blocks { room_height, room_width }
+import ../rules/gate
+import ../rules/sizes { clearance, most_layers, radius }
+import ./piece { Piece, whole }
 
-pub const right_wall = 1200
-pub const ceiling = 620
+// These are the measures of the room that's played, as whole numbers.
+pub const right_wall = whole(room_width)
+pub const ceiling = whole(room_height)
+const doll_radius = whole(radius(most_layers))
+const cube_side = whole(kit.cube_side)
+const arch_width = whole(kit.arch_width)
+const clearances = List.filled_by(most_layers, index => whole(clearance(index + 1)))
+const gate_width = whole(kit.gate_width)
+const gate_height = whole(kit.gate_height)
+const plate_width = whole(gate.plate_width)
+const bell_radius = whole(gate.bell_radius)
+
+// Play has no use for these, so they're measured from the drawings in art/.
+const cottage_width = 176
+const cottage_height = 218
+const plate_height = 8
 
 // Heights go up from the floor.
 pub data Footprint { left: Int, right: Int, bottom: Int, top: Int }
@@ -15,20 +32,18 @@ pub fn footprint(piece: Piece) -> Footprint {
 
   (x, y) = (piece.x, piece.y)
   (left, width, bottom, height) = match piece.kind {
-    :doll => (x - 48, 96, y, 96)
-    :cottage(_) => (x - 88, 176, y, 218)
+    :doll => (x - doll_radius, 2 * doll_radius, y, 2 * doll_radius)
+    :cottage(_) => (x - cottage_width / 2, cottage_width, y, cottage_height)
     :toy(_, across, up) => (x, across, y, up)
-    :cubes(count) => (x, 64, y, 64 * count)
-    :arch(size) => (x, 72, y, max(ceiling - y, gap_height(size)))
-    :gate => (x, 56, y, max(ceiling - y, 136))
-    :plate(_, _) => (x - 60, 120, y, 8)
-    :bell(_) => (x - 24, 48, y - 24, 48)
+    :cubes(count) => (x, cube_side, y, cube_side * count)
+    :arch(size) => (x, arch_width, y, max(ceiling - y, clearances[size - 1]))
+    :gate => (x, gate_width, y, max(ceiling - y, gate_height))
+    :plate(_, _) => (x - plate_width / 2, plate_width, y, plate_height)
+    :bell(_) => (x - bell_radius, 2 * bell_radius, y - bell_radius, 2 * bell_radius)
   }
 
   Footprint { left, right: left + width, bottom, top: bottom + height }
 }
-
-fn gap_height(size: Layers) -> Int { 16 * size + 25 }
 
 pub fn Footprint.width(self) -> Int { @right - @left }
 pub fn Footprint.height(self) -> Int { @top - @bottom }

@@ -1,14 +1,12 @@
 // Between a maker's plan and the layout that a game is played in.
-import ../rooms/kit
+import ../rooms/kit { cube_side }
 import ../rules/blocks { Block, Toy, cabinet, fits, room_height }
 import ../rules/game { Layout }
 import ../rules/gate { Gate, Switch }
 import ../rules/geometry { Rect, Vector, vector }
 import ../rules/sizes { clearance, most_layers, radius }
-import ./piece { GateIndex, Kind, Piece, Stuff }
+import ./piece { GateIndex, Kind, Piece, Stuff, whole }
 import ./plan { Plan }
-
-pub const cube_side = 64
 
 table toy_of(stuff: Stuff) -> Toy {
   :shelf   => :plank
@@ -49,7 +47,7 @@ pub fn block_of(piece: Piece) -> Block? {
   (left, base) = (F64(piece.x), F64(piece.y))
   match piece.kind {
     :toy(stuff, width, height) => kit.toy(toy_of(stuff), left, F64(width), F64(height), base: base)
-    :cubes(count) => kit.toy(:cubes, left, F64(cube_side), F64(cube_side * count), base: base)
+    :cubes(count) => kit.toy(:cubes, left, cube_side, cube_side * F64(count), base: base)
     :arch(size) => kit.arch(left, size, base: base)
     :gate => kit.gatehouse(left, base: base)
     :doll | :cottage(_) | :plate(_, _) | :bell(_) => none
@@ -95,7 +93,7 @@ fn piece_of(block: Block, gates: [Gate]) -> Piece {
   (width, height) = (whole(area.width), whole(area.height))
   kind: Kind = match block.toy {
     :arch(size) => return piece_at(:arch(size), area.left, area.bottom() + clearance(size))
-    :cubes => :cubes(height / cube_side)
+    :cubes => :cubes(height / whole(cube_side))
     :plank => :toy(:shelf, width, height)
     :books => :toy(:books, width, height)
     :cushion => :toy(:cushion, width, height)
@@ -112,8 +110,4 @@ fn is_above(wall: Rect, doorway: Rect) -> Bool {
 // `down` is from the ceiling, as in a layout.
 fn piece_at(kind: Kind, across: F64, down: F64) -> Piece {
   Piece { kind, x: whole(across), y: whole(room_height - down) }
-}
-
-fn whole(length: F64) -> Int {
-  length.round().to_int() else panic("a room's lengths are finite")
 }

@@ -1,9 +1,9 @@
 // Moving and sizing a piece by hand. It stays in the room, and an edge that comes within `reach` of
 // another piece's is drawn to it, since no hand could make them touch exactly.
+import ../rooms/kit { cube_side }
 import ./faults { is_wood, must_stand }
 import ./footprint { Footprint, ceiling, footprint, right_wall }
-import ./layouts { cube_side }
-import ./piece { Piece }
+import ./piece { Piece, whole }
 import ./plan { Plan }
 
 // The smallest piece at a point. One that's thinner than `least` counts as that thick.
@@ -77,7 +77,8 @@ pub fn resized(plan: Plan, index: Int, across: Int, up: Int, reach: Int) -> Piec
       ),
     }
     :cubes(_) if up != 0 => {
-      fitting = min(height + cube_side / 2, ceiling - area.bottom) / cube_side
+      side = whole(cube_side)
+      fitting = min(height + side / 2, ceiling - area.bottom) / side
       Piece { ..piece, kind: :cubes(max(fitting, 1)) }
     }
     else => piece

@@ -34,6 +34,11 @@ pub type Kind =
 pub data Piece { kind: Kind, x: Place, y: Place = 0 }
 pub Piece is Json
 
+// A length in a layout, as a plan has it.
+pub fn whole(length: F64) -> Int {
+  length.round().to_int() else panic("a room's lengths are finite")
+}
+
 pub fn Piece.name(self) -> Str {
   match @kind {
     :doll => "Doll"

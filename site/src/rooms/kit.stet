@@ -10,6 +10,11 @@ import ./room_key { OwnId, RoomKey }
 
 pub const usual_window_x = 200.0
 
+pub const cube_side = 64.0
+pub const arch_width = 72.0
+pub const gate_width = 56.0
+pub const gate_height = 136.0
+
 // `dressed_tip` takes the tip's place while she wears what the exit wants. `par` is the most tosses
 // that earn three stars, and `solution` is one way through. The window is only scenery, and goes
 // wherever the wall is bare. Only one of Your rooms has an `own_id`, or may have no par.
@@ -56,11 +61,8 @@ pub fn shelf(left: F64, width: F64, level: F64) -> Block {
 // A wall that comes down from `ceiling`, and leaves room under it for a doll of `size`.
 pub fn arch(left: F64, size: Layers, base: F64 = 0.0, ceiling: F64 = room_height) -> Block {
   underside = base + clearance(size)
-  toy(:arch(size), left, 72.0, ceiling - underside, base: underside)
+  toy(:arch(size), left, arch_width, ceiling - underside, base: underside)
 }
-
-const gate_width = 56.0
-const gate_height = 136.0
 
 pub fn gate(left: F64, switches: [Switch], base: F64 = 0.0) -> Gate {
   Gate { doorway: standing(left, gate_width, gate_height, base), switches }
