@@ -22,6 +22,14 @@
 .size-2 { --dress: #9a50cc; --scarf: #52cfc6 }
 .size-1 { --dress: #e8701c; --scarf: #ff9fbd }
 
+/* A gate shares a color with its switches, their tags and the cords between them. */
+.circuit-0 { --circuit: #55dcd2 }
+.circuit-1 { --circuit: #ff8fc0 }
+.circuit-2 { --circuit: #c4e35a }
+.no-circuit { --circuit: #a89c98 }
+.cord { fill: none; stroke: var(--circuit); stroke-width: 2.5; stroke-linejoin: round; opacity: 0.3 }
+.on .cord { opacity: 0.8 }
+
 .blue-wall { --wallpaper: #1f3a4d }
 .green-wall { --wallpaper: #1d4038 }
 .plum-wall { --wallpaper: #3d2745 }

@@ -2,9 +2,9 @@
 import ./art/arc { Arc }
 import ./art/cabinet { Frame }
 import ./art/cottage { Cottage }
-import ./art/machinery { GateBack, GateFront, Tags }
+import ./art/machinery { GateBack, GateFront }
 import ./art/matryoshka { Figure, Mood, ShellBack, ShellFront, face_area }
-import ./art/tags { Tag, has_tag_on }
+import ./art/tags { Tag, Tags, has_tag_on }
 import ./art/toys { ArchPosts, Toy }
 import ./rules/blocks { fits }
 import ./rules/forecast { Forecast }

@@ -4,10 +4,9 @@ import ../rules/game { Game }
 import ../rules/geometry { Rect, Vector }
 import ../rules/placing { nearest_clear }
 import ../rules/sizes { Layers, radius }
-import ./cottage
 import ./matryoshka { Silhouette, face_area }
+import ./signs { sign_areas }
 import ./tags { Tag }
-import ./toys
 
 pub view Arc(forecast: Forecast, size: Layers) {
   end = forecast.end
@@ -85,11 +84,6 @@ fn place(forecast: Forecast, game: Game, tags: [Tag], font_size: F64) -> Rect? {
   (width, height) = (wording(forecast.outcome).1 * font_size + 2.0 * outline, 1.5 * font_size)
   wanted = Rect { left: end.x - width / 2.0, top: ghost.top - height - 10.0, width, height }
   face = face_area(game.doll.body.position, game.doll.layers())
-  nearest_clear(wanted, numbers(game, tags) + [face, ghost])
-}
-
-fn numbers(game: Game, tags: [Tag]) -> List<Rect> {
-  game.blocks.filter_map(toys.sign_area)
-    + tags.map(tag => tag.area)
-    + [cottage.sign_area(game.exit)]
+  signs = sign_areas(game.blocks, game.exit, tags.map(tag => tag.area))
+  nearest_clear(wanted, signs + [face, ghost])
 }

@@ -4,9 +4,9 @@ import ../making/plan { Plan }
 import ../rules/sizes { most_layers }
 import ./cabinet { Frame }
 import ./cottage { Cottage }
-import ./machinery { GateBack, GateFront, LooseSwitch, Tags }
+import ./machinery { GateBack, GateFront, LooseSwitch }
 import ./matryoshka { Figure }
-import ./tags { tags_in }
+import ./tags { Tags, tags_in }
 import ./toys { ArchPosts, Toy }
 
 pub view DrawnPlan(plan: Plan) {

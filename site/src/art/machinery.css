@@ -1,11 +1,3 @@
-.circuit-0 { --circuit: #55dcd2 }
-.circuit-1 { --circuit: #ff8fc0 }
-.circuit-2 { --circuit: #c4e35a }
-.no-circuit { --circuit: #a89c98 }
-
-.cord { fill: none; stroke: var(--circuit); stroke-width: 2.5; stroke-linejoin: round; opacity: 0.3 }
-.on .cord { opacity: 0.8 }
-
 .grille { fill: #0006; stroke: var(--circuit); stroke-width: 5 }
 .lamp { fill: #2b1d1a; stroke: var(--circuit); stroke-width: 4 }
 .on .lamp { fill: white; filter: drop-shadow(0 0 8px var(--circuit)) }
@@ -13,8 +5,6 @@
 .socket { fill: var(--ink) }
 .plate { fill: var(--circuit); stroke: var(--ink); stroke-width: 2; transition: translate 0.1s }
 .on .plate { translate: 0 8px }
-.weight-tag rect { fill: var(--dress); stroke: var(--circuit); stroke-width: 2.5 }
-.weight-tag text { fill: white; font: 800 18px var(--font-sans); text-anchor: middle }
 
 .bell { fill: var(--gold); stroke: var(--ink); stroke-width: 2.5; stroke-linejoin: round; transform-origin: 0 -26px }
 .ribbon { fill: var(--circuit) }

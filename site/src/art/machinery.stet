@@ -1,7 +1,6 @@
 // Gates and their switches. A gate, its switches and the cords between them share a color.
 import ../rules/gate { Gate, Switch, plate_width }
 import ../rules/geometry { Rect, Vector, vector }
-import ./tags { Tag, usual_area }
 
 const lamp_radius = 14.0
 
@@ -75,26 +74,6 @@ view Plate(switch: Switch) {
     <rect class="socket" x="-3" width={plate_width + 6.0} height="17" rx="3"/>
     <rect class="plate" y="-8" width={plate_width} height="14" rx="5"/>
   </g>
-}
-
-// A tag that has had to move is tied to its plate.
-pub view Tags(tags: [Tag]) {
-  for i, tag in tags key i {
-    (plate, area) = (tag.plate, tag.area)
-    <g
-      class={if tag.circuit is some(number) { "circuit-{number}" } else { "no-circuit" }}
-      transform="translate({plate.x} {plate.y})"
-    >
-      (left, top) = (area.left - plate.x, area.top - plate.y)
-      if area != usual_area(plate) {
-        <path class="cord" d="M 0 0 L {left + area.width / 2.0} {top + area.height / 2.0}"/>
-      }
-      <g class="weight-tag size-{tag.least}">
-        <rect x={left} y={top} width={area.width} height={area.height} rx="8"/>
-        <text x={left + area.width / 2.0} y={top + 24.0}>"NEEDS {tag.least}"</text>
-      </g>
-    </g>
-  }
 }
 
 pub fn lamp_areas(gate: Gate) -> List<Rect> {

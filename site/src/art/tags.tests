@@ -3,8 +3,10 @@ import ../making/layouts { layout_of }
 import ../making/piece { Piece }
 import ../making/samples { at, floor_with }
 import ../rooms/all { rooms }
+import ./cottage
 import ./machinery { draw_cluttered_plan }
 import ./matryoshka
+import ./toys
 
 // Where the tag of a plate at 500 hangs, as its left and its height above the floor.
 fn hung_among(pieces: [Piece]) -> (F64, F64) {
@@ -45,7 +47,7 @@ test "in a room that keeps the rules, each tag is inside it, and on no number, l
       area = tag.area
       expect 0.0 <= area.left and area.right() <= 1200.0
       expect 0.0 <= area.top and area.bottom() <= 620.0
-      expect others.all(it => are_apart(it, area))
+      expect others.all(it => it.is_apart_from(area))
       others.push(area)
     }
   }

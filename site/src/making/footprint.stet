@@ -53,7 +53,8 @@ pub fn Footprint.is_in_room(self) -> Bool {
   0 <= @left and @right <= right_wall and 0 <= @bottom and @top <= ceiling
 }
 
-// Two that only touch don't overlap.
+// Two that only touch don't overlap, since pieces stand on each other. `Rect.is_apart_from`, which
+// is for words and tags, wants a gap.
 pub fn Footprint.overlaps(self, other: Footprint) -> Bool {
   max(@left, other.left) < min(@right, other.right)
     and max(@bottom, other.bottom) < min(@top, other.top)

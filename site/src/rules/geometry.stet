@@ -36,6 +36,12 @@ pub fn Rect.has(self, point: Vector) -> Bool {
   @left <= point.x <= @right() and @top <= point.y <= @bottom()
 }
 
+// Two that touch aren't apart, so that what's drawn in them has a gap between. A maker's pieces may
+// touch, so they go by `Footprint.overlaps` instead.
+pub fn Rect.is_apart_from(self, other: Rect) -> Bool {
+  @right() < other.left or other.right() < @left or @bottom() < other.top or other.bottom() < @top
+}
+
 // The way from the rectangle's nearest point to `point`, which is zero for a point inside it.
 pub fn Rect.offset_of(self, point: Vector) -> Vector {
   point - vector(min(max(point.x, @left), @right()), min(max(point.y, @top), @bottom()))

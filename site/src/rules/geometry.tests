@@ -24,3 +24,11 @@ test "a circle is clear of a box just when it reaches none of the box's points" 
     }
   }
 }
+
+test "two boxes that only touch aren't apart" {
+  (across, down) = each((30.0, 0.0), (-30.0, 0.0), (0.0, 40.0), (0.0, -40.0))
+  for (share, is_apart) in [(1.0, false), (1.01, true)] {
+    other = Rect { ..box, left: box.left + share * across, top: box.top + share * down }
+    expect box.is_apart_from(other) == is_apart
+  }
+}

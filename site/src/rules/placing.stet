@@ -42,18 +42,11 @@ fn nearest_left(box: Rect, taken: [Rect]) -> F64? {
 fn is_clear(box: Rect, taken: [Rect]) -> Bool {
   claim result == is_in_the_clear(box, taken)
 
-  is_inside_room(box) and taken.all(area => are_apart(box, area))
+  is_inside_room(box) and taken.all(area => box.is_apart_from(area))
 }
 
 fn is_inside_room(box: Rect) -> Bool {
   box.left >= 0.0 and box.right() <= room_width and box.top >= 0.0 and box.bottom() <= room_height
-}
-
-pub fn are_apart(one: Rect, other: Rect) -> Bool {
-  one.right() < other.left
-    or other.right() < one.left
-    or one.bottom() < other.top
-    or other.bottom() < one.top
 }
 
 // It's kept apart from the code above, so that a slip can't change both.
