@@ -1,11 +1,10 @@
-// Everything in the room, from back to front.
+// Everything in a room that's being played, from back to front. `DrawnPlan` draws one that's being
+// built, and art/fittings says how the two differ.
 import ./art/arc { Arc }
-import ./art/cabinet { Frame }
-import ./art/cottage { Cottage }
-import ./art/machinery { GateBack, GateFront }
+import ./art/fittings { Fittings }
 import ./art/matryoshka { Figure, Mood, ShellBack, ShellFront, face_area }
 import ./art/tags { Tag, Tags, has_tag_on }
-import ./art/toys { ArchPosts, Toy }
+import ./art/toys { Toy }
 import ./rules/blocks { fits }
 import ./rules/forecast { Forecast }
 import ./rules/game { Game }
@@ -28,27 +27,24 @@ pub fn wallpaper(room_index: Int?) -> Literal {
 // The arc goes behind her, since it starts where she is. So do the tags, and any toy that has one
 // on it, so that neither a tag nor her face is ever hidden by that.
 pub view Scene(game: Game, tags: [Tag], outlook: Forecast? = none) {
-  for i, block in game.blocks key i { <ArchPosts block={block}/> }
-  for i, gate in game.gates key i { <GateBack gate={gate} number={i}/> }
-  <Cottage exit={game.exit} is_open={game.doll.layers() == game.exit.wanted}/>
-  for i, block in game.blocks key i {
-    if has_tag_on(block.area, tags) { <Toy block={block}/> }
-  }
-  <Tags tags={tags}/>
-  for shell in game.doll.nest.loose {
-    <g transform={translate(shell.body.position)}>
-      <ShellBack size={shell.size} lid_shift={lid_shift(shell, game)}/>
-    </g>
-  }
-  <Cups shells={game.doll.nest.loose.filter(shell => not is_in_front(shell, game))}/>
-  if outlook is some(forecast) { <Arc forecast={forecast} size={game.doll.layers()}/> }
-  <Heroine game={game}/>
-  <Cups shells={game.doll.nest.loose.filter(shell => is_in_front(shell, game))}/>
-  for i, block in game.blocks key i {
-    if not has_tag_on(block.area, tags) { <Toy block={block}/> }
-  }
-  <Frame/>
-  for i, gate in game.gates key i { <GateFront gate={gate} number={i}/> }
+  <Fittings blocks={game.blocks} gates={game.gates} exit={game.exit} layers={game.doll.layers()}>
+    for i, block in game.blocks key i {
+      if has_tag_on(block.area, tags) { <Toy block={block}/> }
+    }
+    <Tags tags={tags}/>
+    for shell in game.doll.nest.loose {
+      <g transform={translate(shell.body.position)}>
+        <ShellBack size={shell.size} lid_shift={lid_shift(shell, game)}/>
+      </g>
+    }
+    <Cups shells={game.doll.nest.loose.filter(shell => not is_in_front(shell, game))}/>
+    if outlook is some(forecast) { <Arc forecast={forecast} size={game.doll.layers()}/> }
+    <Heroine game={game}/>
+    <Cups shells={game.doll.nest.loose.filter(shell => is_in_front(shell, game))}/>
+    for i, block in game.blocks key i {
+      if not has_tag_on(block.area, tags) { <Toy block={block}/> }
+    }
+  </Fittings>
 }
 
 view Cups(shells: [Shell]) {
