@@ -6,6 +6,7 @@ import ./helpers { QuietSpeaker, figures, go_to, place_of }
 import ./rooms/all { rooms }
 import ./rules/aim { Aim }
 import ./rules/game { Game }
+import ./rules/helpers as rule_helpers { play }
 import ./speaker { Speaker }
 
 with test_tabs, Speaker = QuietSpeaker {}
@@ -48,8 +49,7 @@ fn Player.toss(edit self, chosen: Aim, edit browser: Browser) {
 
 fn Player.note_toss(edit self, chosen: Aim, was_shown: Bool, edit browser: Browser) {
   var game = @game()
-  game.toss(chosen)
-  while game.is_moving() { _ = game.tick() }
+  play(edit game, chosen.lean, chosen.strength)
   @undo_steps.push(@line)
   @line.push(Stop { game, was_shown })
   @keep(edit browser)

@@ -2,6 +2,7 @@ import ./aim { Aim }
 import ./game { Exit, Layout }
 import ./gate { Gate, Switch }
 import ./geometry { Rect, vector }
+import ./helpers { play }
 import ./sizes { Layers }
 
 // She starts at x = 300, and is tossed straight up hard enough to lose a shell each time.
@@ -9,11 +10,7 @@ fn after_knocks(knocks: Int, exit_x: F64, wanted: Layers, gates: [Gate] = []) ->
   door = Rect { left: exit_x - 40.0, top: 500.0, width: 80.0, height: 120.0 }
   var game =
     Game(Layout { start: vector(300.0, 571.999), blocks: [], gates, exit: Exit { door, wanted } })
-  for _ in 0..knocks {
-    game.toss(Aim { lean: 0, strength: 100 })
-    while game.is_moving() { _ = game.tick() }
-  }
-
+  for _ in 0..knocks { play(edit game, 0, 100) }
   advice(game)
 }
 
@@ -37,8 +34,7 @@ fn small_with_bell_at(bell_x: F64) -> Game {
   gate = Gate { doorway, switches: [Switch { trigger: :bell, at: vector(bell_x, 500.0) }] }
   exit = Exit { door: Rect { left: 360.0, top: 500.0, width: 80.0, height: 120.0 }, wanted: 5 }
   var game = Game(Layout { start: vector(300.0, 571.999), blocks: [], gates: [gate], exit })
-  game.toss(Aim { lean: 0, strength: 100 })
-  while game.is_moving() { _ = game.tick() }
+  play(edit game, 0, 100)
   game
 }
 

@@ -1,5 +1,5 @@
 import ./blocks { Toy, cabinet, room_height }
-import ./geometry { Rect }
+import ./helpers { block }
 
 const ball = Build { radius: 20.0, bounciness: 0.3 }
 
@@ -16,10 +16,6 @@ fn run(from: Vector, velocity: Vector, blocks: [Block] = [], build: Build = ball
   }
 
   panic("the body never came to rest")
-}
-
-fn block(toy: Toy, left: F64, top: F64, width: F64, height: F64) -> Block {
-  Block { toy, area: Rect { left, top, width, height } }
 }
 
 test "a drop of 300 lands at the speed that gravity gives, and rests on the floor" {

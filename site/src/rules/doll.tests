@@ -1,30 +1,8 @@
 import ./blocks { Toy, cabinet, room_height }
-import ./geometry { Rect }
+import ./helpers { block, fly }
 import ./sizes { clearance }
 
 fn on_floor(x: F64) -> Doll { Doll(Body.resting_at(vector(x, room_height - 48.001))) }
-
-// Tosses her and waits for everything to stop. It returns her events, apart from the bumps.
-fn fly(edit doll: Doll, lean: Int, strength: Int, blocks: [Block] = []) -> List<Text> {
-  solids = cabinet + blocks
-  var events = List<Text>()
-  doll.toss(Aim { lean, strength })
-  while not (doll.body.is_resting() and doll.nest.loose.all(it => it.body.is_resting())) {
-    doll.drop_shells(solids)
-    match doll.advance(solids) {
-      some(:knocked(_)) => events.push("knocked")
-      some(:dressed) => events.push("dressed")
-      some(:missed(miss)) => events.push(miss.name)
-      some(:bumped(_)) | none => {}
-    }
-  }
-
-  events
-}
-
-fn block(toy: Toy, left: F64, top: F64, width: F64, height: F64) -> Block {
-  Block { toy, area: Rect { left, top, width, height } }
-}
 
 test "a landing at 631 is soft, and one at 654 takes off a shell" {
   var doll = on_floor(300.0)

@@ -1,13 +1,13 @@
 import ../rooms/all { rooms }
 import ../rooms/kit { exit_at, start_at, toy }
 import ./game { Layout }
+import ./helpers { try_toss }
 
 // Plays a toss to its end, and compares that with its forecast.
-fn play(edit game: Game, aim: Aim) {
+fn play_as_forecast(edit game: Game, aim: Aim) {
   before = game.doll.layers()
   expected = forecast(game, aim)
-  game.toss(aim)
-  while game.is_moving() and not game.has_timed_out() { _ = game.tick() }
+  try_toss(edit game, aim)
   (layers, position) = (game.doll.layers(), game.doll.body.position)
   match expected.outcome {
     :stops => expect layers == before and position == expected.end and not game.is_won
@@ -21,19 +21,22 @@ fn play(edit game: Game, aim: Aim) {
 test "each toss of each solution does what its forecast said" {
   room = rooms[each(0..rooms.size)]
   var game = Game(room.layout)
-  for aim in room.solution { play(edit game, aim) }
+  for aim in room.solution { play_as_forecast(edit game, aim) }
 }
 
 test "any toss does what its forecast said" (room: u8, lead: u8, aim: Aim) {
   chosen = rooms[Int(room) % rooms.size]
   var game = Game(chosen.layout)
-  for earlier in chosen.solution[..Int(lead) % chosen.solution.size] { play(edit game, earlier) }
-  play(edit game, aim)
+  for earlier in chosen.solution[..Int(lead) % chosen.solution.size] {
+    play_as_forecast(edit game, earlier)
+  }
+
+  play_as_forecast(edit game, aim)
 }
 
 test "a toss that lasts over four seconds, by way of the drum, is followed to its end" {
   var game = Game(rooms[6].layout)
-  play(edit game, Aim { lean: 55, strength: 100 })
+  play_as_forecast(edit game, Aim { lean: 55, strength: 100 })
 }
 
 test "the glimpse after a knock is of where she really goes next" {
@@ -60,10 +63,10 @@ test "a toss into a well with a drum in it never settles, and runs out of time a
     exit: exit_at(1050.0, 4),
   })
 
-  play(edit game, Aim { lean: 0, strength: 30 })
+  play_as_forecast(edit game, Aim { lean: 0, strength: 30 })
   expect not game.has_timed_out()
   into_well = Aim { lean: 30, strength: 70 }
   expect forecast(game, into_well).outcome == :never_settles
-  play(edit game, into_well)
+  play_as_forecast(edit game, into_well)
   expect game.ticks == 4800
 }

@@ -1,6 +1,7 @@
 import ./blocks { room_height }
 import ./gate { Switch, Trigger, ticks_to_lift }
 import ./geometry { vector }
+import ./helpers { play }
 
 // She starts at x = 300. There's a gate at x = 700, and the exit is behind it.
 fn gated(switches: List<Switch>, wanted: Layers = 4) -> Game {
@@ -16,11 +17,6 @@ fn gated(switches: List<Switch>, wanted: Layers = 4) -> Game {
 }
 
 fn switch_at(x: F64, trigger: Trigger) -> Switch { Switch { trigger, at: vector(x, room_height) } }
-
-fn play(edit game: Game, lean: Int, strength: Int) {
-  game.toss(Aim { lean, strength })
-  while game.is_moving() { _ = game.tick() }
-}
 
 fn is_open(game: Game) -> Bool { game.gates[0].lift == ticks_to_lift }
 

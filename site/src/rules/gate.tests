@@ -1,6 +1,5 @@
-import ./blocks { cabinet }
 import ./geometry { vector }
-import ./aim { Aim }
+import ./helpers { fly }
 
 const doorway = Rect { left: 700.0, top: 480.0, width: 40.0, height: 140.0 }
 
@@ -9,14 +8,7 @@ fn standing_at(x: F64) -> Doll { Doll(Body.resting_at(vector(x, 571.999))) }
 // She's knocked where she stands, and then slides some 300 to the left. The shell stays at `x`.
 fn with_shell_at(x: F64) -> Doll {
   var doll = standing_at(x)
-  for (lean, strength) in [(0, 100), (-90, 80)] {
-    doll.toss(Aim { lean, strength })
-    for _ in 0..1000 {
-      doll.drop_shells(cabinet)
-      _ = doll.advance(cabinet)
-    }
-  }
-
+  for (lean, strength) in [(0, 100), (-90, 80)] { _ = fly(edit doll, lean, strength) }
   doll
 }
 

@@ -2,15 +2,11 @@ import ../rooms/all { rooms }
 import ../rooms/kit { tosses }
 import ./blocks { Block }
 import ./geometry { Rect }
-
-fn play(edit game: Game, aim: Aim) {
-  game.toss(aim)
-  while game.is_moving() { _ = game.tick() }
-}
+import ./helpers { play }
 
 fn after(layout: Layout, aims: [(Int, Int)]) -> Game {
   var game = Game(layout)
-  for aim in tosses(aims) { play(edit game, aim) }
+  for (lean, strength) in aims { play(edit game, lean, strength) }
   game
 }
 
@@ -24,7 +20,7 @@ test "every stage of every solution comes back exactly, and the win comes back a
   var game = Game(room.layout)
   for aim in room.solution {
     expect come_back(room.layout, game) == game
-    play(edit game, aim)
+    play(edit game, aim.lean, aim.strength)
   }
 
   expect game.is_won and come_back(room.layout, game) == Game(room.layout)
@@ -35,7 +31,10 @@ test "any unfinished game comes back exactly" (room: u8, lead: u8, aims: [Aim]) 
   set_time_limit(2m)
   chosen = rooms[Int(room) % rooms.size]
   var game = Game(chosen.layout)
-  for aim in chosen.solution[..Int(lead) % chosen.solution.size] + aims { play(edit game, aim) }
+  for aim in chosen.solution[..Int(lead) % chosen.solution.size] + aims {
+    play(edit game, aim.lean, aim.strength)
+  }
+
   expect come_back(chosen.layout, game) == if game.is_won { Game(chosen.layout) } else { game }
 }
 
