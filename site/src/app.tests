@@ -100,9 +100,7 @@ test "no part of the page covers another, at any size of window" {
   for width in [320, 568, 740, 1366] {
     for height in [200, 260, 320, 512, 513, 760] {
       tab.resize(width, height)
-      boxes = tab.bounding_boxes(css("hgroup, .scoreboard, button, label, .stage, .tip"))
-      for i, box in boxes { expect not boxes[..i].any(other => other.overlaps(box)) }
-      expect not tab.overflows_horizontally(css("html"))
+      helpers.expect_nothing_covered(tab, "hgroup, .scoreboard, button, label, .stage, .tip")
     }
   }
 }

@@ -1,6 +1,7 @@
 import json
-import test_tabs { BrowserTab, becomes_true, css, wait }
+import test_tabs { BrowserTab, becomes_true, css, open_tab, wait }
 import ./making/design { Title }
+import ./making/link { link_text }
 import ./making/own_room { OwnRoom }
 import ./making/plan { Plan }
 import ./making/samples { titled }
@@ -98,6 +99,23 @@ pub fn store_room(tab: BrowserTab, id: Str, title: Title, plan: Plan) {
   tab.store(:local, "room/{id}", OwnRoom(titled(title, plan), added_at).saved_text())
 }
 
+// Its id is "a", so it replaces any room that has that one.
+pub fn store_won_room(tab: BrowserTab, room: OwnRoom) {
+  tab.store(:local, "room/a", room.saved_text())
+}
+
+// The address on this site that the room's link leads to.
+pub fn address_of(room: OwnRoom) -> Text { "/#room={link_text(room) else panic("it has no link")}" }
+
+// Copies the link of a room on the screen, and returns its address on this site.
+pub fn copy_link(tab: BrowserTab, button: Str = "Copy link") -> Text {
+  tab.click(button)
+  link = tab.value("Link")
+  expect tab.copied() == link and link.starts_with("http")
+  tab.press("escape")
+  "/#{link.cut('#').1 else ""}"
+}
+
 // Your rooms' cards come after the twelve's, and may share their titles.
 pub fn go_to_card(tab: BrowserTab, index: Int) {
   tab.click("Rooms")
@@ -162,6 +180,20 @@ pub fn win_and_build(tab: BrowserTab) {
   tab.click("Try it")
   win_first_room(tab)
   tab.click("Back to building")
+}
+
+// Animations run by the real clock, so they're turned off.
+pub fn open_still_tab() -> BrowserTab {
+  tab = open_tab("/")
+  tab.set_reduced_motion(true)
+  tab
+}
+
+// None of the parts covers another, and the page doesn't scroll sideways.
+pub fn expect_nothing_covered(tab: BrowserTab, parts: Str) {
+  boxes = tab.bounding_boxes(css(parts))
+  for i, box in boxes { expect not boxes[..i].any(other => other.overlaps(box)) }
+  expect not tab.overflows_horizontally(css("html"))
 }
 
 // A laptop, a phone either way up, and the laptop at 200% zoom.

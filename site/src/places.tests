@@ -2,10 +2,9 @@
 // rooms. There are only two titles and two places for the arch, so rooms often match.
 import random
 import test_tabs { BrowserTab, css, open_tab, wait }
-import ./helpers { QuietSpeaker, add_piece, make_room, move_piece, toss }
+import ./helpers { QuietSpeaker, add_piece, address_of, make_room, move_piece, toss }
 import ./making/design { Title }
-import ./making/link { link_text }
-import ./making/samples { at, floor_with, in_three, in_two, titled }
+import ./making/samples { at, floor_with, in_three, in_two, titled, won }
 import ./speaker { Speaker }
 
 with test_tabs, Speaker = QuietSpeaker {}
@@ -50,9 +49,8 @@ fn press_tool(tab: BrowserTab, at: Int, tool: Str) {
 }
 
 fn open_link(tab: BrowserTab, sent: Model, par: Int, edit model: List<Model>) {
-  var room = OwnRoom(titled(Title(sent.title), floor_with([at(:arch(4), sent.arch)])), 0)
-  room.record_win(if par == 2 { in_two } else { in_three })
-  tab.visit("/#room={link_text(room) else ""}")
+  design = titled(Title(sent.title), floor_with([at(:arch(4), sent.arch)]))
+  tab.visit(address_of(won(design, if par == 2 { in_two } else { in_three })))
   matches = List
     .filled_by(model.size, i => i)
     .filter(i => (model[i].title, model[i].arch) == (sent.title, sent.arch))

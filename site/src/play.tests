@@ -1,6 +1,7 @@
 import test_tabs { BrowserTab, becomes_true, css, open_tab, wait }
-import ./helpers { figures, layers, place_of, tip, win_first_room }
+import ./helpers { QuietSpeaker, figures, layers, place_of, tip, win_first_room }
 import ./rooms/all { rooms }
+import ./speaker { Speaker }
 
 with test_tabs
 
@@ -155,13 +156,11 @@ fn expect_a_fitting_tip(tab: BrowserTab) {
   }
 }
 
-test "in the first room, the tip suits her size at every moment of any game" (aims: [Aim; 3]) {
+test "in the first room, the tip suits her size at every moment of any game" (aims: [Aim; 3])
+    with Speaker = QuietSpeaker {} {
   set_time_limit(2m)
   tab = open_tab("/")
   tab.set_frame_rate(10)
-
-  // With no sound, the test can stay in the simulated browser, which is much quicker.
-  tab.click("Sound")
   for step in rooms[0].solution[..1] + aims[..] {
     helpers.aim(tab, step.lean, step.strength)
     tab.press_in("Toss", "enter")

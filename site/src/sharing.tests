@@ -1,25 +1,16 @@
 import codec
 import test_tabs { BrowserTab, becomes_true, css, open_tab, wait }
 import ./helpers {
-  QuietSpeaker, card_of, delete_room, figures, go_to, make_my_arch, move_piece, own_titles,
-  place_in_plan, toss, win_first_room,
+  QuietSpeaker, address_of, card_of, copy_link, delete_room, figures, go_to, make_my_arch,
+  move_piece, own_titles, place_in_plan, toss, win_first_room,
 }
-import ./making/samples { in_three, in_two, my_arch, titled }
+import ./making/samples { in_three, in_two, my_arch_won_by }
 import ./rules/aim { Aim }
 import ./speaker { Speaker }
 
 with test_tabs, Speaker = QuietSpeaker {}
 
 const refusal = "That link isn't a room that can be won."
-
-// It copies the link of the room on the screen, and returns its address on this site.
-fn copy_link(tab: BrowserTab, button: Str = "Copy link") -> Text {
-  tab.click(button)
-  link = tab.value("Link")
-  expect tab.copied() == link and link.starts_with("http")
-  tab.press("escape")
-  "/#{link.cut('#').1 else ""}"
-}
 
 fn make_and_win(tab: BrowserTab) -> Text {
   make_my_arch(tab)
@@ -29,11 +20,7 @@ fn make_and_win(tab: BrowserTab) -> Text {
   copy_link(tab)
 }
 
-fn link_won_by(aims: [Aim]) -> Text {
-  var room = OwnRoom(titled("My Arch", my_arch()), 0)
-  room.record_win(aims)
-  "/#room={link_text(room) else ""}"
-}
+fn link_won_by(aims: [Aim]) -> Text { address_of(my_arch_won_by(aims)) }
 
 fn shared_count(tab: BrowserTab) -> Int {
   tab.click("Rooms")
@@ -138,6 +125,15 @@ test "a link still opens in a browser that won't save it, which the page says" {
   tab.set_storage_full(true)
   tab.visit(link_won_by(in_two))
   expect figures(tab) == "5 4 0 2" and tab.is_visible(own_rooms.refusal)
+}
+
+test "the dialog that shows a link has a button to close it" {
+  tab = open_tab(link_won_by(in_two))
+  win_first_room(tab)
+  tab.click("Copy link")
+  expect tab.count(css("dialog")) == 1
+  tab.click("Close")
+  expect tab.count(css("dialog")) == 0
 }
 
 test "a link that's pasted into the same tab closes the dialog that showed it" {

@@ -2,7 +2,7 @@
 import json
 import random
 import test_tabs { BrowserTab, becomes_true, css, open_tab }
-import ./helpers { layers, toss }
+import ./helpers { layers, open_still_tab, toss }
 import ./rooms/all { rooms }
 import ./rooms/kit { Room }
 import ./rules/aim { Aim }
@@ -10,13 +10,6 @@ import ./rules/game { Game }
 import ./rules/kept { Kept, replay }
 
 with test_tabs
-
-// Animations run by the real clock, so they're turned off.
-fn open_still_tab() -> BrowserTab {
-  tab = open_tab("/")
-  tab.set_reduced_motion(true)
-  tab
-}
 
 // In an SVG, only what comes after her can be drawn over her.
 fn is_face_in_view(tab: BrowserTab) -> Bool {

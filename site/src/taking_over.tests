@@ -1,13 +1,10 @@
 // Taking over from Show me.
 import test_tabs { BrowserTab, becomes_true, css, open_blank_tab, open_tab, wait }
 import ./helpers {
-  QuietSpeaker, card_of, figures, go_to, make_my_arch, place_of, take_over_after, toss, watch,
-  win_card,
+  QuietSpeaker, address_of, card_of, copy_link, figures, go_to, make_my_arch, place_of,
+  store_won_room, take_over_after, toss, watch, win_card,
 }
-import ./making/link { link_text }
-import ./making/own_room { OwnRoom }
-import ./making/samples { in_three, in_two, my_arch, titled }
-import ./rules/aim { Aim }
+import ./making/samples { in_three, in_two, my_arch_won_by }
 import ./speaker { Speaker }
 
 with test_tabs, Speaker = QuietSpeaker {}
@@ -23,13 +20,6 @@ fn stars_in_all(tab: BrowserTab) -> Text {
 
 fn toss_all(tab: BrowserTab, aims: [(Int, Int)]) {
   for (lean, strength) in aims { toss(tab, lean, strength) }
-}
-
-fn link_of(tab: BrowserTab) -> Text {
-  tab.click("Copy link")
-  link = tab.value("Link")
-  tab.press("escape")
-  link
 }
 
 test "taking over after a toss leads to a helped win, which earns nothing" {
@@ -114,14 +104,14 @@ test "a helped win in a made room leaves its par, its link and Show me as they w
   make_my_arch(tab)
   tab.click("Try it")
   toss_all(tab, [(20, 100), (0, 30), (85, 95)])
-  link = link_of(tab)
+  link = copy_link(tab)
   tab.click("Play again")
   take_over_after(tab, 1)
   expect aim_of(tab) == "0° 30%"
   toss(tab, 85, 95)
   expect win_card(tab)
     == ["She's home, with help!", "2 tosses.", "Play again", "Copy link", "Back to building"]
-  expect card_of(tab, 12) == "Best 3, par 3" and link_of(tab) == link
+  expect card_of(tab, 12) == "Best 3, par 3" and copy_link(tab) == link
   tab.click("Show me")
   expect becomes_true(20s, () => tab.count(css(".doll.home")) == 1) and figures(tab) == "4 4 3 3"
 }
@@ -176,14 +166,8 @@ test "the aim is the next toss's, from the very frame in which a toss has finish
   expect figures(tab) == "4 4 1 Helped 3"
 }
 
-fn my_arch_won_by(aims: [Aim]) -> OwnRoom {
-  var room = OwnRoom(titled("My Arch", my_arch()), 0)
-  room.record_win(aims)
-  room
-}
-
 test "in a shared room too, a helped game is kept, and its win sets no best score" {
-  tab = open_tab("/#room={link_text(my_arch_won_by(in_three)) else ""}")
+  tab = open_tab(address_of(my_arch_won_by(in_three)))
   take_over_after(tab, 2)
   tab.reload()
   expect figures(tab) == "4 4 2 Helped 3"
@@ -194,11 +178,11 @@ test "in a shared room too, a helped game is kept, and its win sets no best scor
 
 test "if another tab lowers the par meanwhile, the aim still follows the tosses being shown" {
   tab = open_tab("/")
-  tab.store(:local, "room/a", my_arch_won_by(in_three).saved_text())
+  store_won_room(tab, my_arch_won_by(in_three))
   go_to(tab, "My Arch")
   tab.click("Show me")
   watch(tab, 1)
-  tab.store(:local, "room/a", my_arch_won_by(in_two).saved_text())
+  store_won_room(tab, my_arch_won_by(in_two))
   watch(tab, 2)
   tab.click("Take over")
   expect figures(tab) == "4 4 2 Helped 2" and aim_of(tab) == "85° 95%"
@@ -206,7 +190,7 @@ test "if another tab lowers the par meanwhile, the aim still follows the tosses 
 
 test "a game that the workshop's Undo brings back is still helped" {
   tab = open_tab("/")
-  tab.store(:local, "room/a", my_arch_won_by(in_two).saved_text())
+  store_won_room(tab, my_arch_won_by(in_two))
   go_to(tab, "My Arch")
   take_over_after(tab, 1)
   tab.click("Build")

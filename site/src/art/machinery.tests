@@ -1,8 +1,8 @@
 // A plate's tag and a gate's lamps have to be in view. These need a real layout, so they run in
 // Chromium.
 import random
-import test_tabs { BoundingBox, BrowserTab, css, open_tab }
-import ../helpers { add_piece, make_room }
+import test_tabs { BoundingBox, BrowserTab, css }
+import ../helpers { add_piece, make_room, open_still_tab }
 import ../making/faults { is_sound }
 import ../making/piece { GateIndex, Kind, Piece, Stuff }
 import ../making/plan { Plan }
@@ -10,11 +10,9 @@ import ../making/samples { at, floor_with }
 
 with test_tabs
 
-// Animations run by the real clock, so they're turned off.
-fn open_still_tab() -> BrowserTab {
-  tab = open_tab("/")
+fn open_on_laptop() -> BrowserTab {
+  tab = open_still_tab()
   tab.resize(1366, 768)
-  tab.set_reduced_motion(true)
   tab
 }
 
@@ -50,7 +48,7 @@ fn expect_signs_in_workshop_and_play(tab: BrowserTab, count: Int) {
 
 test "a shelf over a plate doesn't hide what it needs" {
   set_time_limit(2m)
-  tab = open_still_tab()
+  tab = open_on_laptop()
   make_room(tab, "Mine")
   add_piece(tab, "gate", 800)
   add_piece(tab, "plate", 500, fields: [("Needs", 5)])
@@ -61,7 +59,7 @@ test "a shelf over a plate doesn't hide what it needs" {
 
 test "a gate that's near the ceiling shows all three of its lamps" {
   set_time_limit(2m)
-  tab = open_still_tab()
+  tab = open_on_laptop()
   make_room(tab, "Mine")
   add_piece(tab, "shelf", 600, fields: [("From the floor", 440), ("Height", 20)])
   add_piece(tab, "gate", 650, fields: [("From the floor", 460)])
@@ -121,7 +119,7 @@ pub fn draw_cluttered_plan(edit rng: random.Rng) -> Plan {
 test "in any room that keeps the rules, every tag and lamp is in view, and so is her face" {
   set_time_limit(2m)
   var rng = random.new(u64(each(0..6)))
-  tab = open_still_tab()
+  tab = open_on_laptop()
   for _ in 0..4 {
     plan = draw_cluttered_plan(edit rng)
     helpers.store_room(tab, "a", "Clutter", plan)
@@ -148,7 +146,7 @@ const narrow_well = Plan {
 
 test "a tag that's on toys doesn't cover her face when she comes to rest there" {
   set_time_limit(2m)
-  tab = open_still_tab()
+  tab = open_on_laptop()
   helpers.store_room(tab, "a", "Well", narrow_well)
   helpers.go_to(tab, "Well")
   expect_signs_in_view(tab, 2)

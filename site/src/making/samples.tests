@@ -1,6 +1,8 @@
-// The ticket's rooms, for the tests.
+// Rooms for the tests to make, and tosses that win them.
 import ../rooms/kit { tosses }
+import ../rules/aim { Aim }
 import ./design { Design, Title }
+import ./own_room { OwnRoom }
 import ./piece { Kind, Piece }
 import ./plan { Plan }
 
@@ -27,6 +29,15 @@ pub fn well() -> Plan {
 
 pub fn titled(title: Title, plan: Plan) -> Design { Design { title, plan } }
 
-// These two win My Arch.
+// Each of these wins My Arch, and The Low Arch too.
 pub const in_two = tosses([(20, 100), (85, 95)])
 pub const in_three = tosses([(0, 30), (20, 100), (85, 95)])
+
+// A room that its maker has won by these tosses.
+pub fn won(design: Design, aims: [Aim]) -> OwnRoom {
+  var room = OwnRoom(design, 0)
+  room.record_win(aims)
+  room
+}
+
+pub fn my_arch_won_by(aims: [Aim]) -> OwnRoom { won(titled("My Arch", my_arch()), aims) }

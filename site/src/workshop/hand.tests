@@ -1,7 +1,6 @@
 import test_tabs { BrowserTab, css, open_tab }
-import ../helpers { add_piece, card_of, faults, place_in_plan }
-import ../making/own_room { OwnRoom }
-import ../making/samples { in_two, my_arch, titled }
+import ../helpers { add_piece, card_of, faults, place_in_plan, store_won_room }
+import ../making/samples { in_two, my_arch_won_by }
 
 with test_tabs
 
@@ -9,10 +8,8 @@ const picture = css(".picture")
 
 // My Arch is open in the workshop, with a par of 2.
 fn open_workshop() -> BrowserTab {
-  var room = OwnRoom(titled("My Arch", my_arch()), 0)
-  room.record_win(in_two)
   tab = open_tab("/")
-  tab.store(:local, "room/a", room.saved_text())
+  store_won_room(tab, my_arch_won_by(in_two))
   tab.click("Rooms")
   tab.click("Build My Arch")
   tab

@@ -1,7 +1,6 @@
 import test_tabs { BrowserTab, css, open_tab }
-import ../helpers { QuietSpeaker, card_of, make_my_arch, toss, win_first_room }
-import ../making/own_room { OwnRoom }
-import ../making/samples { at, floor_with, in_two, titled }
+import ../helpers { QuietSpeaker, card_of, make_my_arch, store_won_room, toss, win_first_room }
+import ../making/samples { at, floor_with, in_two, titled, won }
 import ../speaker { Speaker }
 
 with test_tabs, Speaker = QuietSpeaker {}
@@ -53,10 +52,8 @@ fn all_that_is_kept(tab: BrowserTab) -> List<Text?> {
 // The fields are found on the page, so that a new one is tried too.
 test "all that's done in any field is one change, and none if it ends where it began" {
   set_time_limit(2m)
-  var room = OwnRoom(titled("Sampler", sampler), 0)
-  room.record_win(in_two)
   tab = open_tab("/")
-  tab.store(:local, "room/a", room.saved_text())
+  store_won_room(tab, won(titled("Sampler", sampler), in_two))
   helpers.go_to(tab, "Sampler")
   toss(tab, 0, 30)
   tab.click("Build")

@@ -1,35 +1,32 @@
 import test_tabs { BrowserTab, css, open_tab }
 import ../helpers
 import ../making/design { Design }
-import ../making/samples { at, floor_with, in_two, my_arch }
+import ../making/samples { at, floor_with, in_two, my_arch, won }
 
 with test_tabs
 
 // Its words are as long as they can be, and it has a par, so every button shows.
 fn open_wordy_room() -> BrowserTab {
-  var room = OwnRoom(Design { title: "W".repeat(40), tip: "w".repeat(120), plan: my_arch() }, 0)
-  room.record_win(in_two)
+  design = Design { title: "W".repeat(40), tip: "w".repeat(120), plan: my_arch() }
   tab = open_tab("/")
-  tab.store(:local, "room/a", room.saved_text())
+  helpers.store_won_room(tab, won(design, in_two))
   helpers.go_to_card(tab, 12)
   tab
 }
 
-fn expect_nothing_covered(tab: BrowserTab, parts: Str) {
+fn expect_a_fit_in_any_window(tab: BrowserTab, parts: Str) {
   for (width, height) in helpers.windows[..] + [(320, 568), (740, 513), (1024, 768)] {
     tab.resize(width, height)
-    boxes = tab.bounding_boxes(css(parts))
-    for i, box in boxes { expect not boxes[..i].any(other => other.overlaps(box)) }
-    expect not tab.overflows_horizontally(css("html"))
+    helpers.expect_nothing_covered(tab, parts)
   }
 }
 
 test "a made room's page and its workshop fit any window, with nothing covered" {
   set_time_limit(2m)
   tab = open_wordy_room()
-  expect_nothing_covered(tab, "hgroup, .scoreboard, button, label, .stage, .tip")
+  expect_a_fit_in_any_window(tab, "hgroup, .scoreboard, button, label, .stage, .tip")
   tab.click("Build")
-  expect_nothing_covered(tab, "hgroup, button, label, .picture, .verdict-line")
+  expect_a_fit_in_any_window(tab, "hgroup, button, label, .picture, .verdict-line")
   tab.resize(320, 568)
   tab.click("Rooms")
   expect not tab.overflows_horizontally(css("dialog"))

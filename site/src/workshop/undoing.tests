@@ -1,5 +1,7 @@
 import test_tabs { BrowserTab, css, open_tab }
-import ../helpers { QuietSpeaker, card_of, make_my_arch, move_piece, place_in_plan, win_and_build }
+import ../helpers {
+  QuietSpeaker, card_of, copy_link, make_my_arch, move_piece, place_in_plan, win_and_build,
+}
 import ../making/own_room { OwnRoom }
 import ../making/samples { in_three, in_two }
 import ../speaker { Speaker }
@@ -16,22 +18,16 @@ fn open_won_arch() -> BrowserTab {
 // It's empty unless the page is asking.
 fn question(tab: BrowserTab) -> Text { tab.texts(css("dialog :is(h2, p)")).join(" ") }
 
-fn copied_link(tab: BrowserTab) -> Text {
-  tab.click("Copy link")
-  tab.click("Close")
-  tab.copied() else panic("nothing was copied")
-}
-
 const about_a_win = "Undo this change? The par, the link and the best score would be lost."
 
 test "Undo asks before it loses a win, and a no changes nothing" {
   tab = open_won_arch()
-  link = copied_link(tab)
+  link = copy_link(tab)
   tab.press_in("The toy shelf", "z")
   expect question(tab) == about_a_win
   tab.click("Cancel")
   expect place_in_plan(tab, "Arch") == "600 0" and card_of(tab, 12) == "Best 2, par 2"
-  expect copied_link(tab) == link
+  expect copy_link(tab) == link
 
   tab.click("Undo")
   tab.click("Undo anyway")
