@@ -2,7 +2,7 @@ import test_tabs { BrowserTab, becomes_true, css, open_tab, wait }
 import ./helpers {
   QuietSpeaker, add_piece, aim, card_of, delete_room, faults, figures, go_to, go_to_card,
   make_my_arch, make_room, move_piece, own_titles, place_in_plan, place_of, set_fields, tip, toss,
-  win_first_room,
+  toss_all, win_in_two,
 }
 import ./rooms/all { rooms }
 import ./speaker { Speaker }
@@ -19,10 +19,10 @@ test "a made room outlasts a reload, and winning it sets its par and what Show m
   tab.click("Try it")
   expect figures(tab) == "5 4 0 –" and not tab.is_visible("Show me")
   toss(tab, 0, 30)
-  win_first_room(tab)
+  win_in_two(tab)
   expect figures(tab) == "4 4 3 3"
   tab.click("Play again")
-  win_first_room(tab)
+  win_in_two(tab)
   expect figures(tab) == "4 4 2 2"
 
   tab.click("Show me")
@@ -39,7 +39,7 @@ test "a new title drops nothing, a moved arch drops everything, and Undo brings 
   tab = open_tab("/")
   make_my_arch(tab)
   tab.click("Try it")
-  win_first_room(tab)
+  win_in_two(tab)
   tab.click("Play again")
   toss(tab, 20, 100)
   tab.click("Build")
@@ -80,7 +80,7 @@ test "a copy of each of the twelve can be tried as it is, and is won by the orig
   tab.set_frame_rate(10)
   make_room(tab, "Mine", source: "{index + 1}. {rooms[index].title}")
   tab.click("Try it")
-  for step in rooms[index].solution { toss(tab, step.lean, step.strength) }
+  toss_all(tab, rooms[index].solution)
   count = rooms[index].solution.size
   expect tab.is_visible("{count} tosses, and par is {count}.") and tab.is_visible("She's home!")
 }
@@ -89,7 +89,7 @@ test "a copy of a room that has been won has to be won afresh" {
   tab = open_tab("/")
   make_my_arch(tab)
   tab.click("Try it")
-  win_first_room(tab)
+  win_in_two(tab)
   tab.click("Rooms")
   tab.type("Start from", "My Arch")
   tab.click("Make a room")
@@ -197,7 +197,7 @@ test "what isn't a whole number, or a title, changes nothing, and long words are
   tab = open_tab("/")
   make_my_arch(tab)
   tab.click("Try it")
-  win_first_room(tab)
+  win_in_two(tab)
   tab.click("Build")
   tab.type("Piece", "Arch")
   for text in ["", "1.5", "7x", "10000"] { tab.type("From the left", text) }

@@ -1,8 +1,8 @@
 import json
 import test_tabs { BrowserTab, becomes_true, css, open_tab, wait }
 import ./helpers {
-  QuietSpeaker, come_to_last_toss, go_to, make_last_toss, take_over_after, toss, win_card,
-  win_first_room,
+  QuietSpeaker, come_to_last_toss, go_to, make_last_toss, take_over_after, toss, toss_all, win_card,
+  win_in_two,
 }
 import ./speaker { Speaker }
 
@@ -16,7 +16,7 @@ test "the whole game can be played through to its ending" {
   tab.set_frame_rate(10)
   for index, room in rooms {
     if index > 0 { tab.click("Next room") }
-    for aim in room.solution { toss(tab, aim.lean, aim.strength) }
+    toss_all(tab, room.solution)
   }
 
   expect tab.is_visible("The whole family is home!")
@@ -26,7 +26,7 @@ test "the whole game can be played through to its ending" {
 test "winning only the last room isn't the ending" {
   tab = open_tab("/")
   go_to(tab, "All Five Again")
-  for aim in rooms[11].solution { toss(tab, aim.lean, aim.strength) }
+  toss_all(tab, rooms[11].solution)
   expect tab.is_visible("She's home!")
   tab.click("Choose a room")
   expect tab.count(css(".room")) == 12
@@ -38,7 +38,7 @@ test "the twelfth best score brings the finale in The Low Arch, and a helped win
   tab.set_frame_rate(10)
   for room in rooms[1..] {
     go_to(tab, room.title)
-    for aim in room.solution { toss(tab, aim.lean, aim.strength) }
+    toss_all(tab, room.solution)
   }
 
   expect win_card(tab)[0] == "She's home!"
@@ -48,7 +48,7 @@ test "the twelfth best score brings the finale in The Low Arch, and a helped win
   expect win_card(tab)[0] == "She's home, with help!"
 
   tab.click("Play again")
-  win_first_room(tab)
+  win_in_two(tab)
   expect win_card(tab) == [
     heading,
     "2 tosses, and par is 3.",
@@ -58,10 +58,10 @@ test "the twelfth best score brings the finale in The Low Arch, and a helped win
   ]
 
   tab.click("Play again")
-  win_first_room(tab)
+  win_in_two(tab)
   expect win_card(tab) == ["She's home!", "2 tosses, and par is 3.", "Play again", "Next room"]
   go_to(tab, "All Five Again")
-  for aim in rooms[11].solution { toss(tab, aim.lean, aim.strength) }
+  toss_all(tab, rooms[11].solution)
   expect win_card(tab)[0] == heading
 }
 
@@ -118,7 +118,7 @@ test "a helped win isn't the finale, and leaves every score as it was" {
 }
 
 fn win_the_twelfth(tab: BrowserTab) {
-  win_first_room(tab)
+  win_in_two(tab)
   expect win_card(tab)[0] == heading
 }
 
@@ -154,6 +154,6 @@ test "a win in a made room is never the finale" {
   win_the_twelfth(tab)
   helpers.make_my_arch(tab)
   tab.click("Try it")
-  win_first_room(tab)
+  win_in_two(tab)
   expect win_card(tab)[0] == "She's home!"
 }

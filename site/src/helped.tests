@@ -39,6 +39,6 @@ test "undoing a helped win leaves the game helped, and playing again doesn't" {
   expect figures(tab) == "4 4 1 Helped 3" and card_of(tab, 0) == "Par 3. Under way, 1 toss"
   make_last_toss(tab, rooms[0])
   tab.click("Play again")
-  helpers.win_first_room(tab)
+  helpers.win_in_two(tab)
   expect tab.count(css(".victory .stars")) == 1 and card_of(tab, 0) == "Best 2, par 3"
 }

@@ -4,8 +4,9 @@ import ./making/design { Title }
 import ./making/link { link_text }
 import ./making/own_room { OwnRoom }
 import ./making/plan { Plan }
-import ./making/samples { titled }
+import ./making/samples { in_two, titled }
 import ./rooms/kit { Room }
+import ./rules/aim { Aim }
 import ./rules/kept { Kept, replay }
 import ./speaker { Speaker, Tone }
 
@@ -46,11 +47,12 @@ pub fn tip(tab: BrowserTab) -> Text { tab.texts(css(".tip")).join(" ") }
 // The words and buttons on the card for a win.
 pub fn win_card(tab: BrowserTab) -> List<Text> { tab.texts(css(".victory :is(h2, p, button)")) }
 
-// It takes two tosses.
-pub fn win_first_room(tab: BrowserTab) {
-  toss(tab, 20, 100)
-  toss(tab, 85, 95)
+pub fn toss_all(tab: BrowserTab, aims: [Aim]) {
+  for step in aims { toss(tab, step.lean, step.strength) }
 }
+
+// The same two tosses win The Low Arch and My Arch.
+pub fn win_in_two(tab: BrowserTab) { toss_all(tab, in_two) }
 
 // Waits until Show me's game has this many tosses, and the last has finished or is in the air.
 pub fn watch(tab: BrowserTab, tosses: Int, in_air: Bool = false) {
@@ -178,7 +180,7 @@ pub fn make_my_arch(tab: BrowserTab) {
 // Tries the room that's open in the workshop, wins it as My Arch is won, and comes back.
 pub fn win_and_build(tab: BrowserTab) {
   tab.click("Try it")
-  win_first_room(tab)
+  win_in_two(tab)
   tab.click("Back to building")
 }
 

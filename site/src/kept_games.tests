@@ -1,5 +1,5 @@
 import test_tabs { BrowserTab, becomes_true, css, open_tab, wait }
-import ./helpers { QuietSpeaker, aim, card_of, figures, go_to, place_of, toss, win_first_room }
+import ./helpers { QuietSpeaker, aim, card_of, figures, go_to, place_of, toss, win_in_two }
 import ./speaker { Speaker }
 
 with test_tabs, Speaker = QuietSpeaker {}
@@ -59,7 +59,7 @@ test "Next room, and a later visit, find a kept game too" {
   go_to(tab, "Smaller Still")
   toss(tab, -75, 95)
   go_to(tab, "The Low Arch")
-  win_first_room(tab)
+  win_in_two(tab)
   tab.click("Next room")
   expect figures(tab) == "4 2 1 5"
   tab.close()
@@ -101,7 +101,7 @@ test "a toss in mid-air and a showing aren't kept, and a restart is" {
 
 test "undoing the winning toss makes the game unfinished again, and keeps the score" {
   tab = open_tab("/")
-  win_first_room(tab)
+  win_in_two(tab)
   tab.click("Undo")
   tab.reload()
   expect figures(tab) == "4 4 1 3" and card_of(tab, 0) == "Best 2, par 3. Under way, 1 toss"
@@ -120,7 +120,7 @@ test "leaving before a toss has won earns nothing" {
 
 test "a kept game that can't be played is dropped, and nothing else is" {
   tab = open_tab("/")
-  win_first_room(tab)
+  win_in_two(tab)
   go_to(tab, "Smaller Still")
   toss(tab, -75, 95)
   go_to(tab, "Hold the Door")

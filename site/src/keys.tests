@@ -1,5 +1,5 @@
 import test_tabs { css, open_tab, wait }
-import ./helpers { figures, toss, win_first_room }
+import ./helpers { figures, toss, win_in_two }
 
 with test_tabs
 
@@ -50,7 +50,7 @@ test "a slider keeps its own arrows, and Space tosses from it" {
 
 test "Space goes on to the next room, and then tosses there" {
   tab = open_tab("/")
-  win_first_room(tab)
+  win_in_two(tab)
   tab.press("space")
   expect figures(tab) == "5 2 0 5"
   tab.press("space")

@@ -2,7 +2,7 @@ import json
 import test_tabs { css, open_tab, wait }
 import ./helpers {
   QuietSpeaker, aim, card_of, delete_room, figures, go_to, go_to_card, own_titles, place_of,
-  store_room, tip, toss, win_first_room,
+  store_room, tip, toss, win_in_two,
 }
 import ./making/layouts { layout_of, plan_of }
 import ./making/samples { at, floor_with, my_arch, well }
@@ -20,10 +20,10 @@ test "a room has no par or Show me until it's won, and then par is the fewest to
   tab.press("s")
   expect figures(tab) == "5 4 0 –" and not tab.is_visible("Show me") and tab.is_enabled("Toss")
   toss(tab, 0, 30)
-  win_first_room(tab)
+  win_in_two(tab)
   expect tab.is_visible("3 tosses, and par is 3.") and not tab.is_visible("Next room")
   tab.click("Play again")
-  win_first_room(tab)
+  win_in_two(tab)
   tab.reload()
   expect figures(tab) == "5 4 0 2" and card_of(tab, 12) == "Best 2, par 2"
   expect tab.is_visible("Show me") and tab.texts(css("h2")) == ["My Arch"]
@@ -58,7 +58,7 @@ test "rooms that share a title have their own scores and games, and are deleted 
   }
 
   go_to_card(tab, 12)
-  win_first_room(tab)
+  win_in_two(tab)
   go_to_card(tab, 13)
   for _ in 0..2 { toss(tab, 0, 20) }
   tab.reload()
@@ -116,7 +116,7 @@ test "if the browser won't save a room's par, the page says so, and keeps it unt
   store_room(tab, "a", "My Arch", my_arch())
   go_to(tab, "My Arch")
   tab.set_storage_full(true)
-  win_first_room(tab)
+  win_in_two(tab)
   expect tab.is_visible(refusal) and card_of(tab, 12) == "Best 2, par 2"
   tab.click("Rooms")
   expect tab.is_visible("Not saved")
@@ -128,7 +128,7 @@ test "a win in 51 tosses is a best score, with no par, stars, Show me or link" {
   game = replay(layout_of(my_arch()), List.filled(49, samples.in_three[0])) else panic("it has won")
   tab.store(:local, "game/own/a", Kept.of(game).map(it => json.encode(it)))
   go_to(tab, "My Arch")
-  win_first_room(tab)
+  win_in_two(tab)
   expect tab.is_visible("51 tosses. It takes 50 or fewer to set a par.")
   expect tab.count(css(".victory .stars")) == 0
     and not tab.is_visible("Show me")
@@ -142,7 +142,7 @@ test "any later win saves a room that the browser had refused, even if it's no b
   go_to(tab, "My Arch")
   for is_full in [true, false] {
     tab.set_storage_full(is_full)
-    win_first_room(tab)
+    win_in_two(tab)
     tab.click("Play again")
   }
 

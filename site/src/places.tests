@@ -67,7 +67,7 @@ fn play_in(tab: BrowserTab, at: Int, wins: Bool, edit room: Model) {
     return
   }
 
-  helpers.win_first_room(tab)
+  helpers.win_in_two(tab)
   tosses = room.hops + 2
   room.hops = 0
   room.best = min(tosses, room.best else tosses)

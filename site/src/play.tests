@@ -1,5 +1,5 @@
 import test_tabs { BrowserTab, becomes_true, css, open_tab, wait }
-import ./helpers { QuietSpeaker, figures, layers, place_of, tip, win_first_room }
+import ./helpers { QuietSpeaker, figures, layers, place_of, tip, win_in_two }
 import ./rooms/all { rooms }
 import ./speaker { Speaker }
 
@@ -8,7 +8,7 @@ with test_tabs
 test "winning a room leads on to the next, where she has all five layers again" {
   tab = open_tab("/")
   expect figures(tab) == "5 4 0 3" and not tab.is_visible("She's home!")
-  win_first_room(tab)
+  win_in_two(tab)
   expect figures(tab) == "4 4 2 3" and tab.is_visible("She's home!")
   expect tab.is_visible("2 tosses, and par is 3.") and tab.count(css(".member.shed")) == 1
   expect tip(tab) == "Home, and dressed just right."

@@ -1,5 +1,5 @@
 import test_tabs { css, open_tab }
-import ./helpers { figures, go_to, toss, win_first_room }
+import ./helpers { figures, go_to, toss, win_in_two }
 import ./making/samples { at, floor_with, my_arch, titled }
 
 with test_tabs
@@ -13,7 +13,7 @@ test "choosing the room that she's in keeps the game" {
 
 test "choosing the room that she has just won starts it again" {
   tab = open_tab("/")
-  win_first_room(tab)
+  win_in_two(tab)
   expect tab.is_visible("She's home!") and not tab.is_visible("Your best is 2.")
   go_to(tab, "The Low Arch")
   expect figures(tab) == "5 4 0 3"

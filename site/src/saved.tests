@@ -1,5 +1,5 @@
 import test_tabs { BrowserTab, css, open_tab }
-import ./helpers { QuietSpeaker, card_of, figures, go_to, toss, win_first_room }
+import ./helpers { QuietSpeaker, card_of, figures, go_to, toss, toss_all, win_in_two }
 import ./speaker { Speaker }
 
 with test_tabs
@@ -12,22 +12,22 @@ fn first_score(tab: BrowserTab) -> Text {
   score
 }
 
-fn win_first_room_slowly(tab: BrowserTab) {
+fn win_in_four(tab: BrowserTab) {
   for _ in 0..2 { toss(tab, 0, 20) }
-  win_first_room(tab)
+  win_in_two(tab)
 }
 
 test "a better score replaces the best, a worse one doesn't, and both outlast a reload" {
   tab = open_tab("/")
   expect first_score(tab) == "0 of 3 stars. Par 3. 0 of 36 stars"
-  win_first_room_slowly(tab)
+  win_in_four(tab)
   expect tab.count(css(".victory .earned")) == 2
   expect first_score(tab) == "2 of 3 stars. Best 4, par 3. 2 of 36 stars"
 
   tab.click("Play again")
-  win_first_room(tab)
+  win_in_two(tab)
   tab.click("Play again")
-  win_first_room_slowly(tab)
+  win_in_four(tab)
   expect tab.is_visible("Your best is 2.")
   tab.reload()
   expect first_score(tab) == "3 of 3 stars. Best 2, par 3. 3 of 36 stars"
@@ -36,15 +36,15 @@ test "a better score replaces the best, a worse one doesn't, and both outlast a 
 test "wins in two tabs are both kept" {
   (first, second) = (open_tab("/"), open_tab("/"))
   go_to(second, "Drum Roll")
-  win_first_room(first)
-  for aim in rooms[6].solution { toss(second, aim.lean, aim.strength) }
+  win_in_two(first)
+  toss_all(second, rooms[6].solution)
   expect first_score(first) == "3 of 3 stars. Best 2, par 3. 6 of 36 stars"
 }
 
 test "a full browser keeps a best score only until the page is reloaded" {
   tab = open_tab("/")
   tab.set_storage_full(true)
-  win_first_room(tab)
+  win_in_two(tab)
   expect first_score(tab) == "3 of 3 stars. Best 2, par 3. 3 of 36 stars"
   tab.reload()
   expect first_score(tab) == "0 of 3 stars. Par 3. 0 of 36 stars"

@@ -90,6 +90,6 @@ test "a cup is in front of her while she flies, or sits in it and can see out" {
 
 test "once she's home, no cup is in front of her" {
   tab = open_tab("/")
-  helpers.win_first_room(tab)
+  helpers.win_in_two(tab)
   expect tab.count(css(".shell ~ .doll.home")) == 1 and tab.count(css(".doll ~ .shell")) == 0
 }

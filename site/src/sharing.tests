@@ -2,7 +2,7 @@ import codec
 import test_tabs { BrowserTab, becomes_true, css, open_tab, wait }
 import ./helpers {
   QuietSpeaker, address_of, card_of, copy_link, delete_room, figures, go_to, make_my_arch,
-  move_piece, own_titles, place_in_plan, toss, win_first_room,
+  move_piece, own_titles, place_in_plan, toss, win_in_two,
 }
 import ./making/samples { in_three, in_two, my_arch_won_by }
 import ./rules/aim { Aim }
@@ -16,7 +16,7 @@ fn make_and_win(tab: BrowserTab) -> Text {
   make_my_arch(tab)
   tab.click("Try it")
   expect not tab.is_visible("Copy link")
-  win_first_room(tab)
+  win_in_two(tab)
   copy_link(tab)
 }
 
@@ -44,7 +44,7 @@ test "a link opens in another browser, with its par, and opening it again finds 
   expect tab.texts(css("h2")) == ["The Low Arch 1 of 12"]
   tab.visit(link)
   expect own_titles(tab) == ["My Arch"] and figures(tab) == "5 4 1 2"
-  win_first_room(tab)
+  win_in_two(tab)
   expect tab.count(css(".victory .earned")) == 2 and card_of(tab, 12) == "Best 3, par 2"
 }
 
@@ -72,7 +72,7 @@ test "a link opens the room as it was, and leaves the maker's changed room alone
 
 test "a link that's cut short, or can't be won, adds nothing and opens the last room" {
   tab = open_tab("/")
-  win_first_room(tab)
+  win_in_two(tab)
   go_to(tab, "Smaller Still")
   toss(tab, -75, 95)
   text = link_won_by(in_two).replace("/#room=", "")
@@ -89,7 +89,7 @@ test "a link that's cut short, or can't be won, adds nothing and opens the last 
 
 test "the lower par stands, with its tosses, and beating it changes nothing" {
   tab = open_tab(link_won_by(in_three))
-  win_first_room(tab)
+  win_in_two(tab)
   expect card_of(tab, 12) == "Best 2, par 3" and copy_link(tab) == link_won_by(in_three)
   for aims in [in_two, in_three] {
     tab.visit(link_won_by(aims))
@@ -129,7 +129,7 @@ test "a link still opens in a browser that won't save it, which the page says" {
 
 test "the dialog that shows a link has a button to close it" {
   tab = open_tab(link_won_by(in_two))
-  win_first_room(tab)
+  win_in_two(tab)
   tab.click("Copy link")
   expect tab.count(css("dialog")) == 1
   tab.click("Close")

@@ -1,5 +1,5 @@
 import test_tabs { BrowserTab, becomes_true, css, open_tab, wait }
-import ./helpers { QuietSpeaker, aim, go_to, win_first_room }
+import ./helpers { QuietSpeaker, aim, go_to, toss_all, win_in_two }
 import ./rooms/all { rooms }
 
 with test_tabs, Speaker = QuietSpeaker {}
@@ -32,7 +32,7 @@ test "a plate clicks, a bell rings and a win has its fanfare, once each" {
   room = rooms[index]
   tab = open_tab("/")
   go_to(tab, room.title)
-  for step in room.solution { helpers.toss(tab, step.lean, step.strength) }
+  toss_all(tab, room.solution)
   expect heard().count(it => it == pitch) == 1
 }
 
@@ -44,7 +44,7 @@ test "nothing is heard while the sound is off, even after a reload, until it's p
   is_by_key = each(false, true)
   tab = open_tab("/")
   switch_sound(tab, is_by_key)
-  win_first_room(tab)
+  win_in_two(tab)
   expect tab.is_visible("She's home!") and heard().is_empty()
   tab.reload()
   helpers.toss(tab, 0, 100)
@@ -78,7 +78,7 @@ test "muting during the fanfare stops the notes that are still to come" {
 test "coming back to a game makes no sound and no sparks" {
   tab = open_tab("/")
   go_to(tab, "Dress Up Again")
-  for step in rooms[5].solution[..2] { helpers.toss(tab, step.lean, step.strength) }
+  toss_all(tab, rooms[5].solution[..2])
   tones = heard().size
   go_to(tab, "Drum Roll")
   go_to(tab, "Dress Up Again")

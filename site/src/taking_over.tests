@@ -2,9 +2,10 @@
 import test_tabs { BrowserTab, becomes_true, css, open_blank_tab, open_tab, wait }
 import ./helpers {
   QuietSpeaker, address_of, card_of, copy_link, figures, go_to, make_my_arch, place_of,
-  store_won_room, take_over_after, toss, watch, win_card,
+  store_won_room, take_over_after, toss, toss_all, watch, win_card,
 }
 import ./making/samples { in_three, in_two, my_arch_won_by }
+import ./rooms/kit { tosses }
 import ./speaker { Speaker }
 
 with test_tabs, Speaker = QuietSpeaker {}
@@ -16,10 +17,6 @@ fn stars_in_all(tab: BrowserTab) -> Text {
   words = tab.texts(css(".note")).join(" ")
   tab.click("Close")
   words
-}
-
-fn toss_all(tab: BrowserTab, aims: [(Int, Int)]) {
-  for (lean, strength) in aims { toss(tab, lean, strength) }
 }
 
 test "taking over after a toss leads to a helped win, which earns nothing" {
@@ -44,7 +41,7 @@ test "T takes back a toss in the air, and undoing the rest makes the game the pl
   expect figures(tab) == "4 2 1 Helped 5"
   tab.click("Undo")
   expect figures(tab) == "5 2 0 5" and tab.is_disabled("Undo")
-  toss_all(tab, [(-75, 95), (-75, 90), (55, 80), (25, 95), (85, 70)])
+  toss_all(tab, tosses([(-75, 95), (-75, 90), (55, 80), (25, 95), (85, 70)]))
   expect tab.count(css(".victory .earned")) == 3 and card_of(tab, 1) == "Best 5, par 5"
 }
 
@@ -57,13 +54,13 @@ test "Undo goes back through Show me's tosses to the game that the player had" {
   expect tab.count(css(".on .plate")) == 1 and place_of(tab, ".grille").1 == 348.0
   for _ in 0..2 { tab.click("Undo") }
   expect figures(tab) == "5 4 1 4"
-  toss_all(tab, [(20, 100), (70, 100)])
+  toss_all(tab, tosses([(20, 100), (70, 100)]))
   expect card_of(tab, 4) == "Best 3, par 4"
 }
 
 test "the game that Take over replaces doesn't outlast leaving the room" {
   tab = open_tab("/")
-  toss_all(tab, [(0, 30), (20, 100)])
+  toss_all(tab, tosses([(0, 30), (20, 100)]))
   take_over_after(tab, 1)
   for room in ["Drum Roll", "The Low Arch"] { go_to(tab, room) }
   expect figures(tab) == "4 4 1 Helped 3"
@@ -73,7 +70,7 @@ test "the game that Take over replaces doesn't outlast leaving the room" {
 
 test "undoing a Restart brings the help back, and a helped win leaves the best score alone" {
   tab = open_tab("/")
-  toss_all(tab, [(0, 30), (20, 100), (85, 95)])
+  toss_all(tab, tosses([(0, 30), (20, 100), (85, 95)]))
   tab.click("Play again")
   take_over_after(tab, 1)
   tab.click("Restart")
@@ -103,7 +100,7 @@ test "a helped win in a made room leaves its par, its link and Show me as they w
   tab = open_tab("/")
   make_my_arch(tab)
   tab.click("Try it")
-  toss_all(tab, [(20, 100), (0, 30), (85, 95)])
+  toss_all(tab, tosses([(20, 100), (0, 30), (85, 95)]))
   link = copy_link(tab)
   tab.click("Play again")
   take_over_after(tab, 1)
@@ -132,7 +129,7 @@ test "there's no taking over before Show me plays, or once it has won" {
 
 test "as after Restart, Undo finds a game that was won or in mid-air as it was before that toss" {
   tab = open_tab("/")
-  toss_all(tab, [(0, 30), (20, 100)])
+  toss_all(tab, tosses([(0, 30), (20, 100)]))
   helpers.aim(tab, 85, 95)
   tab.click("Toss")
   wait(each(100ms, 5s))

@@ -1,10 +1,10 @@
 import random
+import ../making/clutter { draw_cluttered_plan }
 import ../making/layouts { layout_of }
 import ../making/piece { Piece }
 import ../making/samples { at, floor_with }
 import ../rooms/all { rooms }
 import ./cottage
-import ./machinery { draw_cluttered_plan }
 import ./matryoshka
 import ./toys
 

@@ -1,5 +1,5 @@
 import test_tabs { BrowserTab, css, open_tab }
-import ../helpers { QuietSpeaker, card_of, make_my_arch, store_won_room, toss, win_first_room }
+import ../helpers { QuietSpeaker, card_of, make_my_arch, store_won_room, toss, win_in_two }
 import ../making/samples { at, floor_with, in_two, titled, won }
 import ../speaker { Speaker }
 
@@ -10,7 +10,7 @@ test "stepping Fits or Wants away and back drops nothing, and three steps are on
   tab = open_tab("/")
   make_my_arch(tab)
   tab.click("Try it")
-  win_first_room(tab)
+  win_in_two(tab)
   tab.click("Play again")
   toss(tab, 0, 30)
   tab.click("Build")
