@@ -7,6 +7,7 @@ import ./controls { AimControls, Retries, TakeOver }
 import ./help { Help }
 import ./keys
 import ./link_button { LinkDialog }
+import ./own_rooms
 import ./places
 import ./play
 import ./room_list { RoomList }
@@ -29,6 +30,7 @@ claim never uses Speaker.play except [sound.sound]
 
 // A score comes only from a tick of the game on the screen, and never from leaving or coming back.
 claim never uses saved.record_win except [play.tick]
+claim never uses own_rooms.record_win except [saved.record_win]
 
 // No handler or task goes round `undoing.undo`, which asks before it loses a win.
 claim never uses building.undo except [undoing.undo]
