@@ -104,3 +104,20 @@ test "no part of the page covers another, at any size of window" {
     }
   }
 }
+
+test "the first game in README.md goes as it says" {
+  tab = open_tab("/")
+  expect helpers.figures(tab) == "5 4 0 3"
+    and helpers.tip(tab)
+      == "Five layers won't fit that gap. Toss her high, and the hard landing will knock a shell off."
+  aim(tab, 20, 100)
+  expect tab.texts(css(".verdict")) == ["Knocks off shell 5"]
+  toss(tab, 20, 100)
+  expect layers(tab) == "4" and place_of(tab, ".shell").1 == 572.0
+  expect helpers.tip(tab) == "Four layers fit. Now toss her low, through the arch and home."
+  aim(tab, 85, 95)
+  expect tab.texts(css(".verdict")) == ["Home!"]
+  toss(tab, 85, 95)
+  expect helpers.win_card(tab)[..2] == ["She's home!", "2 tosses, and par is 3."]
+  expect tab.count(css(".victory .earned")) == 3
+}
